@@ -1,0 +1,2 @@
+# resumable
+A durable progress record for huge files that arrive in scattered pieces. SPEC.md describes it.
