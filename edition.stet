@@ -1,0 +1,104 @@
+// One edition of a file: its size, and a digest for each of its blocks.
+
+import codec
+import parallel
+import sha256
+import ./range_set { Range }
+
+pub type Digest = [u8; 32]
+pub type BlockSize = Size where it > 0
+
+// Names an edition by its contents. Two editions have the same id only if they have the same bytes
+// and the same block size.
+pub data EditionId { digest: Digest }
+
+EditionId is Shown {
+  fn text(self) -> Text { codec.hex(@digest) }
+}
+
+// A list of digests that doesn't have one for each block.
+pub data WrongDigestCount { expected: Size, given: Size }
+
+WrongDigestCount is Shown {
+  fn text(self) -> Text {
+    "the file has {@expected} blocks, but {@given} digests were given"
+  }
+}
+
+pub type Edition {
+  pub readonly id: EditionId,
+  pub readonly size: Size,
+  pub readonly block_size: BlockSize,
+  pub readonly digests: List<Digest>,
+}
+
+// Describes an edition by the SHA-256 digest of each block. The last block may be short.
+pub fn Edition.new(size: Size, block_size: BlockSize, take digests: List<Digest>) -> Edition
+    fails WrongDigestCount {
+  expected = size.ceil_div(block_size)
+  if digests.size != expected { fail WrongDigestCount { expected, given: digests.size } }
+  Edition { id: id_of(size, block_size, digests), size, block_size, digests }
+}
+
+// Describes the edition that has these contents.
+pub fn Edition.of(contents: [u8], block_size: BlockSize) -> Edition {
+  size = contents.size
+  digests = digests_of(contents, block_size)
+  Edition { id: id_of(size, block_size, digests), size, block_size, digests }
+}
+
+pub fn Edition.whole_file(self) -> Range { Range { start: 0, end: @size } }
+
+// Returns the block that has the byte at `offset`.
+pub fn Edition.block_at(self, offset: Size) -> Range {
+  require offset < @size
+
+  start = offset - offset % @block_size
+  Range { start, end: min(start + @block_size, @size) }
+}
+
+// Returns the blocks that have any of the range's bytes, as one range.
+pub fn Edition.blocks_around(self, range: Range) -> Range {
+  require range.start < range.end <= @size
+
+  Range { start: @block_at(range.start).start, end: @block_at(range.end - 1).end }
+}
+
+// Returns the blocks that lie wholly inside the range, as one range, or none if there aren't any.
+pub fn Edition.blocks_within(self, range: Range) -> Range? {
+  require range.end <= @size
+
+  start = range.start.round_up(@block_size)
+  end = if range.end == @size { @size } else { range.end - range.end % @block_size }
+  if start < end { Range { start, end } } else { none }
+}
+
+// Given the bytes of some whole blocks that begin at `start`, returns those blocks that aren't this
+// edition's.
+pub fn Edition.wrong_blocks(self, start: Size, bytes: [u8]) -> List<Range> {
+  require start + bytes.size <= @size
+
+  var wrong = List<Range>()
+  for index, digest in digests_of(bytes, @block_size) {
+    at = start + index * @block_size
+    if digest != @digests[at / @block_size] { wrong.push(@block_at(at)) }
+  }
+
+  wrong
+}
+
+// Hashing is most of a download's work, so several blocks are hashed on several cores.
+fn digests_of(bytes: [u8], block_size: BlockSize) -> List<Digest> {
+  parallel.filled_by(bytes.size.ceil_div(block_size), index => {
+    start = index * block_size
+    sha256.sha256(bytes[start..min(start + block_size, bytes.size)])
+  })
+}
+
+fn id_of(size: Size, block_size: BlockSize, digests: [Digest]) -> EditionId {
+  var hash = sha256.Sha256.new()
+  hash.add(u64(size).le_bytes())
+  hash.add(u64(block_size).le_bytes())
+  for digest in digests { hash.add(digest) }
+  EditionId { digest: hash.digest() }
+}
