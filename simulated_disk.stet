@@ -1,0 +1,257 @@
+// A disk in memory that can lose its power, for demos and for tests of programs that download.
+//
+// It's as unkind as `Storage` allows. A power cut keeps, loses or garbles each sector of each
+// unflushed write separately, and keeps or loses each unflushed change of a name. A flush that
+// fails forgets its writes, though they still read back until the power is cut.
+
+pub module
+
+import random
+import ./storage { DiskError, Handle, Role, Storage }
+
+type Name = (Text, Role)
+type Write { at: Size, bytes: List<u8> }
+
+// `current` is what reads see, and `durable` is what a power cut is sure to leave.
+type File { current: List<u8>, durable: List<u8>, unflushed: List<Write> = [] }
+
+// Files are identified by numbers, which are never reused.
+type NameChange = link(Name, Int) | rename(Name, Name, Int) | unlink(Name)
+type Opened = file(Int) | lock(Text)
+
+// What goes wrong at a change. After a `crash`, every call fails until `restart_program` or
+// `cut_power`. An `error` only fails that change, though a write still stores half of its bytes.
+pub type Fault = crash | error
+
+pub shared type SimulatedDisk {
+  sector_size: Size where it > 0,
+  files: Map<Int, File> = Map(),
+  names: Map<Name, Int> = Map(),
+  durable_names: Map<Name, Int> = Map(),
+  unflushed_names: List<NameChange> = [],
+  opened: Map<Handle, Opened> = Map(),
+  last_number: Int = 0,
+  planned_fault: (Fault, Size)? = none,
+  pub readonly has_crashed: Bool = false,
+  pub readonly change_count: Int = 0,
+  pub readonly flush_count: Int = 0,
+  pub readonly bytes_read: Int = 0,
+}
+
+pub fn SimulatedDisk.new(sector_size: Size = 512) -> SimulatedDisk {
+  require sector_size > 0
+
+  SimulatedDisk { sector_size }
+}
+
+// Lets `changes` more creations, writes, flushes, renames and removals succeed, and has the next
+// one meet the fault.
+pub fn SimulatedDisk.plan(edit self, fault: Fault, changes: Size) {
+  @planned_fault = (fault, changes)
+}
+
+// Ends the program but leaves the power on, so what wasn't flushed is neither lost nor durable.
+pub fn SimulatedDisk.restart_program(edit self) {
+  @opened.clear()
+  @planned_fault = none
+  @has_crashed = false
+}
+
+// Cuts the power and restores it. The seed decides which unflushed changes survive. With 0 none
+// does, and with 1 they all do.
+pub fn SimulatedDisk.cut_power(edit self, seed: Int) {
+  var rng = random.new(seed)
+  odds = if seed == 0 { 0.0 } else if seed == 1 { 1.0 } else { rng.float().sqrt() }
+  for change in @unflushed_names {
+    if rng.chance(odds) { apply(edit @durable_names, change) }
+  }
+
+  @unflushed_names.clear()
+  @names = @durable_names
+  for _, edit file in @files {
+    for write in file.unflushed {
+      var at = write.at
+      while at < write.at + write.bytes.size {
+        end = min((at + 1).round_up(@sector_size), write.at + write.bytes.size)
+        if rng.chance(odds) {
+          store(edit file.durable, at, write.bytes[at - write.at..end - write.at])
+        } else if seed != 0 and rng.chance(0.25) {
+          store(edit file.durable, at, rng.bytes(end - at))
+        }
+
+        at = end
+      }
+    }
+
+    file.unflushed.clear()
+    file.current = file.durable
+  }
+
+  @restart_program()
+  @free_unreachable_files()
+}
+
+// Returns what a read of the whole file would.
+pub fn SimulatedDisk.contents(self, name: Str, role: Role) -> List<u8>? {
+  @files[try @names.get((name, role))].current
+}
+
+// Returns what would be left of the file if everything unflushed were lost.
+pub fn SimulatedDisk.durable_contents(self, name: Str, role: Role) -> List<u8>? {
+  @files[try @durable_names.get((name, role))].durable
+}
+
+// Inverts a byte that's already durable, as a failing disk might.
+pub fn SimulatedDisk.damage(edit self, name: Str, role: Role, at: Size) {
+  edit file = @files[@names[(name, role)]]
+  file.current[at] = ~file.current[at]
+  file.durable[at] = ~file.durable[at]
+}
+
+pub SimulatedDisk is Storage {
+  fn lock(edit self, name: Str) -> Handle? fails DiskError {
+    @fail_if_crashed()
+    if @opened.any((_, opened) => opened == :lock(name)) { return none }
+    @new_handle(:lock(name))
+  }
+
+  fn open(edit self, name: Str, role: Role) -> Handle? fails DiskError {
+    @fail_if_crashed()
+    number = try @names.get((name, role))
+    @new_handle(:file(number))
+  }
+
+  fn create(edit self, name: Str, role: Role, size: Size) -> Handle fails DiskError {
+    @begin_change()
+    number = @new_number()
+    @files[number] = File { current: List.filled(size, u8(0)), durable: [] }
+    @change_name(:link((name, role), number))
+    @new_handle(:file(number))
+  }
+
+  fn close(edit self, file: Handle) { _ = @opened.swap_remove(file) }
+
+  fn size(edit self, file: Handle) -> Size fails DiskError { @files[@number_of(file)].current.size }
+
+  fn read(edit self, file: Handle, at: Size, edit into: [u8]) fails DiskError {
+    bytes = @files[@number_of(file)].current.slice(at, at + into.size)
+      else fail DiskError { reason: "the file is too short" }
+    into.copy_from(bytes)
+    @bytes_read += into.size
+  }
+
+  fn write(edit self, file: Handle, at: Size, bytes: [u8]) fails DiskError {
+    number = @number_of(file)
+    @begin_change() catch e {
+      @files[number].write(at, bytes[..bytes.size / 2])
+      fail e
+    }
+
+    @files[number].write(at, bytes)
+  }
+
+  fn flush(edit self, file: Handle) fails DiskError {
+    number = @number_of(file)
+    @begin_change() catch e {
+      if not @has_crashed { @files[number].unflushed.clear() }
+      fail e
+    }
+
+    @flush_count += 1
+    edit flushed = @files[number]
+    flushed.durable.grow_to(flushed.current.size, 0)
+    for write in flushed.unflushed { store(edit flushed.durable, write.at, write.bytes) }
+    flushed.unflushed.clear()
+  }
+
+  fn rename(edit self, name: Str, from: Role, to: Role) fails DiskError {
+    @begin_change()
+    number = @names.get((name, from)) else fail DiskError { reason: "there's no such file" }
+    @change_name(:rename((name, from), (name, to), number))
+  }
+
+  fn remove(edit self, name: Str, role: Role) fails DiskError {
+    @begin_change()
+    @change_name(:unlink((name, role)))
+  }
+
+  fn flush_names(edit self, _name: Str) fails DiskError {
+    @begin_change()
+    @flush_count += 1
+    @durable_names = @names
+    @unflushed_names.clear()
+    @free_unreachable_files()
+  }
+}
+
+fn SimulatedDisk.fail_if_crashed(self) {
+  if @has_crashed { fail DiskError { reason: "the machine has crashed" } }
+}
+
+// Counts a change, and fails if it's the one that a fault was planned for.
+fn SimulatedDisk.begin_change(edit self) fails DiskError {
+  @fail_if_crashed()
+  @change_count += 1
+  (fault, changes) = @planned_fault.take() else return
+  if changes > 0 {
+    @planned_fault = (fault, changes - 1)
+    return
+  }
+
+  @has_crashed = fault == :crash
+  @fail_if_crashed()
+  fail DiskError { reason: "input/output error" }
+}
+
+fn SimulatedDisk.number_of(self, handle: Handle) -> Int {
+  @fail_if_crashed()
+  some(:file(number)) = @opened.get(handle) else fail DiskError { reason: "the file isn't open" }
+  number
+}
+
+fn SimulatedDisk.new_number(edit self) -> Int {
+  @last_number += 1
+  @last_number
+}
+
+fn SimulatedDisk.new_handle(edit self, take opened: Opened) -> Handle {
+  handle = Handle { number: @new_number() }
+  @opened[handle] = opened
+  handle
+}
+
+fn SimulatedDisk.change_name(edit self, take change: NameChange) {
+  apply(edit @names, change)
+  @unflushed_names.push(change)
+}
+
+// No name may be unflushed, since a power cut could bring its file back.
+fn SimulatedDisk.free_unreachable_files(edit self) {
+  var reachable = Set.of(@names.values())
+  for _, opened in @opened {
+    if opened is :file(number) { reachable.add(number) }
+  }
+
+  @files.retain((number, _) => reachable.has(number))
+}
+
+fn File.write(edit self, at: Size, bytes: [u8]) {
+  store(edit @current, at, bytes)
+  @unflushed.push(Write { at, bytes: copy bytes })
+}
+
+fn store(edit contents: List<u8>, at: Size, bytes: [u8]) {
+  contents.grow_to(at + bytes.size, 0)
+  contents[at..at + bytes.size].copy_from(bytes)
+}
+
+fn apply(edit names: Map<Name, Int>, change: NameChange) {
+  match change {
+    :link(name, number) => names[name] = number
+    :rename(from, to, number) => {
+      if names.get(from) == number { _ = names.swap_remove(from) }
+      names[to] = number
+    }
+    :unlink(name) => _ = names.swap_remove(name)
+  }
+}

@@ -1,0 +1,60 @@
+with Storage = SimulatedDisk.new(sector_size: 2)
+
+fn durable_file(role: Role, contents: [u8]) -> Handle {
+  file = Storage.create("a", role, 0)
+  Storage.write(file, 0, contents)
+  Storage.flush(file)
+  Storage.flush_names("a")
+  file
+}
+
+fn text_of(role: Role) -> Text? { (try Storage.contents("a", role)).utf8_lossy() }
+
+test "a power cut keeps, loses or garbles each unflushed sector, and spares the rest" {
+  var outcomes = Set<Text>()
+  for seed in 0..200 {
+    Storage.write(durable_file(:staged, "aaaaaa"), 1, "bbb")
+    Storage.cut_power(seed)
+    left = Storage.contents("a", :staged) else panic("the file was durable")
+    expect left.starts_with("a") and left.ends_with("aa") and left.size == 6
+    outcomes.add(left.utf8_lossy())
+  }
+
+  expect ["aaaaaa", "abaaaa", "aabbaa", "abbbaa"].all(outcome => outcomes.has(outcome))
+  expect outcomes.size > 4
+}
+
+test "an unflushed rename happens entirely or not at all" {
+  _ = durable_file(:published, "old")
+  _ = durable_file(:staged, "new")
+  Storage.rename("a", :staged, :published)
+  seed = each(0, 1)
+  Storage.cut_power(seed)
+  expect text_of(:published) == if seed == 0 { "old" } else { "new" }
+  expect (text_of(:staged) is none) == (seed == 1)
+}
+
+test "what a failed flush forgot still reads back, until the power is cut" {
+  file = durable_file(:staged, "old")
+  Storage.write(file, 0, "new")
+  Storage.plan(:error, 0)
+  expect Storage.flush(file) fails DiskError { .. }
+  Storage.flush(file)
+  expect text_of(:staged) == "new"
+  Storage.cut_power(1)
+  expect text_of(:staged) == "old"
+}
+
+test "a crash fails every call, and a restart closes every handle" {
+  file = durable_file(:staged, "old")
+  expect Storage.lock("a") is not none and Storage.lock("a") is none
+  Storage.plan(:crash, 1)
+  Storage.write(file, 0, "new")
+  expect Storage.flush(file) fails DiskError { .. }
+  expect Storage.open("a", :staged) fails DiskError { .. }
+
+  Storage.restart_program()
+  expect Storage.size(file) fails DiskError { .. }
+  expect Storage.lock("a") is not none and text_of(:staged) == "new"
+  expect Storage.durable_contents("a", :staged) == copy "old".bytes
+}

@@ -1,0 +1,61 @@
+// The disk that downloads are written to, as a port that the program provides.
+
+pub module
+
+// A download keeps up to five files under its name.
+// - `published`: the complete file that readers get.
+// - `staged`: the next edition, which pieces are written into.
+// - `journal`: the record of what `staged` holds.
+// - `next_staged` and `next_journal`: replacements for those two, while they're being written.
+pub type Role = published | staged | journal | next_staged | next_journal
+
+// A provider's number for an open file or a lock.
+pub data Handle { number: Int }
+
+pub data DiskError { reason: Text }
+
+DiskError is Shown {
+  fn text(self) -> Text { "the disk failed: {@reason}" }
+}
+
+// What a provider has to guarantee:
+// - A file's writes are durable once `flush` has returned, and so are creations, renames and
+//   removals once `flush_names` has. Until then a power cut may keep any of them, in any order.
+// - A power cut may leave garbage where an unflushed write went, but nowhere else.
+// - A rename happens entirely or not at all.
+// - A handle stays with its file, even after another file has taken the name.
+pub port Storage {
+  // Returns none if the name is already locked. Closing the handle unlocks it.
+  lock(name: Str) keeps -> Handle? fails DiskError
+
+  // Returns none if there's no such file. Only `staged` is ever written through such a handle.
+  open(name: Str, role: Role) -> Handle? fails DiskError
+
+  // Creates a new file of `size` zeros, in place of any that has this name and role.
+  create(name: Str, role: Role, size: Size) keeps -> Handle fails DiskError
+
+  // Does nothing if the handle is already closed.
+  close(file: Handle)
+
+  size(file: Handle) -> Size fails DiskError
+
+  // Fills `into`, and fails if the file ends first.
+  read(file: Handle, at: Size, edit into: [u8]) fails DiskError
+
+  write(file: Handle, at: Size, bytes: [u8]) keeps fails DiskError
+
+  flush(file: Handle) keeps fails DiskError
+
+  // Replaces any file that has the role `to`.
+  rename(name: Str, from: Role, to: Role) keeps fails DiskError
+
+  // Succeeds if there's no such file.
+  remove(name: Str, role: Role) keeps fails DiskError
+
+  flush_names(name: Str) keeps fails DiskError
+}
+
+// An open file or a lock, which is closed when it's dropped.
+pub unique type Held { pub readonly handle: Handle } cleanup Storage.close(handle)
+
+pub fn Held.new(handle: Handle) -> Held { Held { handle } }
