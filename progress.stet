@@ -1,0 +1,59 @@
+// What a staged file holds. A download changes this only by applying the records that it journals,
+// so replaying the journal gives the same state.
+
+import ./edition { Edition }
+import ./range_set { Range, RangeSet }
+
+// - `changing`: these bytes are about to be written.
+// - `settled`: all that was changing has been written and flushed.
+// - `dropped`: these bytes turned out to be wrong, and are needed again.
+pub type Record = changing(Range) | settled | dropped(Range)
+
+// `received` has every byte that's been written and not dropped. A block is only completed once its
+// digest matches, but the bytes of an incomplete block can't be checked yet. `unsettled` is the
+// part of `received` that a power cut could lose.
+pub type Progress { pub readonly received: RangeSet, pub readonly unsettled: RangeSet }
+
+pub fn Progress.new() -> Progress {
+  Progress { received: RangeSet.new(), unsettled: RangeSet.new() }
+}
+
+pub fn Progress.apply(edit self, record: Record) {
+  match record {
+    :changing(range) => {
+      @received.add(range)
+      @unsettled.add(range)
+    }
+    :settled => @unsettled = RangeSet.new()
+    :dropped(range) => {
+      @received.remove(range)
+      @unsettled.remove(range)
+    }
+  }
+}
+
+// Returns a short list of records that lead to this state.
+pub fn Progress.summary(self) -> List<Record> {
+  var records = @settled_runs().map(run => Record.changing(run))
+  records.push(:settled)
+  for run in @unsettled.runs() { records.push(:changing(run)) }
+  records
+}
+
+// Returns the blocks that are complete and durable, with neighbors joined.
+pub fn Progress.present(self, edition: Edition) -> List<Range> {
+  @settled_runs().filter_map(run => edition.blocks_within(run))
+}
+
+// Returns whether the range lies in blocks that are complete and durable.
+pub fn Progress.is_present(self, edition: Edition, range: Range) -> Bool {
+  if range.end > edition.size { return false }
+  if range.is_empty() { return true }
+
+  blocks = edition.blocks_around(range)
+  @received.has_all(blocks) and not @unsettled.has_any(blocks)
+}
+
+fn Progress.settled_runs(self) -> List<Range> {
+  @received.runs().flat_map(run => @unsettled.gaps_in(run))
+}
