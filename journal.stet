@@ -1,0 +1,116 @@
+// The file that a download's records are saved in.
+//
+// It begins with `magic` and the edition's id. Each record then takes 24 bytes, in little-endian
+// order: a range's start and end (8 bytes each), a kind (4) and a CRC-32C (4). Each checksum
+// continues from the one before, so a record only counts if all that precedes it is intact.
+
+import crc
+import ./edition { Edition }
+import ./progress { Record }
+import ./range_set { Range }
+import ./storage { DiskError, Held, Storage }
+
+const magic = "resume/1"
+const record_size = 24
+const checked_size = 20
+
+// A journal that's open for adding records. After a failure, it mustn't be used again.
+pub unique type Journal { file: Held, size: Size, checksum: u32, pub readonly record_count: Size }
+
+// Atomically and durably replaces the journal with one that has these records.
+//
+// An earlier run's journal is always replaced and never continued. Its tail may be torn, and if its
+// last flush failed, it may read back with records that aren't on the disk.
+pub fn Journal.save(name: Str, edition: Edition, records: [Record]) -> Journal fails DiskError {
+  (bytes, checksum) = encode(edition, records)
+  file = Held(Storage.create(name, :next_journal, 0))
+  Storage.write(file.handle, 0, bytes)
+  Storage.flush(file.handle)
+  Storage.rename(name, :next_journal, :journal)
+  Storage.flush_names(name)
+  Journal { file, size: bytes.size, checksum, record_count: records.size }
+}
+
+// Writes a record, which isn't durable until the next `flush`.
+pub fn Journal.add(edit self, record: Record) fails DiskError {
+  bytes = encode_record(record, @checksum)
+  Storage.write(@file.handle, @size, bytes)
+  @size += record_size
+  @checksum = bytes.load_le32(checked_size)
+  @record_count += 1
+}
+
+pub fn Journal.flush(self) fails DiskError { Storage.flush(@file.handle) }
+
+// What an earlier run left. A journal is `foreign` if it doesn't begin as this edition's would.
+pub type Found = nothing | foreign | records(List<Record>)
+
+pub fn load(name: Str, edition: Edition) -> Found fails DiskError {
+  file = Held(Storage.open(name, :journal) else return :nothing)
+  var bytes = List.filled(Storage.size(file.handle), u8(0))
+  Storage.read(file.handle, 0, edit bytes)
+  :records(decode(edition, bytes) else return :foreign)
+}
+
+fn header(edition: Edition) -> List<u8> { concat([magic, edition.id.digest]) }
+
+// Returns a whole journal, and its last checksum.
+fn encode(edition: Edition, records: [Record]) -> (List<u8>, u32) {
+  var bytes = header(edition)
+  var checksum = crc.crc32c(0, bytes)
+  for record in records {
+    encoded = encode_record(record, checksum)
+    bytes.extend(encoded)
+    checksum = encoded.load_le32(checked_size)
+  }
+
+  (bytes, checksum)
+}
+
+// Returns the records before the first that's torn, or none if this isn't the edition's journal.
+fn decode(edition: Edition, bytes: [u8]) -> List<Record>? {
+  expected = header(edition)
+  body = try bytes.strip_prefix(expected)
+  var records = List<Record>(), checksum = crc.crc32c(0, expected)
+  for index in 0..body.size / record_size {
+    encoded = body[index * record_size..(index + 1) * record_size]
+    checksum = crc.crc32c(checksum, encoded[..checked_size])
+    if checksum != encoded.load_le32(checked_size) { break }
+    records.push(decode_record(encoded, edition.size) else break)
+  }
+
+  records
+}
+
+fn encode_record(record: Record, checksum_so_far: u32) -> [u8; record_size] {
+  no_range = Range { start: 0, end: 0 }
+  (kind, range) = match record {
+    :changing(changing) => (1, changing)
+    :settled => (2, no_range)
+    :dropped(dropped) => (3, dropped)
+  }
+
+  var bytes = [u8(0); record_size]
+  bytes.store_le64(0, u64(range.start))
+  bytes.store_le64(8, u64(range.end))
+  bytes.store_le32(16, u32(kind))
+  checksum = crc.crc32c(checksum_so_far, bytes[..checked_size])
+  bytes.store_le32(checked_size, checksum)
+  bytes
+}
+
+fn decode_record(bytes: [u8], file_size: Size) -> Record? {
+  require bytes.size == record_size
+
+  start = bytes.load_le64(0)
+  end = bytes.load_le64(8)
+  if not (start <= end <= u64(file_size)) { return none }
+
+  range = Range { start: Int(start), end: Int(end) }
+  match bytes.load_le32(16) {
+    1 => :changing(range)
+    2 => :settled
+    3 => :dropped(range)
+    else => none
+  }
+}

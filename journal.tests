@@ -1,0 +1,69 @@
+import codec
+import ./simulated_disk { SimulatedDisk }
+
+with Storage = SimulatedDisk.new(sector_size: 16)
+
+fn letters() -> Edition { Edition.of("abcdefghij", 4) }
+
+fn sample() -> List<Record> {
+  [
+    :changing(Range { start: 2, end: 10 }),
+    :settled,
+    :dropped(Range { start: 0, end: 4 }),
+    :changing(Range { start: 0, end: 1 }),
+  ]
+}
+
+test "records read back, whether they were saved together or added" {
+  records = sample()
+  split = each(0..=4)
+  var journal = Journal.save("a", letters(), records[..split])
+  for record in records[split..] { journal.add(record) }
+  expect load("a", letters()) == :records(records)
+  expect load("a", Edition.of("abcdefghiJ", 4)) == :foreign
+  expect load("b", letters()) == :nothing
+}
+
+// These bytes were worked out in Python, from the description in journal.stet.
+test "the format doesn't change" {
+  (bytes, _) = encode(letters(), sample())
+  expect codec.hex(bytes)
+    == [
+      "726573756d652f313515c128d1da65277732b205ae5f3cf9d2b2c7d263124f21c04ae947e188423c",
+      "02000000000000000a000000000000000100000096645156",
+      "000000000000000000000000000000000200000057ec5de1",
+      "0000000000000000040000000000000003000000dd4a9537",
+      "00000000000000000100000000000000010000001dd070e2",
+    ].join("")
+}
+
+test "a damaged byte ends the journal at its record" {
+  _ = Journal.save("a", letters(), sample())
+  at = each(0..40 + 4 * 24)
+  Storage.damage("a", :journal, at)
+  intact = if at < 40 { Found.foreign } else { :records(copy sample()[..(at - 40) / 24]) }
+  expect load("a", letters()) == intact
+}
+
+test "a record with a good checksum but a range outside the file ends the journal" {
+  _ = Journal.save("a", letters(), [:settled, :changing(Range { start: 0, end: 11 }), :settled])
+  expect load("a", letters()) == :records([:settled])
+}
+
+test "a power cut leaves the flushed records, and then some of the rest in order" (seed: u16) {
+  records = sample()
+  var journal = Journal.save("a", letters(), [])
+  journal.add(records[0])
+  journal.flush()
+  for record in records[1..] { journal.add(record) }
+  Storage.cut_power(seed)
+  expect load("a", letters()) is :records(left) and left.size >= 1 and left == records[..left.size]
+}
+
+test "a power cut during a save leaves the old journal or the new one" {
+  _ = Journal.save("a", letters(), [:settled])
+  Storage.plan(:crash, each(0..5))
+  expect Journal.save("a", letters(), sample()) fails DiskError { .. }
+  Storage.cut_power(each(0..20))
+  expect load("a", letters()) is :records(left) and (left == [:settled] or left == sample())
+}
