@@ -64,6 +64,14 @@ pub fn Edition.blocks_around(self, range: Range) -> Range {
   Range { start: @block_at(range.start).start, end: @block_at(range.end - 1).end }
 }
 
+// Returns each block that has any of the range's bytes.
+pub fn Edition.blocks_of(self, range: Range) -> List<Range> {
+  require range.start < range.end <= @size
+
+  first = range.start / @block_size
+  List.filled_by(range.end.ceil_div(@block_size) - first, i => @block_at((first + i) * @block_size))
+}
+
 // Returns the blocks that lie wholly inside the range, as one range, or none if there aren't any.
 pub fn Edition.blocks_within(self, range: Range) -> Range? {
   require range.end <= @size

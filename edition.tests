@@ -17,6 +17,7 @@ test "ranges are rounded to blocks, of which the last is short" {
   expect edition.block_at(3) == range(0, 4) and edition.block_at(8) == range(8, 10)
   expect edition.blocks_around(range(3, 5)) == range(0, 8)
   expect edition.blocks_around(range(4, 9)) == range(4, 10)
+  expect edition.blocks_of(range(7, 9)) == [range(4, 8), range(8, 10)]
   expect edition.blocks_within(range(1, 9)) == range(4, 8)
   expect edition.blocks_within(range(5, 10)) == range(8, 10)
   expect edition.blocks_within(range(1, 7)) is none

@@ -1,3 +1,120 @@
 // A durable progress record for a huge file that arrives in scattered pieces.
 
 pub module
+
+part receiving
+
+import ./edition as editions
+import ./journal { Journal }
+import ./progress { Progress }
+import ./range_set
+import ./storage { DiskError, Held, Storage }
+
+pub type Range = range_set.Range
+pub type Edition = editions.Edition
+pub type EditionId = editions.EditionId
+pub type Digest = editions.Digest
+pub type BlockSize = editions.BlockSize
+pub type WrongDigestCount = editions.WrongDigestCount
+
+// Another download of this name is open.
+pub data InUse {}
+
+InUse is Shown {
+  fn text(self) -> Text { "another download of this file is open" }
+}
+
+// Why a piece wasn't stored. The download carries on.
+// - `other_edition`: its source has another edition of the file.
+// - `outside_file`: it doesn't fit in the file.
+// - `wrong_block`: it has all of this block, and the digest doesn't match. Its source is at fault.
+// - `spoiled_block`: it would complete this block, and the digest doesn't match. The fault may be
+//   an earlier piece's, so all of the block is needed again.
+pub type Refusal = other_edition | outside_file | wrong_block(Range) | spoiled_block(Range)
+
+Refusal is Shown {
+  fn text(self) -> Text {
+    match self {
+      :other_edition => "the piece is from another edition"
+      :outside_file => "the piece doesn't fit in the file"
+      :wrong_block(block) => "the piece has the wrong bytes for {block}"
+      :spoiled_block(block) => "the pieces of {block} don't match its digest, and were dropped"
+    }
+  }
+}
+
+// One edition of one file, on its way to the disk. Dropping it doesn't flush.
+//
+// After a `DiskError` it stops and unlocks its name, since what's on the disk is then in doubt.
+// Open it again to carry on.
+pub unique type Download {
+  pub readonly name: Text,
+  pub readonly edition: Edition,
+  pub readonly refetch_limit: Size,
+  progress: Progress,
+  files: Files?,
+}
+
+unique type Files { lock: Held, staged: Held, journal: Journal }
+
+// Starts a download. `refetch_limit` is the most accepted bytes that a crash may cost. The disk is
+// flushed whenever more than that are at risk, so 0 flushes after every piece.
+pub fn Download.open(name: Str, take edition: Edition, refetch_limit: Size) -> Download
+    fails InUse | DiskError uses storage.Storage {
+  lock = Held(Storage.lock(name) else fail InUse {})
+  files = start_over(name, edition, lock)
+  Download { name, edition, refetch_limit, progress: Progress.new(), files }
+}
+
+// The new journal claims nothing, so it's true of whichever staged file a crash leaves.
+fn start_over(name: Str, edition: Edition, take lock: Held) -> Files fails DiskError {
+  journal = Journal.save(name, edition, [])
+  staged = Held(Storage.create(name, :staged, edition.size))
+  Storage.flush(staged.handle)
+  Storage.flush_names(name)
+  Files { lock, staged, journal }
+}
+
+// Stores the bytes that belong at offset `at`. `edition` is the one that their source says it has.
+// Pieces may have any size and order, and may overlap or repeat.
+pub fn Download.accept(edit self, edition: EditionId, at: Int, bytes: [u8])
+    fails Refusal | DiskError uses storage.Storage {
+  if edition != @edition.id { fail Refusal.other_edition }
+  if at < 0 or at > @edition.size - bytes.size { fail Refusal.outside_file }
+
+  var files = @take_files()
+  refusal = @receive(edit files, Piece { at, bytes })
+  if @bytes_at_risk() > @refetch_limit { @settle(edit files) }
+  @files = files
+  if refusal is some(reason) { fail reason }
+}
+
+// Makes all that's been accepted durable now, as before a planned stop.
+pub fn Download.flush(edit self) fails DiskError uses storage.Storage {
+  if @bytes_at_risk() == 0 { return }
+
+  var files = @take_files()
+  @settle(edit files)
+  @files = files
+}
+
+// Returns the ranges that are verified and durable. They're made of whole blocks.
+pub fn Download.present(self) -> List<Range> { @progress.present(@edition) }
+
+// Returns whether all of the range is in `present()`, without making that list.
+pub fn Download.is_present(self, range: Range) -> Bool { @progress.is_present(@edition, range) }
+
+// Returns the ranges that are still to be fetched, in order. A range that's been accepted isn't
+// needed, even while it isn't yet present.
+pub fn Download.needed(self) -> List<Range> { @progress.received.gaps_in(@edition.whole_file()) }
+
+pub fn Download.bytes_needed(self) -> Size { @edition.size - @progress.received.byte_count }
+
+// Returns how many accepted bytes a crash could lose now.
+pub fn Download.bytes_at_risk(self) -> Size { @progress.unsettled.byte_count }
+
+// A call takes the files while it works, and puts them back when it's done. So a disk error
+// anywhere in between closes them, and nothing more is written.
+fn Download.take_files(edit self) -> Files fails DiskError {
+  @files.take() else fail DiskError { reason: "an earlier call failed, so open the download again" }
+}

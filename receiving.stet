@@ -1,0 +1,83 @@
+// Checking pieces, writing them in place and making them durable.
+
+part of resumable
+
+type Piece { at: Size, bytes: [u8] }
+
+fn Piece.range(self) -> Range { Range { start: @at, end: @at + @bytes.size } }
+
+fn Piece.part(self, range: Range) -> [u8] { @bytes[range.start - @at..range.end - @at] }
+
+// Stores a piece's new bytes, or else none of them. Bytes that are already there are never written
+// again, so a torn write can't hurt them.
+fn Download.receive(edit self, edit files: Files, piece: Piece) -> Refusal? fails DiskError {
+  if piece.bytes.is_empty() { return none }
+  if @check(edit files, piece) is some(refusal) { return refusal }
+
+  for gap in @progress.received.gaps_in(piece.range()) {
+    // This record isn't flushed yet. If a power cut loses it, the gap is just fetched again.
+    files.journal.add(:changing(gap))
+    Storage.write(files.staged.handle, gap.start, piece.part(gap))
+    @progress.apply(:changing(gap))
+  }
+
+  none
+}
+
+// Checks each block that the piece would complete, and drops stored bytes that would spoil one.
+fn Download.check(edit self, edit files: Files, piece: Piece) -> Refusal? fails DiskError {
+  range = piece.range()
+  if @edition.blocks_within(range) is some(blocks)
+      and @edition.wrong_blocks(blocks.start, piece.part(blocks)).first() is some(wrong) {
+    return :wrong_block(wrong)
+  }
+
+  for block in @edition.blocks_of(range) {
+    if not @would_spoil(files, piece, block) { continue }
+    @drop(edit files, [block])
+
+    // If the piece has all of the block, it has just passed, and so it replaces what was dropped.
+    if range.overlap(block) != block { return :spoiled_block(block) }
+  }
+
+  none
+}
+
+// Returns whether the piece and some stored bytes make up the block, and it isn't the edition's.
+fn Download.would_spoil(self, files: Files, piece: Piece, block: Range) -> Bool fails DiskError {
+  if not @progress.received.has_any(block) or @progress.received.has_all(block) { return false }
+
+  range = piece.range()
+  before = Range { start: block.start, end: max(block.start, range.start) }
+  after = Range { start: min(range.end, block.end), end: block.end }
+  if not (@progress.received.has_all(before) and @progress.received.has_all(after)) { return false }
+
+  var bytes = read_range(files.staged, block)
+  for gap in @progress.received.gaps_in(block) {
+    bytes[gap.start - block.start..gap.end - block.start].copy_from(piece.part(gap))
+  }
+
+  not @edition.wrong_blocks(block.start, bytes).is_empty()
+}
+
+// The data has to be durable before the journal says so, and the journal before anyone is told.
+fn Download.settle(edit self, edit files: Files) fails DiskError {
+  Storage.flush(files.staged.handle)
+  files.journal.add(:settled)
+  files.journal.flush()
+  @progress.apply(:settled)
+}
+
+// These records are flushed at once, since the journal may call bytes settled that are now going to
+// be overwritten.
+fn Download.drop(edit self, edit files: Files, ranges: [Range]) fails DiskError {
+  for range in ranges { @progress.apply(:dropped(range)) }
+  for range in ranges { files.journal.add(:dropped(range)) }
+  files.journal.flush()
+}
+
+fn read_range(file: Held, range: Range) -> List<u8> fails DiskError {
+  var bytes = List.filled(range.size(), u8(0))
+  Storage.read(file.handle, range.start, edit bytes)
+  bytes
+}

@@ -1,0 +1,19 @@
+// Two editions of a small file, with blocks of four bytes.
+import resumable { Download, Edition, Range }
+
+pub const name = "linux.iso"
+pub const first = "abcdefghijklmnopqr"
+pub const second = "ABCDEFGHIJKLMNOPQR"
+
+pub fn edition_of(contents: Str) -> Edition { Edition.of(contents, 4) }
+
+pub fn range(start: Size, end: Size) -> Range { Range { start, end } }
+
+pub fn open(contents: Str, refetch_limit: Size) -> Download {
+  Download.open(name, edition_of(contents), refetch_limit)
+}
+
+// Sends a range of `contents`, as an honest source would.
+pub fn send(edit download: Download, contents: Str, start: Size, end: Size) {
+  download.accept(edition_of(contents).id, start, contents[start..end])
+}

@@ -1,0 +1,93 @@
+import resumable { InUse, Refusal }
+import ../simulated_disk { SimulatedDisk }
+import ../storage { DiskError, Storage }
+import ./helpers { edition_of, first, name, open, range, second, send }
+
+with Storage = SimulatedDisk.new()
+
+test "pieces may come in any order, overlap and repeat" {
+  var download = open(first, 100)
+  expect download.needed() == [range(0, 18)]
+  send(edit download, first, 15, 18)
+  send(edit download, first, 2, 9)
+  send(edit download, first, 2, 9)
+  send(edit download, first, 12, 12)
+  expect download.needed() == [range(0, 2), range(9, 15)] and download.bytes_needed() == 8
+  send(edit download, first, 0, 16)
+  expect download.needed() == [] and Storage.contents(name, :staged) == copy first.bytes
+}
+
+test "only whole blocks are present, and only once they're flushed" {
+  var download = open(first, 100)
+  send(edit download, first, 2, 13)
+  send(edit download, first, 16, 18)
+  expect download.present() == [] and not download.is_present(range(4, 8))
+  download.flush()
+  expect download.present() == [range(4, 12), range(16, 18)]
+  expect download.is_present(range(5, 11)) and not download.is_present(range(3, 5))
+}
+
+test "the disk is flushed when more than the limit is at risk, and no sooner" {
+  limit = each(0..=18)
+  var download = open(first, limit)
+  flushes_to_open = Storage.flush_count
+  for at in 0..18 {
+    send(edit download, first, at * 7 % 18, at * 7 % 18 + 1)
+    expect download.bytes_at_risk() == (at + 1) % (limit + 1)
+  }
+
+  expect Storage.flush_count - flushes_to_open == 2 * (18 / (limit + 1))
+}
+
+test "a piece from another edition, or outside the file, changes nothing" {
+  var download = open(first, 0)
+  id = download.edition.id
+  changes = Storage.change_count
+  expect send(edit download, second, 0, 2) fails Refusal.other_edition
+  expect download.accept(
+    id,
+    each(-1, 17, Int.max_value(), Int.min_value()),
+    "ab",
+  ) fails Refusal.outside_file
+  expect download.accept(id, 2, "cdefghIJKL") fails Refusal.wrong_block(range(8, 12))
+  expect Storage.change_count == changes and download.needed() == [range(0, 18)]
+}
+
+test "a block isn't completed from two editions, even if a source lies about its own" {
+  var download = open(first, 0)
+  id = edition_of(first).id
+  download.accept(id, 4, "EF")
+  expect send(edit download, first, 6, 12) fails Refusal.spoiled_block(range(4, 8))
+  expect download.needed() == [range(0, 18)]
+
+  send(edit download, first, 4, 6)
+  expect download.accept(id, 6, "GH") fails Refusal.spoiled_block(range(4, 8))
+  expect download.needed() == [range(0, 18)]
+}
+
+test "a whole block replaces wrong bytes that were stored in it" {
+  var download = open(first, 0)
+  download.accept(edition_of(first).id, 5, "FG")
+  send(edit download, first, 0, 18)
+  expect download.present() == [range(0, 18)]
+  expect Storage.durable_contents(name, :staged) == copy first.bytes
+}
+
+test "a name has one download at a time" {
+  download = open(first, 0)
+  expect open(second, 0) fails InUse {}
+  _ = take download
+  expect open(second, 0) succeeds
+}
+
+test "a disk error stops the download, and its piece isn't present" {
+  var download = open(first, 0)
+  send(edit download, first, 0, 4)
+  Storage.plan(:error, each(0..5))
+  expect send(edit download, first, 4, 8) fails DiskError { .. }
+
+  changes = Storage.change_count
+  expect send(edit download, first, 8, 12) fails DiskError { .. }
+  expect Storage.change_count == changes and download.present() == [range(0, 4)]
+  expect open(first, 0) succeeds
+}
