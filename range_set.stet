@@ -61,6 +61,17 @@ pub fn RangeSet.has_any(self, range: Range) -> Bool {
   @first_run_past(range.start) is some(run) and run.overlap(range) is not none
 }
 
+// Returns the parts of `range` that are in the set, in order.
+pub fn RangeSet.parts_in(self, range: Range) -> List<Range> {
+  var parts = List<Range>(), at = range.start
+  while at < range.end and @first_run_past(at) is some(run) and run.overlap(range) is some(part) {
+    parts.push(part)
+    at = run.end
+  }
+
+  parts
+}
+
 // Returns the parts of `range` that aren't in the set, in order.
 pub fn RangeSet.gaps_in(self, range: Range) -> List<Range> {
   var gaps = List<Range>(), at = range.start

@@ -35,6 +35,7 @@ test "it agrees with a flag for each byte" (steps: List<Step>, from: Offset, to:
     expect set.runs() == stretches(flags, true, between(0, span))
     expect set.run_count() == set.runs().size
     expect set.byte_count == flags.count(flag => flag)
+    expect set.parts_in(probe) == stretches(flags, true, probe)
     expect set.gaps_in(probe) == stretches(flags, false, probe)
     expect set.has_all(probe) == flags[probe.start..probe.end].all(flag => flag)
     expect set.has_any(probe) == flags[probe.start..probe.end].any(flag => flag)

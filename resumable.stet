@@ -2,13 +2,13 @@
 
 pub module
 
-part receiving
+part opening, receiving
 
 import ./edition as editions
-import ./journal { Journal }
+import ./journal as journals { Journal }
 import ./progress { Progress }
 import ./range_set
-import ./storage { DiskError, Held, Storage }
+import ./storage { DiskError, Held, Role, Storage }
 
 pub type Range = range_set.Range
 pub type Edition = editions.Edition
@@ -43,6 +43,15 @@ Refusal is Shown {
   }
 }
 
+// What `Download.open` found.
+// - `fresh`: nothing had been received.
+// - `resumed`: it checksummed `checked` unsettled blocks, and `kept` of them had survived.
+// - `other_edition`: the journal was another edition's, or its start was damaged.
+// - `file_lost`: the staged file was missing or had the wrong size.
+//
+// In the last two cases it starts again from nothing.
+pub type Recovery = fresh | resumed(checked: Size, kept: Size) | other_edition | file_lost
+
 // One edition of one file, on its way to the disk. Dropping it doesn't flush.
 //
 // After a `DiskError` it stops and unlocks its name, since what's on the disk is then in doubt.
@@ -51,28 +60,24 @@ pub unique type Download {
   pub readonly name: Text,
   pub readonly edition: Edition,
   pub readonly refetch_limit: Size,
+  pub readonly recovery: Recovery = :fresh,
   progress: Progress,
-  files: Files?,
+  files: Files? = none,
 }
 
 unique type Files { lock: Held, staged: Held, journal: Journal }
 
-// Starts a download. `refetch_limit` is the most accepted bytes that a crash may cost. The disk is
-// flushed whenever more than that are at risk, so 0 flushes after every piece.
+// Starts a download, or resumes it from whatever an earlier run left. Progress on another edition
+// is thrown away, and `recovery` says so.
+//
+// `refetch_limit` is the most accepted bytes that a crash may cost. The disk is flushed whenever
+// more than that are at risk, so 0 flushes after every piece.
 pub fn Download.open(name: Str, take edition: Edition, refetch_limit: Size) -> Download
     fails InUse | DiskError uses storage.Storage {
   lock = Held(Storage.lock(name) else fail InUse {})
-  files = start_over(name, edition, lock)
-  Download { name, edition, refetch_limit, progress: Progress.new(), files }
-}
-
-// The new journal claims nothing, so it's true of whichever staged file a crash leaves.
-fn start_over(name: Str, edition: Edition, take lock: Held) -> Files fails DiskError {
-  journal = Journal.save(name, edition, [])
-  staged = Held(Storage.create(name, :staged, edition.size))
-  Storage.flush(staged.handle)
-  Storage.flush_names(name)
-  Files { lock, staged, journal }
+  var download = Download { name, edition, refetch_limit, progress: Progress.new() }
+  download.recover(lock)
+  download
 }
 
 // Stores the bytes that belong at offset `at`. `edition` is the one that their source says it has.

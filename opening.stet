@@ -1,0 +1,73 @@
+// Picking up from whatever an earlier run left on the disk.
+
+part of resumable
+
+fn Download.recover(edit self, take lock: Held) fails DiskError {
+  records = match journals.load(@name, @edition) {
+    :nothing => return @start_over(lock, :fresh)
+    :foreign => return @start_over(lock, :other_edition)
+    :records(found) => found
+  }
+
+  for record in records { @progress.apply(record) }
+  if @progress.received.byte_count == 0 { return @start_over(lock, :fresh) }
+  staged = @open_whole(:staged) else return @start_over(lock, :file_lost)
+
+  var files = Files { lock, staged, journal: Journal.save(@name, @edition, @progress.summary()) }
+  @recovery = @recheck(edit files)
+  @files = files
+}
+
+// The new journal claims nothing, so it's true of whichever staged file a crash leaves.
+fn Download.start_over(edit self, take lock: Held, why: Recovery) fails DiskError {
+  journal = Journal.save(@name, @edition, [])
+  staged = Held(Storage.create(@name, :staged, @edition.size))
+  Storage.flush(staged.handle)
+  Storage.flush_names(@name)
+  @progress = Progress.new()
+  @recovery = why
+  @files = Files { lock, staged, journal }
+}
+
+// Opens a file, unless it's missing or doesn't have the edition's size.
+fn Download.open_whole(self, role: Role) -> Held? fails DiskError {
+  file = Held(try Storage.open(@name, role))
+  if Storage.size(file.handle) == @edition.size { file } else { none }
+}
+
+// Settles the unsettled bytes that a digest vouches for, and drops the rest.
+fn Download.recheck(edit self, edit files: Files) -> Recovery fails DiskError {
+  var doubtful = @progress.unsettled.runs().flat_map(run => @edition.blocks_of(run))
+  doubtful.dedup()
+
+  var lost = List<Range>(), checked = 0, kept = 0
+  for block in doubtful {
+    // A block that was never complete can't match its digest, so it isn't read.
+    is_complete = @progress.received.has_all(block)
+    if is_complete { checked += 1 }
+    if is_complete and @salvage(files, block) {
+      kept += 1
+    } else {
+      lost.append(@progress.unsettled.parts_in(block))
+    }
+  }
+
+  if not lost.is_empty() { @drop(edit files, lost) }
+  if kept > 0 { @settle(edit files) }
+  :resumed(checked, kept)
+}
+
+// Returns whether a block matches its digest, and if so writes its unsettled bytes again. Reading
+// them doesn't show that they're on the disk, and if an earlier flush failed, another one would
+// skip them.
+fn Download.salvage(self, files: Files, block: Range) -> Bool fails DiskError {
+  bytes = read_range(files.staged, block)
+  if not @edition.wrong_blocks(block.start, bytes).is_empty() { return false }
+
+  piece = Piece { at: block.start, bytes }
+  for part in @progress.unsettled.parts_in(block) {
+    Storage.write(files.staged.handle, part.start, piece.part(part))
+  }
+
+  true
+}

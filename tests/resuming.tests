@@ -1,0 +1,84 @@
+import ../simulated_disk { SimulatedDisk }
+import ../storage { DiskError, Storage }
+import ./helpers { first, name, open, range, second, send }
+
+with Storage = SimulatedDisk.new(sector_size: 2)
+
+// Settles 0..6, and leaves 6..14 and 16..18 unsettled.
+fn interrupted_download() {
+  var download = open(first, 100)
+  expect download.recovery == :fresh
+  send(edit download, first, 0, 6)
+  download.flush()
+  send(edit download, first, 6, 14)
+  send(edit download, first, 16, 18)
+}
+
+test "what was flushed is kept, even part of a block" {
+  interrupted_download()
+  Storage.cut_power(0)
+  download = open(first, 100)
+  expect download.recovery == :resumed(0, 0)
+  expect download.present() == [range(0, 4)] and download.needed() == [range(6, 18)]
+}
+
+test "only the unsettled blocks that were complete are read" {
+  interrupted_download()
+  Storage.cut_power(1)
+  Storage.damage(name, :staged, 9)
+  journal = Storage.contents(name, :journal) else panic("it was saved")
+  read_before = Storage.bytes_read
+
+  download = open(first, 100)
+  expect download.recovery == :resumed(3, 2)
+  expect Storage.bytes_read - read_before == journal.size + 4 + 4 + 2
+  expect download.present() == [range(0, 8), range(16, 18)]
+  expect download.needed() == [range(8, 16)] and download.bytes_at_risk() == 0
+}
+
+test "a block that only reads back from the cache is made durable before it's present" {
+  var download = open(first, 100)
+  send(edit download, first, 0, 8)
+  Storage.plan(each(:crash, :error), 0)
+  expect download.flush() fails DiskError { .. }
+  Storage.restart_program()
+
+  expect open(first, 100).present() == [range(0, 8)]
+  Storage.cut_power(0)
+  expect open(first, 100).present() == [range(0, 8)]
+  expect Storage.contents(name, :staged) is some(staged) and staged.starts_with("abcdefgh")
+}
+
+test "a power cut during recovery loses nothing that was settled" {
+  interrupted_download()
+  Storage.restart_program()
+  Storage.plan(:crash, each(0..13))
+  expect open(first, 100) fails DiskError { .. }
+  Storage.cut_power(each(0..12))
+
+  var download = open(first, 100)
+  expect download.needed().all(gap => gap.start >= 6)
+  for gap in download.needed() { send(edit download, first, gap.start, gap.end) }
+  download.flush()
+  expect Storage.durable_contents(name, :staged) == copy first.bytes
+}
+
+test "another edition starts from nothing" {
+  interrupted_download()
+  download = open(second, 100)
+  expect download.recovery == :other_edition and download.needed() == [range(0, 18)]
+  _ = take download
+  expect open(first, 100).needed() == [range(0, 18)]
+}
+
+test "a staged file that's gone, or cut short, isn't believed" {
+  interrupted_download()
+  if each(true, false) {
+    Storage.remove(name, :staged)
+  } else {
+    _ = Storage.create(name, :staged, 9)
+  }
+
+  download = open(first, 100)
+  expect download.recovery == :file_lost and download.needed() == [range(0, 18)]
+}
