@@ -88,6 +88,7 @@ fn encode_record(record: Record, checksum_so_far: u32) -> [u8; record_size] {
     :changing(changing) => (1, changing)
     :settled => (2, no_range)
     :dropped(dropped) => (3, dropped)
+    :published => (4, no_range)
   }
 
   var bytes = [u8(0); record_size]
@@ -111,6 +112,7 @@ fn decode_record(bytes: [u8], file_size: Size) -> Record? {
     1 => :changing(range)
     2 => :settled
     3 => :dropped(range)
+    4 => :published
     else => none
   }
 }

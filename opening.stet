@@ -10,6 +10,19 @@ fn Download.recover(edit self, take lock: Held) fails DiskError {
   }
 
   for record in records { @progress.apply(record) }
+  if records.has(:published) {
+    if @open_whole(:published) is none { return @start_over(lock, :file_lost) }
+    @is_published = true
+    @recovery = :published
+    return
+  }
+
+  if @was_switch_interrupted() {
+    @finish_switch()
+    @recovery = :published
+    return
+  }
+
   if @progress.received.byte_count == 0 { return @start_over(lock, :fresh) }
   staged = @open_whole(:staged) else return @start_over(lock, :file_lost)
 

@@ -2,7 +2,7 @@
 
 pub module
 
-part opening, receiving
+part opening, receiving, publishing
 
 import ./edition as editions
 import ./journal as journals { Journal }
@@ -43,14 +43,34 @@ Refusal is Shown {
   }
 }
 
+// Why readers still get the previous file. Fetch what's needed, and publish again.
+// - `incomplete`: some bytes haven't been received.
+// - `damaged`: this many blocks have changed on the disk since they were stored, and were dropped.
+pub type NotReady = incomplete | damaged(Size)
+
+NotReady is Shown {
+  fn text(self) -> Text {
+    match self {
+      :incomplete => "the file isn't complete"
+      :damaged(count) => "the disk has damaged {count.with_noun("block", "blocks")}"
+    }
+  }
+}
+
 // What `Download.open` found.
 // - `fresh`: nothing had been received.
 // - `resumed`: it checksummed `checked` unsettled blocks, and `kept` of them had survived.
+// - `published`: this edition had already been switched in, so there's nothing to do.
 // - `other_edition`: the journal was another edition's, or its start was damaged.
-// - `file_lost`: the staged file was missing or had the wrong size.
+// - `file_lost`: the file that the journal describes was missing or had the wrong size.
 //
 // In the last two cases it starts again from nothing.
-pub type Recovery = fresh | resumed(checked: Size, kept: Size) | other_edition | file_lost
+pub type Recovery =
+  | fresh
+  | resumed(checked: Size, kept: Size)
+  | published
+  | other_edition
+  | file_lost
 
 // One edition of one file, on its way to the disk. Dropping it doesn't flush.
 //
@@ -61,6 +81,7 @@ pub unique type Download {
   pub readonly edition: Edition,
   pub readonly refetch_limit: Size,
   pub readonly recovery: Recovery = :fresh,
+  pub readonly is_published: Bool = false,
   progress: Progress,
   files: Files? = none,
 }
@@ -86,6 +107,7 @@ pub fn Download.accept(edit self, edition: EditionId, at: Int, bytes: [u8])
     fails Refusal | DiskError uses storage.Storage {
   if edition != @edition.id { fail Refusal.other_edition }
   if at < 0 or at > @edition.size - bytes.size { fail Refusal.outside_file }
+  if @is_published { return }
 
   var files = @take_files()
   refusal = @receive(edit files, Piece { at, bytes })
@@ -101,6 +123,25 @@ pub fn Download.flush(edit self) fails DiskError uses storage.Storage {
   var files = @take_files()
   @settle(edit files)
   @files = files
+}
+
+// Reads the whole file back, checks every block, and then durably switches it in for new readers
+// and unlocks the name. It does nothing if that's been done.
+pub fn Download.publish(edit self) fails NotReady | DiskError uses storage.Storage {
+  if @is_published { return }
+  if @bytes_needed() > 0 { fail NotReady.incomplete }
+
+  @flush()
+  var files = @take_files()
+  damaged = damaged_blocks(files.staged, @edition)
+  if not damaged.is_empty() {
+    @drop(edit files, damaged)
+    @files = files
+    fail NotReady.damaged(damaged.size)
+  }
+
+  Storage.rename(@name, :staged, :published)
+  @finish_switch()
 }
 
 // Returns the ranges that are verified and durable. They're made of whole blocks.

@@ -1,5 +1,5 @@
 // Two editions of a small file, with blocks of four bytes.
-import resumable { Download, Edition, Range }
+import resumable { Download, Edition, Range, Reader }
 
 pub const name = "linux.iso"
 pub const first = "abcdefghijklmnopqr"
@@ -16,4 +16,21 @@ pub fn open(contents: Str, refetch_limit: Size) -> Download {
 // Sends a range of `contents`, as an honest source would.
 pub fn send(edit download: Download, contents: Str, start: Size, end: Size) {
   download.accept(edition_of(contents).id, start, contents[start..end])
+}
+
+// Sends what's needed, and publishes it.
+pub fn finish(edit download: Download, contents: Str) {
+  for gap in download.needed() { send(edit download, contents, gap.start, gap.end) }
+  download.publish()
+}
+
+pub fn publish(contents: Str) {
+  var download = open(contents, 100)
+  finish(edit download, contents)
+}
+
+// Returns what a new reader gets.
+pub fn published_text() -> Text? {
+  reader = try Reader.open(name)
+  reader.read(0, reader.size).utf8_lossy()
 }

@@ -1,0 +1,55 @@
+// Verifying a complete file, switching it in and reading it.
+
+part of resumable
+
+// About how much is read at a time to verify a file. It's enough to keep several cores hashing.
+const verify_bytes = 16 << 20
+
+// The complete file that was published when this was opened. It keeps reading that edition, even
+// after another has been switched in.
+pub unique type Reader { file: Held, pub readonly size: Size }
+
+// Returns none if nothing has been published under this name.
+pub fn Reader.open(name: Str) -> Reader? fails DiskError uses storage.Storage {
+  file = Held(try Storage.open(name, :published))
+  size = Storage.size(file.handle)
+  Reader { file, size }
+}
+
+// Returns `count` bytes from offset `at`, or fewer if the file ends first.
+pub fn Reader.read(self, at: Size, count: Size) -> List<u8> fails DiskError uses storage.Storage {
+  if at >= @size { return [] }
+  read_range(@file, Range { start: at, end: min(at + count, @size) })
+}
+
+// Reads the whole file, and returns the blocks that don't match their digests.
+fn damaged_blocks(file: Held, edition: Edition) -> List<Range> fails DiskError {
+  step = verify_bytes.round_up(edition.block_size)
+  var damaged = List<Range>(), buffer = List.filled(min(step, edition.size), u8(0)), at = 0
+  while at < edition.size {
+    size = min(step, edition.size - at)
+    Storage.read(file.handle, at, edit buffer[..size])
+    damaged.append(edition.wrong_blocks(at, buffer[..size]))
+    at += size
+  }
+
+  damaged
+}
+
+// The rename has to be durable before the journal says that it happened.
+fn Download.finish_switch(edit self) fails DiskError {
+  Storage.flush_names(@name)
+  _ = Journal.save(@name, @edition, [:changing(@edition.whole_file()), :settled, :published])
+  @is_published = true
+}
+
+// Returns whether an earlier run stopped between the rename and its record. Someone could also have
+// deleted the staged file, so only the published file's contents can tell.
+fn Download.was_switch_interrupted(self) -> Bool fails DiskError {
+  if @bytes_needed() > 0 or @bytes_at_risk() > 0 or @open_whole(:staged) is not none {
+    return false
+  }
+
+  published = @open_whole(:published) else return false
+  damaged_blocks(published, @edition).is_empty()
+}

@@ -1,0 +1,92 @@
+import random
+import resumable { Download, Edition, NotReady, Reader }
+import ../simulated_disk { SimulatedDisk }
+import ../storage { DiskError, Storage }
+import ./helpers { finish, first, name, open, publish, published_text, range, second, send }
+
+with Storage = SimulatedDisk.new(sector_size: 2)
+
+test "readers get the previous file until the switch, and keep the one that they opened" {
+  expect published_text() is none
+  publish(first)
+  var download = open(second, 0)
+  send(edit download, second, 0, 17)
+  expect download.publish() fails NotReady.incomplete
+  send(edit download, second, 17, 18)
+  expect published_text() == first
+
+  early = Reader.open(name) else panic("it was published")
+  download.publish()
+  expect published_text() == second
+  expect early.read(15, 100) == copy "pqr".bytes and early.read(19, 1) == []
+}
+
+test "a settled block that the disk has damaged is fetched again, and not published" {
+  publish(first)
+  var download = open(second, 0)
+  send(edit download, second, 0, 18)
+  Storage.damage(name, :staged, 5)
+  Storage.damage(name, :staged, 17)
+  expect download.publish() fails NotReady.damaged(2)
+  expect download.present() == [range(0, 4), range(8, 16)] and published_text() == first
+
+  Storage.cut_power(0)
+  var reopened = open(second, 0)
+  expect reopened.needed() == [range(4, 8), range(16, 18)]
+  finish(edit reopened, second)
+  expect published_text() == second
+}
+
+test "a published edition isn't fetched, read or written again" {
+  contents = each(first, "")
+  publish(contents)
+  Storage.cut_power(0)
+  journal = Storage.contents(name, :journal) else panic("it was saved")
+  (changes, bytes_read) = (Storage.change_count, Storage.bytes_read)
+
+  var download = open(contents, 0)
+  expect download.recovery == :published and download.needed() == []
+  send(edit download, contents, 0, contents.size)
+  download.publish()
+  expect Storage.change_count == changes and Storage.bytes_read == bytes_read + journal.size
+  expect published_text() == contents
+}
+
+test "a crash during the switch leaves one whole edition, and costs no refetching" {
+  publish(first)
+  var download = open(second, 0)
+  send(edit download, second, 0, 18)
+  Storage.plan(:crash, each(0..7))
+  expect download.publish() fails DiskError { .. }
+  if each(true, false) { Storage.cut_power(each(0..8)) } else { Storage.restart_program() }
+  expect published_text() == first or published_text() == second
+
+  var reopened = open(second, 0)
+  expect reopened.needed() == []
+  reopened.publish()
+  Storage.cut_power(0)
+  expect published_text() == second
+}
+
+test "a deleted file isn't mistaken for a finished switch" {
+  publish(first)
+  var download = open(second, 0)
+  send(edit download, second, 0, 18)
+  _ = take download
+  Storage.remove(name, :staged)
+  expect open(second, 0).recovery == :file_lost
+
+  publish(second)
+  Storage.remove(name, :published)
+  expect open(second, 0).recovery == :file_lost
+}
+
+test "a file that takes several reads to verify is checked to its end" {
+  var rng = random.new(1)
+  contents = rng.bytes(17_000_003)
+  var download = Download.open(name, Edition.of(contents, 1_000_000), 0)
+  download.accept(download.edition.id, 0, contents)
+  Storage.damage(name, :staged, contents.size - 1)
+  expect download.publish() fails NotReady.damaged(1)
+  expect download.needed() == [range(17_000_000, contents.size)]
+}
