@@ -103,6 +103,9 @@ pub fn SimulatedDisk.durable_contents(self, name: Str, role: Role) -> List<u8>? 
 
 // Inverts a byte that's already durable, as a failing disk might.
 pub fn SimulatedDisk.damage(edit self, name: Str, role: Role, at: Size) {
+  require @durable_contents(name, role) is some(durable) and at < durable.size
+  require @contents(name, role) is some(current) and at < current.size
+
   edit file = @files[@names[(name, role)]]
   file.current[at] = ~file.current[at]
   file.durable[at] = ~file.durable[at]

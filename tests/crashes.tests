@@ -1,0 +1,139 @@
+// Checks the rules in NOTES.md over random histories of pieces, lies, faults and new editions. What
+// the download says is compared with the disk itself, and with what its sources were told.
+import random
+import resumable { Download, Range, Refusal }
+import ../simulated_disk { Fault, SimulatedDisk }
+import ../storage { DiskError, Storage }
+import ./helpers { edition_of, finish, first, name, open, published_text, second }
+
+with Storage = SimulatedDisk.new(sector_size: 3)
+
+// What the operator has seen of one edition's download.
+type History {
+  contents: Text,
+  limit: Size,
+  accepted: Set<Int> = Set(),
+  reported_present: Set<Int> = Set(),
+  // A lie may cost all of its block, whatever the limit is.
+  blocks_with_lies: Set<Int> = Set(),
+  // Bytes that were accepted or offered since nothing was at risk.
+  unsettled: Set<Int> = Set(),
+  is_complete: Bool = false,
+  is_published: Bool = false,
+}
+
+fn offsets(ranges: [Range]) -> List<Int> {
+  ranges.flat_map(range => List.filled_by(range.size(), i => range.start + i))
+}
+
+fn other_than(contents: Str) -> Text {
+  if contents == first { second } else { first }
+}
+
+fn History.check_present(edit self, download: Download) {
+  present = offsets(download.present())
+  expect @reported_present.all(at => present.has(at))
+  @reported_present.extend(present)
+
+  durable = Storage.durable_contents(name, :staged) else Storage.durable_contents(name, :published)
+  expect present.all(at => durable is some(bytes) and bytes.get(at) == @contents[at])
+}
+
+fn History.check_recovery(edit self, download: Download) {
+  needed = offsets(download.needed())
+  lost = needed.count(at => @accepted.has(at) and not @blocks_with_lies.has(at / 4))
+  expect lost <= @limit
+  if download.recovery is :resumed(checked, _) {
+    expect checked <= Set.of(@unsettled.map(at => at / 4)).size
+  }
+
+  @accepted = Set.of(List.filled_by(18, at => at).filter(at => not needed.has(at)))
+  @unsettled.clear()
+}
+
+fn History.send_piece(edit self, edit download: Download, edit rng: random.Rng) {
+  start = rng.below(18)
+  end = min(start + 1 + rng.below(7), 18)
+  piece = offsets([Range { start, end }])
+  is_lie = rng.chance(0.1)
+  if is_lie { @blocks_with_lies.extend(piece.map(at => at / 4)) }
+  source = if is_lie { other_than(@contents) } else { copy @contents }
+  @unsettled.extend(piece)
+
+  download.accept(edition_of(@contents).id, start, source[start..end]) catch Refusal(refusal) {
+    if refusal is :spoiled_block(block) {
+      expect @blocks_with_lies.has(block.start / 4)
+      @accepted.retain(at => at / 4 != block.start / 4)
+    } else {
+      expect is_lie
+    }
+
+    return
+  }
+
+  @accepted.extend(piece)
+}
+
+// Takes one step, and returns false if the disk failed.
+fn History.step(edit self, edit download: Download, edit rng: random.Rng) -> Bool {
+  {
+    if download.bytes_needed() == 0 {
+      @is_complete = true
+      download.publish()
+      @is_published = true
+    } else {
+      @send_piece(edit download, edit rng)
+    }
+  } catch DiskError(_) {
+    return false
+  }
+
+  expect offsets(download.needed()).all(at => not @accepted.has(at))
+  expect download.bytes_needed() == 18 - @accepted.size
+  if download.bytes_at_risk() == 0 { @unsettled.clear() }
+  true
+}
+
+// Runs the program once, until the disk fails or it has taken a few steps.
+fn History.run(edit self, edit rng: random.Rng) {
+  var download = open(@contents, @limit) catch DiskError(_) { return }
+  @check_recovery(download)
+  @check_present(download)
+  for _ in 0..rng.below(12) {
+    is_running = @step(edit download, edit rng)
+    @check_present(download)
+    if not is_running { return }
+  }
+}
+
+test "the rules hold through crashes, errors, lies and new editions" (seed: u32) {
+  set_time_limit(120s)
+  var rng = random.new(seed), history = History { contents: first, limit: rng.below(12) }
+  var previous: Text? = none
+  for _ in 0..40 {
+    Storage.plan(if rng.chance(0.5) { Fault.crash } else { :error }, rng.below(40))
+    history.run(edit rng)
+    if rng.chance(0.6) { Storage.cut_power(rng.below(20)) } else { Storage.restart_program() }
+
+    readers_get = published_text()
+    expect readers_get == previous or (history.is_complete and readers_get == history.contents)
+    expect not history.is_published or readers_get == history.contents
+
+    if rng.chance(0.15) {
+      // Whatever readers get now is what they keep until the next edition is complete.
+      Storage.flush_names(name)
+      previous = readers_get
+      history = History { contents: other_than(history.contents), limit: rng.below(12) }
+      _ = open(history.contents, history.limit)
+    }
+  }
+
+  // Each refusal drops a block with a lie in it, so honest sources need only a few rounds.
+  var download = open(history.contents, history.limit)
+  for _ in 0..=history.blocks_with_lies.size {
+    finish(edit download, history.contents) catch Refusal(_) { continue }
+  }
+
+  Storage.cut_power(0)
+  expect published_text() == history.contents
+}
