@@ -65,7 +65,7 @@ fn Download.recheck(edit self, edit files: Files) -> Recovery fails DiskError {
     }
   }
 
-  if not lost.is_empty() { @drop(edit files, lost) }
+  @drop(edit files, lost)
   if kept > 0 { @settle(edit files) }
   :resumed(checked, kept)
 }

@@ -32,14 +32,19 @@ fn Download.check(edit self, edit files: Files, piece: Piece) -> Refusal? fails 
     return :wrong_block(wrong)
   }
 
+  var replaced = List<Range>()
   for block in @edition.blocks_of(range) {
     if not @would_spoil(files, piece, block) { continue }
-    @drop(edit files, [block])
+    if range.overlap(block) != block {
+      @drop(edit files, [block])
+      return :spoiled_block(block)
+    }
 
-    // If the piece has all of the block, it has just passed, and so it replaces what was dropped.
-    if range.overlap(block) != block { return :spoiled_block(block) }
+    // The piece has all of this block, and has just passed, so the stored bytes are the wrong ones.
+    replaced.push(block)
   }
 
+  @drop(edit files, replaced)
   none
 }
 
@@ -71,6 +76,8 @@ fn Download.settle(edit self, edit files: Files) fails DiskError {
 // These records are flushed at once, since the journal may call bytes settled that are now going to
 // be overwritten.
 fn Download.drop(edit self, edit files: Files, ranges: [Range]) fails DiskError {
+  if ranges.is_empty() { return }
+
   for range in ranges { @progress.apply(:dropped(range)) }
   for range in ranges { files.journal.add(:dropped(range)) }
   files.journal.flush()

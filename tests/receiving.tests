@@ -73,6 +73,14 @@ test "a whole block replaces wrong bytes that were stored in it" {
   expect Storage.durable_contents(name, :staged) == copy first.bytes
 }
 
+test "a refused piece drops only the block that its refusal names" {
+  var download = open(first, 0)
+  download.accept(edition_of(first).id, 5, "FG")
+  download.accept(edition_of(first).id, 10, "KL")
+  expect send(edit download, first, 4, 10) fails Refusal.spoiled_block(range(8, 12))
+  expect download.needed() == [range(0, 5), range(7, 18)]
+}
+
 test "a name has one download at a time" {
   download = open(first, 0)
   expect open(second, 0) fails InUse {}
