@@ -89,6 +89,7 @@ fn encode_record(record: Record, checksum_so_far: u32) -> [u8; record_size] {
     :settled => (2, no_range)
     :dropped(dropped) => (3, dropped)
     :published => (4, no_range)
+    :flush_failed => (5, no_range)
   }
 
   var bytes = [u8(0); record_size]
@@ -113,6 +114,7 @@ fn decode_record(bytes: [u8], file_size: Size) -> Record? {
     2 => :settled
     3 => :dropped(range)
     4 => :published
+    5 => :flush_failed
     else => none
   }
 }

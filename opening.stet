@@ -24,7 +24,8 @@ fn Download.recover(edit self, take lock: Held) fails DiskError {
   }
 
   if @progress.received.byte_count == 0 { return @start_over(lock, :fresh) }
-  staged = @open_whole(:staged) else return @start_over(lock, :file_lost)
+  var staged = @open_whole(:staged) else return @start_over(lock, :file_lost)
+  if records.has(:flush_failed) { staged = @move_to_new_file(staged) }
 
   var files = Files { lock, staged, journal: Journal.save(@name, @edition, @progress.summary()) }
   @recovery = @recheck(edit files)
@@ -34,6 +35,7 @@ fn Download.recover(edit self, take lock: Held) fails DiskError {
 // The new journal claims nothing, so it's true of whichever staged file a crash leaves.
 fn Download.start_over(edit self, take lock: Held, why: Recovery) fails DiskError {
   journal = Journal.save(@name, @edition, [])
+  Storage.remove(@name, :next_staged)
   staged = Held(Storage.create(@name, :staged, @edition.size))
   Storage.flush(staged.handle)
   Storage.flush_names(@name)
@@ -46,6 +48,22 @@ fn Download.start_over(edit self, take lock: Held, why: Recovery) fails DiskErro
 fn Download.open_whole(self, role: Role) -> Held? fails DiskError {
   file = Held(try Storage.open(@name, role))
   if Storage.size(file.handle) == @edition.size { file } else { none }
+}
+
+// Replaces the staged file with a new one that has the same received bytes.
+fn Download.move_to_new_file(self, staged: Held) -> Held fails DiskError {
+  next = Held(Storage.create(@name, :next_staged, @edition.size))
+  for run in @progress.received.runs() {
+    for start in run.start..run.end by chunk_bytes {
+      chunk = Range { start, end: min(start + chunk_bytes, run.end) }
+      Storage.write(next.handle, start, read_range(staged, chunk))
+    }
+  }
+
+  Storage.flush(next.handle)
+  Storage.rename(@name, :next_staged, :staged)
+  Storage.flush_names(@name)
+  next
 }
 
 // Settles the unsettled bytes that a digest vouches for, and drops the rest.

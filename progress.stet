@@ -8,7 +8,8 @@ import ./range_set { Range, RangeSet }
 // - `settled`: all that was changing has been written and flushed.
 // - `dropped`: these bytes turned out to be wrong, and are needed again.
 // - `published`: the staged file has been verified and switched in.
-pub type Record = changing(Range) | settled | dropped(Range) | published
+// - `flush_failed`: the staged file can't be trusted to save anything more.
+pub type Record = changing(Range) | settled | dropped(Range) | published | flush_failed
 
 // `received` has every byte that's been written and not dropped. A block is only completed once its
 // digest matches, but the bytes of an incomplete block can't be checked yet. `unsettled` is the
@@ -30,7 +31,7 @@ pub fn Progress.apply(edit self, record: Record) {
       @received.remove(range)
       @unsettled.remove(range)
     }
-    :published => {}
+    :published | :flush_failed => {}
   }
 }
 

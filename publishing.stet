@@ -2,9 +2,6 @@
 
 part of resumable
 
-// About how much is read at a time to verify a file. It's enough to keep several cores hashing.
-const verify_bytes = 16 << 20
-
 // The complete file that was published when this was opened. It keeps reading that edition, even
 // after another has been switched in.
 pub unique type Reader { file: Held, pub readonly size: Size }
@@ -24,7 +21,7 @@ pub fn Reader.read(self, at: Size, count: Size) -> List<u8> fails DiskError uses
 
 // Reads the whole file, and returns the blocks that don't match their digests.
 fn damaged_blocks(file: Held, edition: Edition) -> List<Range> fails DiskError {
-  step = verify_bytes.round_up(edition.block_size)
+  step = chunk_bytes.round_up(edition.block_size)
   var damaged = List<Range>(), buffer = List.filled(min(step, edition.size), u8(0)), at = 0
   while at < edition.size {
     size = min(step, edition.size - at)

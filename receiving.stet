@@ -67,10 +67,27 @@ fn Download.would_spoil(self, files: Files, piece: Piece, block: Range) -> Bool 
 
 // The data has to be durable before the journal says so, and the journal before anyone is told.
 fn Download.settle(edit self, edit files: Files) fails DiskError {
-  Storage.flush(files.staged.handle)
+  Storage.flush(files.staged.handle) catch e {
+    @warn_next_run(edit files)
+    fail e
+  }
+
   files.journal.add(:settled)
   files.journal.flush()
   @progress.apply(:settled)
+}
+
+// After a failed flush, the lost bytes still read back, and some file systems never save them even
+// if they're written again. The next run would believe them, so it has to be told. If that can't be
+// written either, as on a full disk, it's better to lose the journal. The caller already has a
+// failure to report.
+fn Download.warn_next_run(self, edit files: Files) {
+  {
+    files.journal.add(:flush_failed)
+    files.journal.flush()
+  } catch _ {
+    Storage.remove(@name, :journal) catch _ {}
+  }
 }
 
 // These records are flushed at once, since the journal may call bytes settled that are now going to

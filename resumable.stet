@@ -10,6 +10,9 @@ import ./progress { Progress }
 import ./range_set
 import ./storage { DiskError, Held, Role, Storage }
 
+// About how much of a file is read at a time. It's enough to keep several cores hashing.
+const chunk_bytes = 16 << 20
+
 pub type Range = range_set.Range
 pub type Edition = editions.Edition
 pub type EditionId = editions.EditionId

@@ -12,8 +12,14 @@ import ./storage { DiskError, Handle, Role, Storage }
 type Name = (Text, Role)
 type Write { at: Size, bytes: List<u8> }
 
-// `current` is what reads see, and `durable` is what a power cut is sure to leave.
-type File { current: List<u8>, durable: List<u8>, unflushed: List<Write> = [] }
+// `current` is what reads see, and `durable` is what a power cut is sure to leave. `stuck` has the
+// durable bytes that a lasting error has made unchangeable.
+type File {
+  current: List<u8>,
+  durable: List<u8>,
+  unflushed: List<Write> = [],
+  stuck: List<Write> = [],
+}
 
 // Files are identified by numbers, which are never reused.
 type NameChange = link(Name, Int) | rename(Name, Name, Int) | unlink(Name)
@@ -21,7 +27,10 @@ type Opened = file(Int) | lock(Text)
 
 // What goes wrong at a change. After a `crash`, every call fails until `restart_program` or
 // `cut_power`. An `error` only fails that change, though a write still stores half of its bytes.
-pub type Fault = crash | error
+//
+// A `lasting_error` is an `error`, except in a flush. What that forgets can't be saved even by
+// writing it again, until the power is cut. That happens to a file's new blocks on ext4.
+pub type Fault = crash | error | lasting_error
 
 pub shared type SimulatedDisk {
   sector_size: Size where it > 0,
@@ -83,7 +92,8 @@ pub fn SimulatedDisk.cut_power(edit self, seed: Int) {
       }
     }
 
-    file.unflushed.clear()
+    file.end_flush()
+    file.stuck.clear()
     file.current = file.durable
   }
 
@@ -155,8 +165,9 @@ pub SimulatedDisk is Storage {
 
   fn flush(edit self, file: Handle) fails DiskError {
     number = @number_of(file)
+    is_lasting = @planned_fault is some((:lasting_error, _))
     @begin_change() catch e {
-      if not @has_crashed { @files[number].unflushed.clear() }
+      if not @has_crashed { @files[number].forget_writes(is_lasting) }
       fail e
     }
 
@@ -164,7 +175,7 @@ pub SimulatedDisk is Storage {
     edit flushed = @files[number]
     flushed.durable.grow_to(flushed.current.size, 0)
     for write in flushed.unflushed { store(edit flushed.durable, write.at, write.bytes) }
-    flushed.unflushed.clear()
+    flushed.end_flush()
   }
 
   fn rename(edit self, name: Str, from: Role, to: Role) fails DiskError {
@@ -241,6 +252,22 @@ fn SimulatedDisk.free_unreachable_files(edit self) {
 fn File.write(edit self, at: Size, bytes: [u8]) {
   store(edit @current, at, bytes)
   @unflushed.push(Write { at, bytes: copy bytes })
+}
+
+fn File.end_flush(edit self) {
+  for write in @stuck { store(edit @durable, write.at, write.bytes) }
+  @unflushed.clear()
+}
+
+fn File.forget_writes(edit self, is_lasting: Bool) {
+  if is_lasting {
+    @durable.grow_to(@current.size, 0)
+    for write in @unflushed {
+      @stuck.push(Write { at: write.at, bytes: copy @durable[write.at..][..write.bytes.size] })
+    }
+  }
+
+  @unflushed.clear()
 }
 
 fn store(edit contents: List<u8>, at: Size, bytes: [u8]) {

@@ -45,6 +45,18 @@ test "what a failed flush forgot still reads back, until the power is cut" {
   expect text_of(:staged) == "old"
 }
 
+test "writing again makes up for an error in a flush, but not for a lasting one" {
+  file = durable_file(:staged, "old")
+  Storage.write(file, 0, "ne")
+  fault = each(Fault.error, Fault.lasting_error)
+  Storage.plan(fault, 0)
+  expect Storage.flush(file) fails DiskError { .. }
+  Storage.write(file, 0, "new")
+  Storage.flush(file)
+  Storage.cut_power(0)
+  expect text_of(:staged) == if fault == :error { "new" } else { "olw" }
+}
+
 test "a crash fails every call, and a restart closes every handle" {
   file = durable_file(:staged, "old")
   expect Storage.lock("a") is not none and Storage.lock("a") is none

@@ -111,7 +111,7 @@ test "the rules hold through crashes, errors, lies and new editions" (seed: u32)
   var rng = random.new(seed), history = History { contents: first, limit: rng.below(12) }
   var previous: Text? = none
   for _ in 0..40 {
-    Storage.plan(if rng.chance(0.5) { Fault.crash } else { :error }, rng.below(40))
+    Storage.plan(Fault.all[rng.below(Fault.all.size)], rng.below(40))
     history.run(edit rng)
     if rng.chance(0.6) { Storage.cut_power(rng.below(20)) } else { Storage.restart_program() }
 

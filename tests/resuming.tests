@@ -1,6 +1,6 @@
-import ../simulated_disk { SimulatedDisk }
-import ../storage { DiskError, Storage }
-import ./helpers { first, name, open, range, second, send }
+import ../simulated_disk { Fault, SimulatedDisk }
+import ../storage { DiskError, Handle, Storage }
+import ./helpers { finish, first, name, open, range, second, send }
 
 with Storage = SimulatedDisk.new(sector_size: 2)
 
@@ -39,14 +39,53 @@ test "only the unsettled blocks that were complete are read" {
 test "a block that only reads back from the cache is made durable before it's present" {
   var download = open(first, 100)
   send(edit download, first, 0, 8)
-  Storage.plan(each(:crash, :error), 0)
+  fault = each(Fault.all)
+  Storage.plan(fault, 0)
   expect download.flush() fails DiskError { .. }
   Storage.restart_program()
+
+  // Without its last record, it's as if the program was killed before it could note the error.
+  if fault == :error and each(true, false) { Storage.damage(name, :journal, 40 + 24) }
 
   expect open(first, 100).present() == [range(0, 8)]
   Storage.cut_power(0)
   expect open(first, 100).present() == [range(0, 8)]
   expect Storage.contents(name, :staged) is some(staged) and staged.starts_with("abcdefgh")
+}
+
+test "a crash while the file is moved after a failed flush loses nothing that was settled" {
+  var download = open(first, 100)
+  send(edit download, first, 0, 6)
+  download.flush()
+  send(edit download, first, 6, 12)
+  Storage.plan(:lasting_error, 0)
+  expect download.flush() fails DiskError { .. }
+  Storage.plan(:crash, each(0..15))
+  expect open(first, 100) fails DiskError { .. }
+  if each(true, false) { Storage.cut_power(each(0..6)) } else { Storage.restart_program() }
+
+  var reopened = open(first, 100)
+  expect reopened.needed().all(gap => gap.start >= 6)
+  finish(edit reopened, first)
+  expect Storage.durable_contents(name, :published) == copy first.bytes
+}
+
+test "if a failed flush can't be noted, the journal is given up" {
+  var download = open(first, 100)
+  send(edit download, first, 0, 8)
+  Storage.plan(:lasting_error, 0)
+  with Storage = FullDisk {} { expect download.flush() fails DiskError { .. } }
+  expect open(first, 100).needed() == [range(0, 18)]
+}
+
+type FullDisk {}
+
+FullDisk is Storage {
+  forward lock, open, create, close, size, read, flush, rename, remove, flush_names
+
+  fn write(self, _file: Handle, _at: Size, _bytes: [u8]) fails DiskError {
+    fail DiskError { reason: "no space" }
+  }
 }
 
 test "a power cut during recovery loses nothing that was settled" {
