@@ -20,6 +20,29 @@ pub fn Range.overlap(self, other: Range) -> Range? {
   if start < end { Range { start, end } } else { none }
 }
 
+// Given ranges that are in order and apart, returns at most `limit` that cover them with the fewest
+// extra bytes. It does that by keeping only the widest gaps.
+pub fn join_closest(ranges: [Range], limit: Size) -> List<Range> {
+  require limit > 0
+
+  if ranges.size <= limit { return copy ranges }
+
+  // A cut is the index of a range that begins a new one in the result.
+  var cuts = List.filled_by(ranges.size - 1, i => i + 1)
+  cuts.sort_by_int(cut => ranges[cut - 1].end - ranges[cut].start)
+  cuts.truncate(limit - 1)
+  cuts.sort()
+  cuts.push(ranges.size)
+
+  var joined = List<Range>(), first = 0
+  for cut in cuts {
+    joined.push(Range { start: ranges[first].start, end: ranges[cut - 1].end })
+    first = cut
+  }
+
+  joined
+}
+
 // A run is a range that's as long as it can be, so no two runs touch. Each is filed under its end,
 // which lets one search find the first run that reaches past an offset.
 pub type RangeSet { starts_by_end: SortedMap<Size, Size>, pub readonly byte_count: Size }

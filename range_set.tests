@@ -1,3 +1,5 @@
+import random
+
 const span = 24
 
 type Offset = Int where 0 <= it <= span
@@ -49,4 +51,28 @@ test "ranges that touch become one, even at the largest offsets" {
   set.add(Range { start: top - 1, end: top })
   set.add(Range { start: 5, end: top - 1 })
   expect set.runs() == [Range { start: 0, end: top }] and set.byte_count == top
+}
+
+// Tries every choice of gaps to bridge.
+fn fewest_bytes(ranges: [Range], limit: Size) -> Int {
+  if ranges.is_empty() { return 0 }
+  var best = ranges[ranges.size - 1].end - ranges[0].start
+  if limit == 1 { return best }
+  for cut in 1..ranges.size {
+    best = min(best, ranges[cut - 1].end - ranges[0].start + fewest_bytes(ranges[cut..], limit - 1))
+  }
+
+  best
+}
+
+test "a shortened list covers every range, with as few extra bytes as it can" (seed: u32) {
+  var rng = random.new(seed)
+  ranges = stretches(List.filled_by(span, _ => rng.chance(0.4)), true, between(0, span))
+  for limit in 1..8 {
+    joined = join_closest(ranges, limit)
+    expect joined.size == min(limit, ranges.size)
+    expect ranges.all(range => joined.any(wider => wider.overlap(range) == range))
+    for i in 1..joined.size { expect joined[i - 1].end < joined[i].start }
+    expect joined.sum(range => range.size()) == fewest_bytes(ranges, limit)
+  }
 }

@@ -155,7 +155,14 @@ pub fn Download.is_present(self, range: Range) -> Bool { @progress.is_present(@e
 
 // Returns the ranges that are still to be fetched, in order. A range that's been accepted isn't
 // needed, even while it isn't yet present.
-pub fn Download.needed(self) -> List<Range> { @progress.received.gaps_in(@edition.whole_file()) }
+//
+// If there are more than `max_ranges`, the closest are joined, so the list also has a few bytes
+// that aren't needed. `accept` skips those.
+pub fn Download.needed(self, max_ranges: Size = Size.largest()) -> List<Range> {
+  require max_ranges > 0
+
+  range_set.join_closest(@progress.received.gaps_in(@edition.whole_file()), max_ranges)
+}
 
 pub fn Download.bytes_needed(self) -> Size { @edition.size - @progress.received.byte_count }
 

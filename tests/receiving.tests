@@ -17,6 +17,18 @@ test "pieces may come in any order, overlap and repeat" {
   expect download.needed() == [] and Storage.contents(name, :staged) == copy first.bytes
 }
 
+test "the list of what's needed can be kept short" {
+  var download = open(first, 100)
+  for (start, end) in [(1, 2), (4, 8), (10, 12), (17, 18)] {
+    send(edit download, first, start, end)
+  }
+
+  expect download.needed() == [range(0, 1), range(2, 4), range(8, 10), range(12, 17)]
+  expect download.needed(max_ranges: 3) == [range(0, 4), range(8, 10), range(12, 17)]
+  expect download.needed(max_ranges: 2) == [range(0, 4), range(8, 17)]
+  expect download.needed(max_ranges: 1) == [range(0, 17)]
+}
+
 test "only whole blocks are present, and only once they're flushed" {
   var download = open(first, 100)
   send(edit download, first, 2, 13)
