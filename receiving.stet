@@ -75,6 +75,11 @@ fn Download.settle(edit self, edit files: Files) fails DiskError {
   files.journal.add(:settled)
   files.journal.flush()
   @progress.apply(:settled)
+
+  // Waiting until a summary would halve the journal keeps this to a constant cost for each record.
+  if files.journal.record_count > 2 * @progress.received.run_count() + @spare_records {
+    files.journal = Journal.save(@name, @edition, @progress.summary())
+  }
 }
 
 // After a failed flush, the lost bytes still read back, and some file systems never save them even

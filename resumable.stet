@@ -87,6 +87,8 @@ pub unique type Download {
   pub readonly is_published: Bool = false,
   progress: Progress,
   files: Files? = none,
+  // How many records the journal may gain before it's worth two flushes to shorten it.
+  spare_records: Size = 50_000,
 }
 
 unique type Files { lock: Held, staged: Held, journal: Journal }
