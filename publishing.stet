@@ -36,7 +36,8 @@ fn damaged_blocks(file: Held, edition: Edition) -> List<Range> fails DiskError {
 // The rename has to be durable before the journal says that it happened.
 fn Download.finish_switch(edit self) fails DiskError {
   Storage.flush_names(@name)
-  _ = Journal.save(@name, @edition, [:changing(@edition.whole_file()), :settled, :published])
+  last = Journal.save(@name, @edition, [:changing(@edition.whole_file()), :settled, :published])
+  _ = take last
   @is_published = true
 }
 
