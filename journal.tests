@@ -37,6 +37,14 @@ test "the format doesn't change" {
     ].join("")
 }
 
+test "the largest offsets read back" {
+  top = Size.largest()
+  edition = Edition.new(top, top, [[u8(0); 32]])
+  records: List<Record> = [:changing(Range { start: top - 1, end: top }), :flush_failed, :published]
+  _journal = Journal.save("a", edition, records)
+  expect load("a", edition) == :records(records)
+}
+
 test "a damaged byte ends the journal at its record" {
   _ = Journal.save("a", letters(), sample())
   at = each(0..40 + 4 * 24)

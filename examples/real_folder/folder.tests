@@ -1,0 +1,89 @@
+// Stet's own fake disk was written by someone else, so it doesn't share SimulatedDisk's assumptions
+// about what a power cut or a failed flush does.
+import random
+import resumable { Download, Edition, InUse, Range, Reader }
+import system { FakeDisk, FakeLog }
+import unix { FileControl, FileInfo }
+
+const size = 20_000
+const limit = 5_000
+
+fn new_disk() -> FakeDisk {
+  var disk = FakeDisk.new()
+  disk.garbles_torn_writes = true
+  disk.files["mirror/iso"] = copy "previous".bytes
+  disk
+}
+
+with Fs, Disk, FileInfo, FileControl = new_disk(), Log = FakeLog.new()
+
+fn contents() -> List<u8> {
+  var rng = random.new(1)
+  rng.bytes(size)
+}
+
+// What a run had been told when it ended.
+type Told { present: List<Range> = [], accepted: Int = 0 }
+
+// Runs until the file is published or the disk fails. That takes fewer than 45 changes.
+fn run(edit told: Told) {
+  bytes = contents()
+  with Storage = Folder.new("mirror") {
+    var download = Download.open("iso", Edition.of(bytes, 4096), limit)
+    expect told.present.all(range => download.is_present(range))
+    expect size - download.bytes_needed() >= told.accepted - limit
+    for piece in [3, 0, 6, 4, 1, 5, 2] {
+      download.accept(download.edition.id, piece * 3000, bytes[piece * 3000..].first_items(3000))
+      told = Told { present: download.present(), accepted: size - download.bytes_needed() }
+    }
+
+    download.publish()
+  }
+}
+
+fn expect_honest(told: Told) {
+  bytes = contents()
+  published = Fs.files.get("mirror/iso") else panic("readers lost the file")
+  expect published == bytes or published == copy "previous".bytes
+  held = Fs.files.get("mirror/.iso.staged") else published
+  expect told.present.all(range => held[range.start..range.end] == bytes[range.start..range.end])
+}
+
+fn expect_it_finishes(edit told: Told) {
+  run(edit told)
+  Disk.restart(0)
+  expect Fs.files.get("mirror/iso") == contents()
+}
+
+test "the power is cut at each change" {
+  set_time_limit(120s)
+  var told = Told {}
+  Disk.power_loss_after = each(0..45)
+  run(edit told) catch DiskError(_) {}
+  Disk.restart(each(0..4))
+  expect_honest(told)
+  expect_it_finishes(edit told)
+}
+
+test "each change fails, and the program carries on without a reboot" {
+  set_time_limit(120s)
+  var told = Told {}
+  Disk.failing_changes = [each(0..45)]
+  run(edit told) catch DiskError(_) {}
+  Disk.failing_changes = []
+  if each(true, false) { Disk.drop_cache() }
+  expect_honest(told)
+  expect_it_finishes(edit told)
+}
+
+test "names are locked, and can't reach other files" with Storage = Folder.new("mirror") {
+  edition = Edition.of("new", 4)
+  var download = Download.open("iso", edition, 0)
+  expect Download.open("iso", edition, 0) fails InUse {}
+  expect Download.open(each(".iso.journal", "a/../../b"), edition, 0) fails DiskError { .. }
+
+  reader = Reader.open("iso") else panic("it's there")
+  download.accept(edition.id, 0, "new")
+  download.publish()
+  expect reader.read(0, 100) == copy "previous".bytes
+}
