@@ -46,8 +46,30 @@ pub fn join_closest(ranges: [Range], limit: Size) -> List<Range> {
 // A run is a range that's as long as it can be, so no two runs touch. Each is filed under its end,
 // which lets one search find the first run that reaches past an offset.
 pub type RangeSet { starts_by_end: SortedMap<Size, Size>, pub readonly byte_count: Size }
+  claim @starts_by_end.is_valid()
+  claim every run in @starts_by_end.entries() { run.value < run.key }
+  claim every a in @starts_by_end.entries() {
+    every b in @starts_by_end.entries() {
+      if a.key < b.key { a.key < b.value }
+    }
+  }
+  claim @byte_count == @starts_by_end.entries().sum(run => run.key - run.value)
 
-pub fn RangeSet.new() -> RangeSet { RangeSet { starts_by_end: SortedMap.new(), byte_count: 0 } }
+pub spec fn Range.has(self, offset: Int) -> Bool { @start <= offset < @end }
+
+pub spec fn RangeSet.has(self, offset: Int) -> Bool {
+  any run in @starts_by_end.entries() { run.value <= offset < run.key }
+}
+
+spec fn RangeSet.has_run(self, range: Range) -> Bool {
+  any run in @starts_by_end.entries() { run.value == range.start and run.key == range.end }
+}
+
+pub fn RangeSet.new() -> RangeSet {
+  claim result.byte_count == 0 and every offset: Int { not result.has(offset) }
+
+  RangeSet { starts_by_end: SortedMap.new(), byte_count: 0 }
+}
 
 pub fn RangeSet.run_count(self) -> Size { @starts_by_end.size }
 
@@ -56,10 +78,24 @@ pub fn RangeSet.runs(self) -> List<Range> {
 }
 
 pub fn RangeSet.add(edit self, range: Range) {
+  claim every offset: Int {
+    @has(offset) == ((old self).has(offset) or range.has(offset))
+  }
+
   if range.is_empty() { return }
 
   var merged = range
   while @first_run_past(range.start - 1) is some(run) and run.start <= range.end {
+    invariant merged.start <= range.start and range.end <= merged.end
+    invariant every offset: Int {
+      (@has(offset) or merged.has(offset)) == ((old self).has(offset) or range.has(offset))
+    }
+
+    invariant every other in @starts_by_end.entries() {
+      (other.key >= range.start or other.key < merged.start)
+        and (other.value <= range.end or other.value > merged.end)
+    }
+
     @remove_run(run)
     merged = Range { start: min(merged.start, run.start), end: max(merged.end, run.end) }
   }
@@ -68,7 +104,19 @@ pub fn RangeSet.add(edit self, range: Range) {
 }
 
 pub fn RangeSet.remove(edit self, range: Range) {
+  claim every offset: Int {
+    @has(offset) == ((old self).has(offset) and not range.has(offset))
+  }
+
   while @first_run_past(range.start) is some(run) and run.overlap(range) is not none {
+    invariant every offset: Int {
+      if @has(offset) { (old self).has(offset) }
+    }
+
+    invariant every offset: Int {
+      if (old self).has(offset) and not range.has(offset) { @has(offset) }
+    }
+
     @remove_run(run)
     if run.start < range.start { @insert_run(Range { start: run.start, end: range.start }) }
     if range.end < run.end { @insert_run(Range { start: range.end, end: run.end }) }
@@ -76,11 +124,21 @@ pub fn RangeSet.remove(edit self, range: Range) {
 }
 
 pub fn RangeSet.has_all(self, range: Range) -> Bool {
+  claim if result {
+    every offset: Int {
+      if range.has(offset) { @has(offset) }
+    }
+  }
+
   if range.is_empty() { return true }
   @first_run_past(range.start) is some(run) and run.start <= range.start and range.end <= run.end
 }
 
 pub fn RangeSet.has_any(self, range: Range) -> Bool {
+  claim if not result {
+    every offset: Int { not (range.has(offset) and @has(offset)) }
+  }
+
   @first_run_past(range.start) is some(run) and run.overlap(range) is not none
 }
 
@@ -97,8 +155,31 @@ pub fn RangeSet.parts_in(self, range: Range) -> List<Range> {
 
 // Returns the parts of `range` that aren't in the set, in order.
 pub fn RangeSet.gaps_in(self, range: Range) -> List<Range> {
+  claim every gap in result { range.start <= gap.start < gap.end <= range.end }
+  claim every gap in result {
+    every offset: Int { not (gap.has(offset) and @has(offset)) }
+  }
+
+  claim every offset: Int {
+    if range.has(offset) and not @has(offset) {
+      any gap in result { gap.has(offset) }
+    }
+  }
+
   var gaps = List<Range>(), at = range.start
   while at < range.end and @first_run_past(at) is some(run) and run.start < range.end {
+    invariant range.start <= at
+    invariant every gap in gaps { range.start <= gap.start < gap.end <= range.end }
+    invariant every gap in gaps {
+      every offset: Int { not (gap.has(offset) and @has(offset)) }
+    }
+
+    invariant every offset: Int {
+      if range.start <= offset < at and not @has(offset) {
+        any gap in gaps { gap.has(offset) }
+      }
+    }
+
     if at < run.start { gaps.push(Range { start: at, end: run.start }) }
     at = run.end
   }
@@ -109,17 +190,34 @@ pub fn RangeSet.gaps_in(self, range: Range) -> List<Range> {
 
 // Returns the first run that ends after `offset`.
 fn RangeSet.first_run_past(self, offset: Int) -> Range? {
+  claim if result is some(run) { @has_run(run) and run.end > offset }
+  claim every other in @starts_by_end.entries() {
+    if other.key > offset { result is some(run) and run.end <= other.key }
+  }
+
   var later = @starts_by_end.iter().greater_than(max(offset, 0))
   entry = try later.next()
   Range { start: entry.value, end: entry.key }
 }
 
 fn RangeSet.insert_run(edit self, run: Range) {
+  proved require not run.is_empty()
+  proved require every other in @starts_by_end.entries() {
+    other.key < run.start or run.end < other.value
+  }
+
+  claim every offset: Int { @has(offset) == ((old self).has(offset) or run.has(offset)) }
+
   _ = @starts_by_end.put(run.end, run.start)
   @byte_count += run.size()
 }
 
 fn RangeSet.remove_run(edit self, run: Range) {
+  proved require @has_run(run)
+  claim every offset: Int {
+    @has(offset) == ((old self).has(offset) and not run.has(offset))
+  }
+
   _ = @starts_by_end.remove(run.end)
   @byte_count -= run.size()
 }
