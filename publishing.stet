@@ -7,14 +7,14 @@ part of resumable
 pub unique type Reader { file: Held, pub readonly size: Size }
 
 // Returns none if nothing has been published under this name.
-pub fn Reader.open(name: Str) -> Reader? fails DiskError uses storage.Storage {
+pub fn Reader.open(name: Str) -> Reader? fails DiskError uses Storage {
   file = Held(try Storage.open(name, :published))
   size = Storage.size(file.handle)
   Reader { file, size }
 }
 
 // Returns `count` bytes from offset `at`, or fewer if the file ends first.
-pub fn Reader.read(self, at: Size, count: Size) -> List<u8> fails DiskError uses storage.Storage {
+pub fn Reader.read(self, at: Size, count: Size) -> List<u8> fails DiskError uses Storage {
   if at >= @size { return [] }
   read_range(@file, Range { start: at, end: min(at + count, @size) })
 }

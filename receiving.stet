@@ -67,6 +67,18 @@ fn Download.would_spoil(self, files: Files, piece: Piece, block: Range) -> Bool 
 
 // The data has to be durable before the journal says so, and the journal before anyone is told.
 fn Download.settle(edit self, edit files: Files) fails DiskError {
+  spec staged = (old files).staged.handle
+
+  claim before Journal.add(_, record) {
+    if record == :settled { Storage.flush(staged) returned _ }
+  }
+
+  claim before Progress.apply(_, _) {
+    Journal.add(_, :settled) returned _ and last Journal.flush returned _
+  }
+
+  claim before Journal.flush(_) { Journal.add returned _ }
+
   Storage.flush(files.staged.handle) catch e {
     @warn_next_run(edit files)
     fail e

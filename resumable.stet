@@ -99,7 +99,7 @@ unique type Files { lock: Held, staged: Held, journal: Journal }
 // `refetch_limit` is the most accepted bytes that a crash may cost. The disk is flushed whenever
 // more than that are at risk, so 0 flushes after every piece.
 pub fn Download.open(name: Str, take edition: Edition, refetch_limit: Size) -> Download
-    fails InUse | DiskError uses storage.Storage {
+    fails InUse | DiskError uses Storage {
   lock = Held(Storage.lock(name) else fail InUse {})
   var download = Download { name, edition, refetch_limit, progress: Progress.new() }
   download.recover(lock)
@@ -109,7 +109,15 @@ pub fn Download.open(name: Str, take edition: Edition, refetch_limit: Size) -> D
 // Stores the bytes that belong at offset `at`. `edition` is the one that their source says it has.
 // Pieces may have any size and order, and may overlap or repeat.
 pub fn Download.accept(edit self, edition: EditionId, at: Int, bytes: [u8])
-    fails Refusal | DiskError uses storage.Storage {
+    fails Refusal | DiskError uses Storage {
+  claim if edition != old @edition.id {
+    fails and Storage.write never called and identical(@progress, old @progress)
+  }
+
+  claim if succeeds and not @is_published { @bytes_at_risk() <= @refetch_limit }
+  claim before Download.settle(download, _) { download.bytes_at_risk() > download.refetch_limit }
+  claim if old @is_published { Storage.write never called }
+
   if edition != @edition.id { fail Refusal.other_edition }
   if at < 0 or at > @edition.size - bytes.size { fail Refusal.outside_file }
   if @is_published { return }
@@ -122,7 +130,9 @@ pub fn Download.accept(edit self, edition: EditionId, at: Int, bytes: [u8])
 }
 
 // Makes all that's been accepted durable now, as before a planned stop.
-pub fn Download.flush(edit self) fails DiskError uses storage.Storage {
+pub fn Download.flush(edit self) fails DiskError uses Storage {
+  claim if succeeds { @bytes_at_risk() == 0 }
+
   if @bytes_at_risk() == 0 { return }
 
   var files = @take_files()
@@ -132,7 +142,19 @@ pub fn Download.flush(edit self) fails DiskError uses storage.Storage {
 
 // Reads the whole file back, checks every block, and then durably switches it in for new readers
 // and unlocks the name. It does nothing if that's been done.
-pub fn Download.publish(edit self) fails NotReady | DiskError uses storage.Storage {
+pub fn Download.publish(edit self) fails NotReady | DiskError uses Storage {
+  claim before Storage.rename(_, from, to) {
+    if to == :published {
+      from == :staged
+        and old @bytes_needed() == 0
+        and Download.flush returned _
+        and last damaged_blocks(_, _) returned damaged
+        and damaged.is_empty()
+    }
+  }
+
+  claim if succeeds { @is_published }
+
   if @is_published { return }
   if @bytes_needed() > 0 { fail NotReady.incomplete }
 
