@@ -85,6 +85,8 @@ pub fn Edition.blocks_within(self, range: Range) -> Range? {
 // edition's.
 pub fn Edition.wrong_blocks(self, start: Size, bytes: [u8]) -> List<Range> {
   require start + bytes.size <= @size
+  require start % @block_size == 0
+  require bytes.size % @block_size == 0 or start + bytes.size == @size
 
   var wrong = List<Range>()
   for index, digest in digests_of(bytes, @block_size) {

@@ -16,11 +16,24 @@ pub type Record = changing(Range) | settled | dropped(Range) | published | flush
 // part of `received` that a power cut could lose.
 pub type Progress { pub readonly received: RangeSet, pub readonly unsettled: RangeSet }
 
+pub spec fn Progress.is_settled(self, offset: Int) -> Bool {
+  @received.has(offset) and not @unsettled.has(offset)
+}
+
 pub fn Progress.new() -> Progress {
   Progress { received: RangeSet.new(), unsettled: RangeSet.new() }
 }
 
 pub fn Progress.apply(edit self, record: Record) {
+  // Only a `settled` record settles a byte, and then only one that was received.
+  claim every offset: Int {
+    @is_settled(offset) == match record {
+      :changing(range) | :dropped(range) => (old self).is_settled(offset) and not range.has(offset)
+      :settled => (old @received).has(offset)
+      :published | :flush_failed => (old self).is_settled(offset)
+    }
+  }
+
   match record {
     :changing(range) => {
       @received.add(range)
@@ -45,11 +58,23 @@ pub fn Progress.summary(self) -> List<Record> {
 
 // Returns the blocks that are complete and durable, with neighbors joined.
 pub fn Progress.present(self, edition: Edition) -> List<Range> {
+  claim every range in result {
+    every offset: Int {
+      if range.has(offset) { @is_settled(offset) }
+    }
+  }
+
   @settled_runs().filter_map(run => edition.blocks_within(run))
 }
 
 // Returns whether the range lies in blocks that are complete and durable.
 pub fn Progress.is_present(self, edition: Edition, range: Range) -> Bool {
+  claim if result {
+    every offset: Int {
+      if range.has(offset) { @is_settled(offset) }
+    }
+  }
+
   if range.end > edition.size { return false }
   if range.is_empty() { return true }
 
@@ -58,5 +83,11 @@ pub fn Progress.is_present(self, edition: Edition, range: Range) -> Bool {
 }
 
 fn Progress.settled_runs(self) -> List<Range> {
+  claim every run in result {
+    every offset: Int {
+      if run.has(offset) { @is_settled(offset) }
+    }
+  }
+
   @received.runs().flat_map(run => @unsettled.gaps_in(run))
 }
