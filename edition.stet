@@ -47,10 +47,10 @@ pub fn Edition.of(contents: [u8], block_size: BlockSize) -> Edition {
   Edition { id: id_of(size, block_size, digests), size, block_size, digests }
 }
 
-pub fn Edition.whole_file(self) -> Range { Range { start: 0, end: @size } }
+internal fn Edition.whole_file(self) -> Range { Range { start: 0, end: @size } }
 
 // Returns the block that has the byte at `offset`.
-pub fn Edition.block_at(self, offset: Size) -> Range {
+internal fn Edition.block_at(self, offset: Size) -> Range {
   require offset < @size
 
   start = offset - offset % @block_size
@@ -58,14 +58,14 @@ pub fn Edition.block_at(self, offset: Size) -> Range {
 }
 
 // Returns the blocks that have any of the range's bytes, as one range.
-pub fn Edition.blocks_around(self, range: Range) -> Range {
+internal fn Edition.blocks_around(self, range: Range) -> Range {
   require range.start < range.end <= @size
 
   Range { start: @block_at(range.start).start, end: @block_at(range.end - 1).end }
 }
 
 // Returns each block that has any of the range's bytes.
-pub fn Edition.blocks_of(self, range: Range) -> List<Range> {
+internal fn Edition.blocks_of(self, range: Range) -> List<Range> {
   require range.start < range.end <= @size
 
   first = range.start / @block_size
@@ -73,7 +73,7 @@ pub fn Edition.blocks_of(self, range: Range) -> List<Range> {
 }
 
 // Returns the blocks that lie wholly inside the range, as one range, or none if there aren't any.
-pub fn Edition.blocks_within(self, range: Range) -> Range? {
+internal fn Edition.blocks_within(self, range: Range) -> Range? {
   require range.end <= @size
 
   start = range.start.round_up(@block_size)
@@ -83,7 +83,7 @@ pub fn Edition.blocks_within(self, range: Range) -> Range? {
 
 // Given the bytes of some whole blocks that begin at `start`, returns those blocks that aren't this
 // edition's.
-pub fn Edition.wrong_blocks(self, start: Size, bytes: [u8]) -> List<Range> {
+internal fn Edition.wrong_blocks(self, start: Size, bytes: [u8]) -> List<Range> {
   require start + bytes.size <= @size
   require start % @block_size == 0
   require bytes.size % @block_size == 0 or start + bytes.size == @size

@@ -56,6 +56,6 @@ pub port Storage {
 }
 
 // An open file or a lock, which is closed when it's dropped.
-pub unique type Held { pub readonly handle: Handle } cleanup Storage.close(handle)
+internal unique type Held { pub readonly handle: Handle } cleanup Storage.close(handle)
 
-pub fn Held.new(handle: Handle) -> Held { Held { handle } }
+internal fn Held.new(handle: Handle) -> Held { Held { handle } }
