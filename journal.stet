@@ -33,6 +33,8 @@ pub fn Journal.save(name: Str, edition: Edition, records: [Record]) -> Journal f
 
 // Writes a record, which isn't durable until the next `flush`.
 pub fn Journal.add(edit self, record: Record) fails DiskError {
+  claim if succeeds { Storage.write(old @file.handle, old @size) returned _ }
+
   bytes = encode_record(record, @checksum)
   Storage.write(@file.handle, @size, bytes)
   @size += record_size
@@ -40,7 +42,11 @@ pub fn Journal.add(edit self, record: Record) fails DiskError {
   @record_count += 1
 }
 
-pub fn Journal.flush(self) fails DiskError { Storage.flush(@file.handle) }
+pub fn Journal.flush(self) fails DiskError {
+  claim if succeeds { Storage.flush(@file.handle) returned _ }
+
+  Storage.flush(@file.handle)
+}
 
 // What an earlier run left. A journal is `foreign` if it doesn't begin as this edition's would.
 pub type Found = nothing | foreign | records(List<Record>)

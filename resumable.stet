@@ -172,10 +172,26 @@ pub fn Download.publish(edit self) fails NotReady | DiskError uses Storage {
 }
 
 // Returns the ranges that are verified and durable. They're made of whole blocks.
-pub fn Download.present(self) -> List<Range> { @progress.present(@edition) }
+pub fn Download.present(self) -> List<Range> {
+  claim every range in result {
+    every offset: Int {
+      if range.has(offset) { @progress.is_settled(offset) }
+    }
+  }
+
+  @progress.present(@edition)
+}
 
 // Returns whether all of the range is in `present()`, without making that list.
-pub fn Download.is_present(self, range: Range) -> Bool { @progress.is_present(@edition, range) }
+pub fn Download.is_present(self, range: Range) -> Bool {
+  claim if result {
+    every offset: Int {
+      if range.has(offset) { @progress.is_settled(offset) }
+    }
+  }
+
+  @progress.is_present(@edition, range)
+}
 
 // Returns the ranges that are still to be fetched, in order. A range that's been accepted isn't
 // needed, even while it isn't yet present.
