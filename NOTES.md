@@ -4,6 +4,7 @@
 - **What is a block checksummed against?** The spec doesn't say. Here an edition comes with a SHA-256 digest for each block, as in a Metalink or a torrent, and those digests are what make it that edition. A mirror that has only a digest of the whole file can't use the package.
 - **Does "about to change" have to be flushed before the write?** That would cost a flush for each scattered piece, so here it's written first and flushed later. If a power cut loses such a record, its bytes are fetched again, within the operator's limit.
 - **How is the operator's tolerance measured?** Here it's the number of accepted bytes that one crash may cost, for each file.
+- **Must rule 1 hold on a disk whose flush succeeds without saving?** Some do that after an earlier flush has failed. Here the failure is noted in the journal, and the next run moves to a new file. If the program is killed before it can write that note, the disk is believed. The alternative is to copy the whole file after every crash during a flush.
 
 ## Rules that must always hold
 1. A range is never reported as present unless its bytes are durable.
@@ -11,4 +12,15 @@
 3. Readers get the previous complete file until the new one has been fully verified and switched in.
 4. A crash never makes me fetch more again than I said I'd tolerate, and the disk isn't flushed more often than that takes.
 5. After a power cut, only the unsettled blocks are checksummed.
-6. If I fetch the ranges that I'm told are needed, the file is complete.
+6. Once the ranges that I'm told are needed have been accepted, the file is complete.
+
+## Other rules
+- A name has one download at a time, and opening a second fails with `InUse`. Publishing, a disk error or dropping the download frees the name.
+- A download that has freed its name still reports what was present at that moment. It doesn't see what a later download does.
+- Dropping a download doesn't flush it.
+- Opening another edition throws away the progress on the one before. The same bytes with another block size count as another edition.
+- If the staged file is missing or has the wrong size, the download starts again from nothing.
+- A piece that doesn't fit in the file is refused, and no part of a refused piece is stored.
+- Part of a block can't be checked until the rest arrives. If the digest then doesn't match, all of that block is needed again, whatever the refetch limit is.
+- After a failed flush, the next open copies the received bytes to a new file, so it needs room for them twice.
+- After a crash during the switch, the next open may checksum the whole published file, to learn which edition it is.
