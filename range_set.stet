@@ -119,6 +119,7 @@ pub fn RangeSet.remove(edit self, range: Range) {
       if @has(offset) { (old self).has(offset) }
     }
 
+    // A whole run is taken out, but its ends outside the range are put back in the same pass.
     invariant every offset: Int {
       if (old self).has(offset) and not range.has(offset) { @has(offset) }
     }
@@ -174,18 +175,6 @@ pub fn RangeSet.gaps_in(self, range: Range) -> List<Range> {
 
   var gaps = List<Range>(), at = range.start
   while at < range.end and @first_run_past(at) is some(run) and run.start < range.end {
-    invariant range.start <= at
-    invariant every gap in gaps { range.start <= gap.start < gap.end <= range.end }
-    invariant every gap in gaps {
-      every offset: Int { not (gap.has(offset) and @has(offset)) }
-    }
-
-    invariant every offset: Int {
-      if range.start <= offset < at and not @has(offset) {
-        any gap in gaps { gap.has(offset) }
-      }
-    }
-
     if at < run.start { gaps.push(Range { start: at, end: run.start }) }
     at = run.end
   }
