@@ -1,9 +1,16 @@
 // Two editions of a small file, with blocks of four bytes.
+import random
 import resumable { Download, Edition, Range, Reader }
 
 pub const name = "linux.iso"
 pub const first = "abcdefghijklmnopqr"
 pub const second = "ABCDEFGHIJKLMNOPQR"
+
+// A file that's longer than the 16 MiB that the package reads at a time.
+pub fn long_contents() -> List<u8> {
+  var rng = random.new(1)
+  rng.bytes(17_000_003)
+}
 
 pub fn edition_of(contents: Str) -> Edition { Edition.of(contents, 4) }
 

@@ -1,8 +1,9 @@
-import random
 import resumable { Download, Edition, NotReady, Reader }
 import ../simulated_disk { SimulatedDisk }
 import ../storage { DiskError, Storage }
-import ./helpers { finish, first, name, open, publish, published_text, range, second, send }
+import ./helpers {
+  finish, first, long_contents, name, open, publish, published_text, range, second, send,
+}
 
 with Storage = SimulatedDisk.new(sector_size: 2)
 
@@ -81,12 +82,29 @@ test "a deleted file isn't mistaken for a finished switch" {
   expect open(second, 0).recovery == :file_lost
 }
 
-test "a file that takes several reads to verify is checked to its end" {
-  var rng = random.new(1)
-  contents = rng.bytes(17_000_003)
+test "a file that takes several reads to verify is checked from its start to its end" {
+  set_time_limit(120s)
+  contents = long_contents()
   var download = Download.open(name, Edition.of(contents, 1_000_000), 0)
   download.accept(download.edition.id, 0, contents)
-  Storage.damage(name, :staged, contents.size - 1)
-  expect download.publish() fails NotReady.damaged(1)
-  expect download.needed() == [range(17_000_000, contents.size)]
+
+  // The first read ends at 17,000,000.
+  first_block = range(0, 1_000_000)
+  last_block = range(17_000_000, contents.size)
+  for blocks in [
+    [last_block][..],
+    [first_block],
+    [range(16_000_000, 17_000_000)],
+    [first_block, last_block],
+  ] {
+    for block in blocks { Storage.damage(name, :staged, block.end - 1) }
+    expect download.publish() fails NotReady.damaged(blocks.size)
+    expect download.needed() == copy blocks and Storage.contents(name, :published) is none
+    for block in blocks {
+      download.accept(download.edition.id, block.start, contents[block.start..block.end])
+    }
+  }
+
+  download.publish()
+  expect Storage.durable_contents(name, :published) == contents
 }

@@ -1,6 +1,7 @@
+import resumable { Download, Edition }
 import ../simulated_disk { Fault, SimulatedDisk }
 import ../storage { DiskError, Handle, Storage }
-import ./helpers { finish, first, name, open, range, second, send }
+import ./helpers { finish, first, long_contents, name, open, range, second, send }
 
 with Storage = SimulatedDisk.new(sector_size: 2)
 
@@ -68,6 +69,25 @@ test "a crash while the file is moved after a failed flush loses nothing that wa
   expect reopened.needed().all(gap => gap.start >= 6)
   finish(edit reopened, first)
   expect Storage.durable_contents(name, :published) == copy first.bytes
+}
+
+test "the move after a failed flush copies every run, however long it is" {
+  set_time_limit(120s)
+  contents = long_contents()
+  edition = Edition.of(contents, 1000)
+  runs = [range(0, 2000), range(3000, 16_900_000), range(17_000_000, contents.size)]
+  var download = Download.open(name, edition, contents.size)
+  for run in runs {
+    download.flush()
+    download.accept(edition.id, run.start, contents[run.start..run.end])
+  }
+
+  Storage.plan(:lasting_error, 0)
+  expect download.flush() fails DiskError { .. }
+  expect Download.open(name, edition, 0).present() == runs
+
+  durable = Storage.durable_contents(name, :staged) else panic("it was moved")
+  expect runs.all(run => durable[run.start..run.end] == contents[run.start..run.end])
 }
 
 test "if a failed flush can't be noted, the journal is given up" {
