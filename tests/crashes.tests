@@ -20,6 +20,8 @@ type History {
   unsettled: Set<Int> = Set(),
   is_complete: Bool = false,
   is_published: Bool = false,
+  // Another edition began to be opened, which may have thrown all of this progress away.
+  may_start_over: Bool = false,
 }
 
 fn offsets(ranges: [Range]) -> List<Int> {
@@ -40,6 +42,12 @@ fn History.check_present(edit self, download: Download) {
 }
 
 fn History.check_recovery(edit self, download: Download) {
+  if @may_start_over and download.recovery is :fresh | :other_edition {
+    @accepted.clear()
+    @reported_present.clear()
+  }
+
+  @may_start_over = false
   needed = offsets(download.needed())
   lost = needed.count(at => @accepted.has(at) and not @blocks_with_lies.has(at / 4))
   expect lost <= @limit
@@ -106,14 +114,31 @@ fn History.run(edit self, edit rng: random.Rng) {
   }
 }
 
+// Plans a fault for one of the next few changes.
+fn plan_fault(edit rng: random.Rng, changes: Size) {
+  Storage.plan(Fault.all[rng.below(Fault.all.size)], rng.below(changes))
+}
+
+fn stop_program(edit rng: random.Rng) {
+  if rng.chance(0.6) { Storage.cut_power(rng.below(20)) } else { Storage.restart_program() }
+}
+
 test "the rules hold through crashes, errors, lies and new editions" (seed: u32) {
   set_time_limit(120s)
   var rng = random.new(seed), history = History { contents: first, limit: rng.below(12) }
   var previous: Text? = none
   for _ in 0..40 {
-    Storage.plan(Fault.all[rng.below(Fault.all.size)], rng.below(40))
+    plan_fault(edit rng, 40)
     history.run(edit rng)
-    if rng.chance(0.6) { Storage.cut_power(rng.below(20)) } else { Storage.restart_program() }
+    stop_program(edit rng)
+
+    // The operator tries another edition, meets a fault, and may then go back to this one.
+    if rng.chance(0.2) {
+      plan_fault(edit rng, 9)
+      expect open(other_than(history.contents), 0) fails DiskError { .. }
+      stop_program(edit rng)
+      history.may_start_over = true
+    }
 
     readers_get = published_text()
     expect readers_get == previous or (history.is_complete and readers_get == history.contents)

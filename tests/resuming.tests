@@ -1,7 +1,7 @@
 import resumable { Download, Edition }
 import ../simulated_disk { Fault, SimulatedDisk }
 import ../storage { DiskError, Handle, Storage }
-import ./helpers { finish, first, long_contents, name, open, range, second, send }
+import ./helpers { finish, first, long_contents, name, open, published_text, range, second, send }
 
 with Storage = SimulatedDisk.new(sector_size: 2)
 
@@ -128,6 +128,27 @@ test "another edition starts from nothing" {
   expect download.recovery == :other_edition and download.needed() == [range(0, 18)]
   _ = take download
   expect open(first, 100).needed() == [range(0, 18)]
+}
+
+test "a fault while another edition is opened leaves this one's progress whole, or none of it" {
+  interrupted_download()
+  Storage.plan(each(Fault.all), each(0..9))
+  expect open(second, 100) fails DiskError { .. }
+  if each(true, false) { Storage.cut_power(each(0..6)) } else { Storage.restart_program() }
+
+  contents = each(first, second)
+  var download = open(contents, 100)
+  if download.recovery is :resumed(_, _) {
+    durable = Storage.durable_contents(name, :staged) else panic("it was resumed")
+    expect contents == first and download.is_present(range(0, 4))
+    expect download.present()
+      .all(run => durable[run.start..run.end] == first[run.start..run.end].bytes)
+  } else {
+    expect download.needed() == [range(0, 18)]
+  }
+
+  finish(edit download, contents)
+  expect published_text() == contents
 }
 
 test "a staged file that's gone, or cut short, isn't believed" {
