@@ -31,3 +31,20 @@ test "a fault while the journal is shortened loses nothing" {
   Storage.cut_power(each(0..4))
   expect open_with_short_journal().needed() is [rest] and rest.start >= accepted
 }
+
+test "the journal says that a byte is changing before it's written" {
+  var download = Download.open("a", Edition.of(contents, 4), 100)
+  download.accept(download.edition.id, 6, contents[6..9])
+
+  // The piece fills two gaps, each with a record and a write. The one that crashes is half done.
+  Storage.plan(:crash, each(0..4))
+  expect download.accept(download.edition.id, 2, contents[2..13]) fails DiskError { .. }
+  Storage.restart_program()
+
+  :records(records) = journals.load("a", download.edition) else panic("it was saved")
+  staged = Storage.contents("a", :staged) else panic("it was created")
+  for at, byte in staged {
+    if byte == 0 { continue }
+    expect records.any(record => record is :changing(gap) and gap.start <= at < gap.end)
+  }
+}
