@@ -22,5 +22,7 @@
 - If the staged file is missing or has the wrong size, the download starts again from nothing.
 - A piece that doesn't fit in the file is refused, and no part of a refused piece is stored.
 - Part of a block can't be checked until the rest arrives. If the digest then doesn't match, all of that block is needed again, whatever the refetch limit is.
+- Dropping bytes that were already settled costs one flush of the journal, even below the limit, since a crash could otherwise bring them back half overwritten. Dropping unsettled bytes costs none.
+- If a flush fails and the journal can't record that, the journal is removed, and the download starts again from nothing.
 - After a failed flush, the next open copies the received bytes to a new file, so it needs room for them twice.
 - After a crash during the switch, the next open may checksum the whole published file, to learn which edition it is.

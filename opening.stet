@@ -84,7 +84,10 @@ fn Download.recheck(edit self, edit files: Files) -> Recovery fails DiskError {
   }
 
   @drop(edit files, lost)
-  if kept > 0 { @settle(edit files) }
+
+  // Either way the journal is flushed, so that the next crash doesn't have these blocks read again.
+  if kept > 0 { @settle(edit files) } else if not lost.is_empty() { files.journal.flush() }
+
   :resumed(checked, kept)
 }
 

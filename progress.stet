@@ -48,6 +48,11 @@ pub fn Progress.apply(edit self, record: Record) {
   }
 }
 
+// Returns whether any of the range's bytes is settled.
+pub fn Progress.has_settled(self, range: Range) -> Bool {
+  @unsettled.gaps_in(range).any(gap => @received.has_any(gap))
+}
+
 // Returns a short list of records that lead to this state.
 pub fn Progress.summary(self) -> List<Record> {
   var records = @settled_runs().map(run => Record.changing(run))

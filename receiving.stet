@@ -107,14 +107,13 @@ fn Download.warn_next_run(self, edit files: Files) {
   }
 }
 
-// These records are flushed at once, since the journal may call bytes settled that are now going to
-// be overwritten.
+// Settled bytes are believed after a crash, so they mustn't be overwritten until the journal has
+// durably dropped them. Unsettled ones are rechecked anyway, so their records can wait.
 fn Download.drop(edit self, edit files: Files, ranges: [Range]) fails DiskError {
-  if ranges.is_empty() { return }
-
+  was_settled = ranges.any(range => @progress.has_settled(range))
   for range in ranges { @progress.apply(:dropped(range)) }
   for range in ranges { files.journal.add(:dropped(range)) }
-  files.journal.flush()
+  if was_settled { files.journal.flush() }
 }
 
 fn read_range(file: Held, range: Range) -> List<u8> fails DiskError {

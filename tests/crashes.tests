@@ -18,6 +18,8 @@ type History {
   blocks_with_lies: Set<Int> = Set(),
   // Bytes that were accepted or offered since nothing was at risk.
   unsettled: Set<Int> = Set(),
+  // The accepted bytes that no flush has been due for yet.
+  at_risk: Set<Int> = Set(),
   is_complete: Bool = false,
   is_published: Bool = false,
   // Another edition began to be opened, which may have thrown all of this progress away.
@@ -57,6 +59,22 @@ fn History.check_recovery(edit self, download: Download) {
 
   @accepted = Set.of(List.filled_by(18, at => at).filter(at => not needed.has(at)))
   @unsettled.clear()
+  @at_risk.clear()
+}
+
+// Forgets some blocks' bytes, and returns how many flushes that takes.
+fn History.drop(edit self, blocks: [Int]) -> Int {
+  was_settled = @accepted.any(at => blocks.has(at / 4) and not @at_risk.has(at))
+  @accepted.retain(at => not blocks.has(at / 4))
+  @at_risk.retain(at => not blocks.has(at / 4))
+  if was_settled { 1 } else { 0 }
+}
+
+// Returns the blocks that lie wholly in `start..end`, and in which wrong bytes have been stored.
+fn History.wrong_blocks_in(self, start: Int, end: Int) -> List<Int> {
+  stored = Storage.contents(name, :staged) else panic("the download is open")
+  wrong = @accepted.filter(at => stored[at] != @contents[at]).map(at => at / 4)
+  wrong.filter(block => start <= block * 4 and min(block * 4 + 4, 18) <= end)
 }
 
 fn History.send_piece(edit self, edit download: Download, edit rng: random.Rng) {
@@ -67,19 +85,30 @@ fn History.send_piece(edit self, edit download: Download, edit rng: random.Rng) 
   if is_lie { @blocks_with_lies.extend(piece.map(at => at / 4)) }
   source = if is_lie { other_than(@contents) } else { copy @contents }
   @unsettled.extend(piece)
+  replaced = @wrong_blocks_in(start, end)
+  var flushes = copy Storage.flush_count
 
   download.accept(edition_of(@contents).id, start, source[start..end]) catch Refusal(refusal) {
     if refusal is :spoiled_block(block) {
       expect @blocks_with_lies.has(block.start / 4)
-      @accepted.retain(at => at / 4 != block.start / 4)
+      flushes += @drop([block.start / 4])
     } else {
       expect is_lie
     }
 
+    expect Storage.flush_count == flushes
     return
   }
 
+  flushes += @drop(replaced)
+  @at_risk.extend(piece.filter(at => not @accepted.has(at)))
   @accepted.extend(piece)
+  if @at_risk.size > @limit {
+    @at_risk.clear()
+    flushes += 2
+  }
+
+  expect Storage.flush_count == flushes and download.bytes_at_risk() == @at_risk.size
 }
 
 // Takes one step, and returns false if the disk failed.

@@ -1,4 +1,4 @@
-import resumable { InUse, Refusal }
+import resumable { Download, Edition, InUse, Refusal }
 import ../simulated_disk { SimulatedDisk }
 import ../storage { DiskError, Storage }
 import ./helpers { edition_of, first, name, open, range, second, send }
@@ -49,6 +49,43 @@ test "the disk is flushed when more than the limit is at risk, and no sooner" {
   }
 
   expect Storage.flush_count - flushes_to_open == 2 * (18 / (limit + 1))
+}
+
+test "wrong bytes that were never settled are dropped without a flush" {
+  contents = "abcd".repeat(64)
+  var download = Download.open(name, Edition.of(contents, 4), contents.size)
+  id = download.edition.id
+  flushes_to_open = Storage.flush_count
+  is_spoiled_first = each(true, false)
+  for at in 0..contents.size by 4 {
+    download.accept(id, at, "AB")
+    if is_spoiled_first {
+      expect download.accept(id, at + 2, "cd") fails Refusal.spoiled_block(range(at, at + 4))
+    }
+
+    download.accept(id, at, "abcd")
+  }
+
+  expect Storage.flush_count == flushes_to_open and download.needed() == []
+}
+
+test "a crash can't bring back settled bytes that were dropped" {
+  var download = open(first, 100)
+  id = download.edition.id
+  download.accept(id, 4, "E")
+  download.flush()
+  download.accept(id, 5, "f")
+  flushes = Storage.flush_count
+  if each(true, false) {
+    expect send(edit download, first, 6, 8) fails Refusal.spoiled_block(_)
+  }
+
+  send(edit download, first, 4, 8)
+  expect Storage.flush_count == flushes + 1
+
+  Storage.cut_power(each(0..12))
+  needed = open(first, 100).needed()
+  expect needed == [range(0, 18)] or needed == [range(0, 4), range(8, 18)]
 }
 
 test "a piece from another edition, or outside the file, changes nothing" {

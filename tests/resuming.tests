@@ -37,6 +37,15 @@ test "only the unsettled blocks that were complete are read" {
   expect download.needed() == [range(8, 16)] and download.bytes_at_risk() == 0
 }
 
+test "blocks that one recovery dropped aren't read by the next" {
+  interrupted_download()
+  Storage.cut_power(1)
+  for at in [7, 9, 17] { Storage.damage(name, :staged, at) }
+  expect open(first, 100).recovery == :resumed(3, 0)
+  Storage.cut_power(0)
+  expect open(first, 100).recovery == :resumed(0, 0)
+}
+
 test "a block that only reads back from the cache is made durable before it's present" {
   var download = open(first, 100)
   send(edit download, first, 0, 8)
@@ -111,7 +120,7 @@ FullDisk is Storage {
 test "a power cut during recovery loses nothing that was settled" {
   interrupted_download()
   Storage.restart_program()
-  Storage.plan(:crash, each(0..13))
+  Storage.plan(:crash, each(0..12))
   expect open(first, 100) fails DiskError { .. }
   Storage.cut_power(each(0..12))
 
