@@ -31,6 +31,22 @@ pub type Edition {
   pub readonly block_size: BlockSize,
   pub readonly digests: List<Digest>,
 }
+  claim @digests.size == @size.ceil_div(@block_size)
+
+// Whether a block of `contents` has the digest that the edition gives for it.
+internal spec fn Edition.matches_block(self, contents: [u8], index: Int) -> Bool {
+  contents.size == @size
+    and 0 <= index < @digests.size
+    and block_digest(contents, @block_size, index) == @digests[index]
+}
+
+internal spec fn Edition.matches(self, contents: [u8]) -> Bool {
+  every index in 0..@digests.size { @matches_block(contents, index) }
+}
+
+spec fn block_digest(bytes: [u8], block_size: Int, index: Int) -> Digest? {
+  sha256.sha256(try bytes.slice(index * block_size, min((index + 1) * block_size, bytes.size)))
+}
 
 // Describes an edition by the SHA-256 digest of each block. The last block may be short.
 pub fn Edition.new(size: Size, block_size: BlockSize, take digests: List<Digest>) -> Edition
@@ -87,18 +103,61 @@ internal fn Edition.wrong_blocks(self, start: Size, bytes: [u8]) -> List<Range> 
   require start + bytes.size <= @size
   require start % @block_size == 0
   require bytes.size % @block_size == 0 or start + bytes.size == @size
+  claim every contents: List<u8> {
+    if contents.size == @size and contents[start..start + bytes.size] == bytes {
+      result.is_empty()
+        == every index in start / @block_size..(start + bytes.size).ceil_div(@block_size) {
+          @matches_block(contents, index)
+        }
+    }
+  }
 
   var wrong = List<Range>()
   for index, digest in digests_of(bytes, @block_size) {
+    invariant every contents: List<u8> {
+      if contents.size == @size and contents[start..start + bytes.size] == bytes {
+        wrong.is_empty() == every done in start / @block_size..start / @block_size + index {
+          @matches_block(contents, done)
+        }
+      }
+    }
+
     at = start + index * @block_size
+    prove at / @block_size == start / @block_size + index
+    prove every contents: List<u8> {
+      if contents.size == @size and contents[start..start + bytes.size] == bytes {
+        digest == block_digest(contents, @block_size, start / @block_size + index)
+      }
+    } by {
+      same_digest(contents, @block_size, start, bytes, index)
+    }
+
     if digest != @digests[at / @block_size] { wrong.push(@block_at(at)) }
   }
 
   wrong
 }
 
+proof fn same_digest(contents: [u8], block_size: BlockSize, start: Size, bytes: [u8], index: Int) {
+  require start + bytes.size <= contents.size and contents[start..start + bytes.size] == bytes
+  require start % block_size == 0
+  require bytes.size % block_size == 0 or start + bytes.size == contents.size
+  require 0 <= index < bytes.size.ceil_div(block_size)
+  claim block_digest(bytes, block_size, index)
+    == block_digest(contents, block_size, start / block_size + index)
+
+  from = index * block_size
+  to = min((index + 1) * block_size, bytes.size)
+  prove (start / block_size + index) * block_size == start + from
+  prove min((start / block_size + index + 1) * block_size, contents.size) == start + to
+  prove bytes[from..to] == contents[start + from..start + to]
+}
+
 // Hashing is most of a download's work, so several blocks are hashed on several cores.
 fn digests_of(bytes: [u8], block_size: BlockSize) -> List<Digest> {
+  claim result.size == bytes.size.ceil_div(block_size)
+  claim every index, digest in result { digest == block_digest(bytes, block_size, index) }
+
   parallel.filled_by(bytes.size.ceil_div(block_size), index => {
     start = index * block_size
     sha256.sha256(bytes[start..min(start + block_size, bytes.size)])

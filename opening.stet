@@ -2,6 +2,14 @@
 
 part of resumable
 
+// Whether the file was opened or created as the name's staged file, or was renamed to be that.
+spec fn is_staged(name: Str, file: Handle) -> Bool {
+  Storage.open(name, :staged) returned some(file)
+    or Storage.create(name, :staged) returned file
+    or (Storage.create(name, :next_staged) returned file
+      and Storage.rename(name, :next_staged, :staged) returned _)
+}
+
 fn Download.recover(edit self, take lock: Held) fails DiskError {
   records = match journals.load(@name, @edition) {
     :nothing => return @start_over(lock, :fresh)

@@ -19,11 +19,34 @@ pub fn Reader.read(self, at: Size, count: Size) -> List<u8> fails DiskError uses
   read_range(@file, Range { start: at, end: min(at + count, @size) })
 }
 
+// Whether each read of the file so far has given what `contents` has there.
+spec fn reads_as(file: Handle, contents: [u8]) -> Bool {
+  every Storage.read(handle, at, bytes) returned _ {
+    if handle == file { contents.slice(at, at + bytes.size) == bytes }
+  }
+}
+
 // Reads the whole file, and returns the blocks that don't match their digests.
 fn damaged_blocks(file: Held, edition: Edition) -> List<Range> fails DiskError {
+  claim never uses Storage except [Storage.read]
+  claim every contents: List<u8> {
+    if succeeds and contents.size == edition.size and reads_as(file.handle, contents) {
+      result.is_empty() == edition.matches(contents)
+    }
+  }
+
   step = chunk_bytes.round_up(edition.block_size)
   var damaged = List<Range>(), buffer = List.filled(min(step, edition.size), u8(0)), at = 0
   while at < edition.size {
+    invariant at == edition.size or at % edition.block_size == 0
+    invariant every contents: List<u8> {
+      if contents.size == edition.size and reads_as(file.handle, contents) {
+        damaged.is_empty() == every index in 0..at.ceil_div(edition.block_size) {
+          edition.matches_block(contents, index)
+        }
+      }
+    }
+
     size = min(step, edition.size - at)
     Storage.read(file.handle, at, edit buffer[..size])
     damaged.append(edition.wrong_blocks(at, buffer[..size]))

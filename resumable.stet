@@ -8,7 +8,7 @@ import ./edition as editions
 import ./journal as journals { Journal }
 import ./progress { Progress }
 import ./range_set
-import ./storage { DiskError, Held, Role, Storage }
+import ./storage { DiskError, Handle, Held, Role, Storage }
 
 // About how much of a file is read at a time. It's enough to keep several cores hashing.
 const chunk_bytes = 16 << 20
@@ -90,8 +90,17 @@ pub unique type Download {
   // How many records the journal may gain before it's worth two flushes to shorten it.
   spare_records: Size = 50_000,
 }
+  // A download stays with the name, the edition, the limit and the file that it was opened with.
+  claim every pub method {
+    @name == old @name
+      and identical(@edition, old @edition)
+      and @refetch_limit == old @refetch_limit
+      and (@files is none or @staged_handle() == old @staged_handle())
+  }
 
 unique type Files { lock: Held, staged: Held, journal: Journal }
+
+spec fn Download.staged_handle(self) -> Handle? { (try @files).staged.handle }
 
 // Starts a download, or resumes it from whatever an earlier run left. Progress on another edition
 // is thrown away, and `recovery` says so.
@@ -100,6 +109,14 @@ unique type Files { lock: Held, staged: Held, journal: Journal }
 // more than that are at risk, so 0 flushes after every piece.
 pub fn Download.open(name: Str, take edition: Edition, refetch_limit: Size) -> Download
     fails InUse | DiskError uses Storage {
+  claim if succeeds {
+    result.name == name
+      and identical(result.edition, old edition)
+      and result.refetch_limit == refetch_limit
+  }
+
+  claim if succeeds and result.staged_handle() is some(file) { is_staged(name, file) }
+
   lock = Held(Storage.lock(name) else fail InUse {})
   var download = Download { name, edition, refetch_limit, progress: Progress.new() }
   download.recover(lock)
@@ -143,13 +160,28 @@ pub fn Download.flush(edit self) fails DiskError uses Storage {
 // Reads the whole file back, checks every block, and then durably switches it in for new readers
 // and unlocks the name. It does nothing if that's been done.
 pub fn Download.publish(edit self) fails NotReady | DiskError uses Storage {
-  claim before Storage.rename(_, from, to) {
+  claim before Storage.rename(name, from, to) {
     if to == :published {
-      from == :staged
+      name == old @name
+        and from == :staged
         and old @bytes_needed() == 0
         and Download.flush returned _
-        and last damaged_blocks(_, _) returned damaged
+        and last damaged_blocks(file, edition) returned damaged
+        and file.handle == old @staged_handle()
+        and identical(edition, old @edition)
         and damaged.is_empty()
+    }
+  }
+
+  // Readers are never given a file that has a wrong block.
+  claim before Storage.rename(_, _, to) {
+    every contents: List<u8> {
+      if to == :published
+          and contents.size == old @edition.size
+          and old @staged_handle() is some(staged)
+          and reads_as(staged, contents) {
+        (old @edition).matches(contents)
+      }
     }
   }
 
