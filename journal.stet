@@ -52,6 +52,10 @@ pub fn Journal.flush(self) fails DiskError {
 pub type Found = nothing | foreign | records(List<Record>)
 
 pub fn load(name: Str, edition: Edition) -> Found fails DiskError {
+  claim if succeeds and result is :records(records) {
+    every record in records { record.fits(edition.size) }
+  }
+
   file = Held(Storage.open(name, :journal) else return :nothing)
   var bytes = List.filled(Storage.size(file.handle), u8(0))
   Storage.read(file.handle, 0, edit bytes)

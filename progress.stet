@@ -11,6 +11,10 @@ import ./range_set { Range, RangeSet }
 // - `flush_failed`: the staged file can't be trusted to save anything more.
 pub type Record = changing(Range) | settled | dropped(Range) | published | flush_failed
 
+pub spec fn Record.fits(self, file_size: Int) -> Bool {
+  if self is :changing(range) { range.end <= file_size } else { true }
+}
+
 // `received` has every byte that's been written and not dropped. A block is only completed once its
 // digest matches, but the bytes of an incomplete block can't be checked yet. `unsettled` is the
 // part of `received` that a power cut could lose.
@@ -31,6 +35,14 @@ pub fn Progress.apply(edit self, record: Record) {
       :changing(range) | :dropped(range) => (old self).is_settled(offset) and not range.has(offset)
       :settled => (old @received).has(offset)
       :published | :flush_failed => (old self).is_settled(offset)
+    }
+  }
+
+  claim every offset: Int {
+    @received.has(offset) == match record {
+      :changing(range) => (old @received).has(offset) or range.has(offset)
+      :dropped(range) => (old @received).has(offset) and not range.has(offset)
+      :settled | :published | :flush_failed => (old @received).has(offset)
     }
   }
 

@@ -20,10 +20,31 @@ pub fn Range.overlap(self, other: Range) -> Range? {
   if start < end { Range { start, end } } else { none }
 }
 
+pub spec fn covers(ranges: [Range], offset: Int) -> Bool {
+  any range in ranges { range.has(offset) }
+}
+
+pub spec fn are_in_order(ranges: [Range]) -> Bool {
+  every i in 0..ranges.size {
+    every j in i + 1..ranges.size { ranges[i].end <= ranges[j].start }
+  }
+}
+
 // Given ranges that are in order and apart, returns at most `limit` that cover them with the fewest
 // extra bytes. It does that by keeping only the widest gaps.
 pub fn join_closest(ranges: [Range], limit: Size) -> List<Range> {
   require limit > 0
+  claim result.size == min(ranges.size, limit)
+  claim if ranges.size <= limit { result == ranges }
+  claim every range in result {
+    any last in ranges { range.end == last.end }
+  }
+
+  claim if are_in_order(ranges) {
+    every offset: Int {
+      if covers(ranges, offset) { covers(result, offset) }
+    }
+  }
 
   if ranges.size <= limit { return copy ranges }
 
@@ -35,7 +56,18 @@ pub fn join_closest(ranges: [Range], limit: Size) -> List<Range> {
   cuts.push(ranges.size)
 
   var joined = List<Range>(), first = 0
-  for cut in cuts {
+  for at, cut in cuts {
+    invariant every range in joined {
+      any last in ranges { range.end == last.end }
+    }
+
+    invariant joined.size == at and first == if at == 0 { 0 } else { cuts[at - 1] }
+    invariant if are_in_order(ranges) {
+      every offset: Int {
+        if covers(ranges[..first], offset) { covers(joined, offset) }
+      }
+    }
+
     joined.push(Range { start: ranges[first].start, end: ranges[cut - 1].end })
     first = cut
   }
@@ -63,6 +95,40 @@ pub spec fn RangeSet.has(self, offset: Int) -> Bool {
 
 spec fn RangeSet.has_run(self, range: Range) -> Bool {
   any run in @starts_by_end.entries() { run.value == range.start and run.key == range.end }
+}
+
+pub spec fn RangeSet.is_below(self, end: Int) -> Bool {
+  every offset: Int {
+    if @has(offset) { offset < end }
+  }
+}
+
+// The count of bytes tells whether the set is empty, and whether it's full.
+pub proof fn count_tells(set: RangeSet, size: Size) {
+  require set.is_below(size)
+  claim set.byte_count <= size
+  claim (set.byte_count == size) == every offset in 0..size { set.has(offset) }
+  claim (set.byte_count == 0) == every offset: Int { not set.has(offset) }
+
+  runs = set.starts_by_end.entries()
+  if runs.last() is some(last) {
+    count_of_first(set, runs.size)
+    prove set.has(last.key - 1) and set.has(last.value)
+    prove not set.has(last.value - 1) and not set.has(last.key)
+  }
+}
+
+// Runs don't touch, so only a single run that starts at 0 has as many bytes as its end.
+proof fn count_of_first(set: RangeSet, n: Int) {
+  spec runs = set.starts_by_end.entries()
+  spec count = runs[..n].sum(run => run.key - run.value)
+
+  require 1 <= n <= runs.size
+
+  claim 0 < count <= runs[n - 1].key
+  claim (count == runs[n - 1].key) == (runs[n - 1].value == 0)
+
+  if n > 1 { count_of_first(set, n - 1) }
 }
 
 pub fn RangeSet.new() -> RangeSet {
@@ -162,6 +228,7 @@ pub fn RangeSet.parts_in(self, range: Range) -> List<Range> {
 
 // Returns the parts of `range` that aren't in the set, in order.
 pub fn RangeSet.gaps_in(self, range: Range) -> List<Range> {
+  claim are_in_order(result)
   claim every gap in result { range.start <= gap.start < gap.end <= range.end }
   claim every gap in result {
     every offset: Int { not (gap.has(offset) and @has(offset)) }

@@ -11,10 +11,24 @@ fn Piece.part(self, range: Range) -> [u8] { @bytes[range.start - @at..range.end 
 // Stores a piece's new bytes, or else none of them. Bytes that are already there are never written
 // again, so a torn write can't hurt them.
 fn Download.receive(edit self, edit files: Files, piece: Piece) -> Refusal? fails DiskError {
+  proved require piece.at + piece.bytes.size <= @edition.size
+  claim if succeeds and result is none {
+    every offset: Int {
+      @has_received(offset) == ((old self).has_received(offset) or piece.range().has(offset))
+    }
+  }
+
   if piece.bytes.is_empty() { return none }
   if @check(edit files, piece) is some(refusal) { return refusal }
 
-  for gap in @progress.received.gaps_in(piece.range()) {
+  spec checked = self
+
+  gaps = @progress.received.gaps_in(piece.range())
+  for done, gap in gaps {
+    invariant every offset: Int {
+      @has_received(offset) == (checked.has_received(offset) or covers(gaps[..done], offset))
+    }
+
     // This record isn't flushed yet. If a power cut loses it, the gap is just fetched again.
     files.journal.add(:changing(gap))
     Storage.write(files.staged.handle, gap.start, piece.part(gap))
@@ -26,6 +40,12 @@ fn Download.receive(edit self, edit files: Files, piece: Piece) -> Refusal? fail
 
 // Checks each block that the piece would complete, and drops stored bytes that would spoil one.
 fn Download.check(edit self, edit files: Files, piece: Piece) -> Refusal? fails DiskError {
+  claim if succeeds and result is none {
+    every offset: Int {
+      piece.range().has(offset) or @has_received(offset) == (old self).has_received(offset)
+    }
+  }
+
   range = piece.range()
   if @edition.blocks_within(range) is some(blocks)
       and @edition.wrong_blocks(blocks.start, piece.part(blocks)).first() is some(wrong) {
@@ -34,6 +54,9 @@ fn Download.check(edit self, edit files: Files, piece: Piece) -> Refusal? fails 
 
   var replaced = List<Range>()
   for block in @edition.blocks_of(range) {
+    invariant every whole in replaced { range.start <= whole.start and whole.end <= range.end }
+    invariant identical(self, old self)
+
     if not @would_spoil(files, piece, block) { continue }
     if range.overlap(block) != block {
       @drop(edit files, [block])
@@ -110,6 +133,10 @@ fn Download.warn_next_run(self, edit files: Files) {
 // Settled bytes are believed after a crash, so they mustn't be overwritten until the journal has
 // durably dropped them. Unsettled ones are rechecked anyway, so their records can wait.
 fn Download.drop(edit self, edit files: Files, ranges: [Range]) fails DiskError {
+  claim every offset: Int {
+    @has_received(offset) == ((old self).has_received(offset) and not covers(ranges, offset))
+  }
+
   was_settled = ranges.any(range => @progress.has_settled(range))
   for range in ranges { @progress.apply(:dropped(range)) }
   for range in ranges { files.journal.add(:dropped(range)) }

@@ -7,7 +7,7 @@ part opening, receiving, publishing
 import ./edition as editions
 import ./journal as journals { Journal }
 import ./progress { Progress }
-import ./range_set
+import ./range_set { covers }
 import ./storage { DiskError, Handle, Held, Role, Storage }
 
 // About how much of a file is read at a time. It's enough to keep several cores hashing.
@@ -90,6 +90,8 @@ pub unique type Download {
   // How many records the journal may gain before it's worth two flushes to shorten it.
   spare_records: Size = 50_000,
 }
+  claim @progress.received.is_below(@edition.size)
+
   // A download stays with the name, the edition, the limit and the file that it was opened with.
   claim every pub method {
     @name == old @name
@@ -99,6 +101,12 @@ pub unique type Download {
   }
 
 unique type Files { lock: Held, staged: Held, journal: Journal }
+
+internal spec fn Download.has_received(self, offset: Int) -> Bool { @progress.received.has(offset) }
+
+spec fn Download.is_complete(self) -> Bool {
+  every offset in 0..@edition.size { @has_received(offset) }
+}
 
 spec fn Download.staged_handle(self) -> Handle? { (try @files).staged.handle }
 
@@ -134,6 +142,14 @@ pub fn Download.accept(edit self, edition: EditionId, at: Int, bytes: [u8])
   claim if succeeds and not @is_published { @bytes_at_risk() <= @refetch_limit }
   claim before Download.settle(download, _) { download.bytes_at_risk() > download.refetch_limit }
   claim if old @is_published { Storage.write never called }
+  claim @is_published == old @is_published
+
+  // All of the piece has then been received, and nothing else has been gained or lost.
+  claim if succeeds and not @is_published {
+    every offset: Int {
+      @has_received(offset) == ((old self).has_received(offset) or at <= offset < at + bytes.size)
+    }
+  }
 
   if edition != @edition.id { fail Refusal.other_edition }
   if at < 0 or at > @edition.size - bytes.size { fail Refusal.outside_file }
@@ -164,7 +180,7 @@ pub fn Download.publish(edit self) fails NotReady | DiskError uses Storage {
     if to == :published {
       name == old @name
         and from == :staged
-        and old @bytes_needed() == 0
+        and (old self).is_complete()
         and Download.flush returned _
         and last damaged_blocks(file, edition) returned damaged
         and file.handle == old @staged_handle()
@@ -186,6 +202,7 @@ pub fn Download.publish(edit self) fails NotReady | DiskError uses Storage {
   }
 
   claim if succeeds { @is_published }
+  claim (fails NotReady.incomplete) == not (old @is_published or (old self).is_complete())
 
   if @is_published { return }
   if @bytes_needed() > 0 { fail NotReady.incomplete }
@@ -232,11 +249,21 @@ pub fn Download.is_present(self, range: Range) -> Bool {
 // that aren't needed. `accept` skips those.
 pub fn Download.needed(self, max_ranges: Size = Size.largest()) -> List<Range> {
   require max_ranges > 0
+  claim result.size <= max_ranges and every range in result { range.end <= @edition.size }
+  claim every offset in 0..@edition.size { @has_received(offset) or covers(result, offset) }
+  claim if result.size < max_ranges {
+    every offset: Int { not (@has_received(offset) and covers(result, offset)) }
+  }
 
   range_set.join_closest(@progress.received.gaps_in(@edition.whole_file()), max_ranges)
 }
 
-pub fn Download.bytes_needed(self) -> Size { @edition.size - @progress.received.byte_count }
+pub fn Download.bytes_needed(self) -> Size {
+  claim (result == 0) == @is_complete()
+
+  proof range_set.count_tells(@progress.received, @edition.size)
+  @edition.size - @progress.received.byte_count
+}
 
 // Returns how many accepted bytes a crash could lose now.
 pub fn Download.bytes_at_risk(self) -> Size { @progress.unsettled.byte_count }
