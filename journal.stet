@@ -8,7 +8,7 @@ import crc
 import ./edition { Edition }
 import ./progress { Record }
 import ./range_set { Range }
-import ./storage { DiskError, Held, Storage }
+import ./storage { DiskError, Handle, Held, Storage }
 
 const magic = "resume/1"
 const record_size = 24
@@ -22,6 +22,17 @@ pub unique type Journal { file: Held, size: Size, checksum: u32, pub readonly re
 // An earlier run's journal is always replaced and never continued. Its tail may be torn, and if its
 // last flush failed, it may read back with records that aren't on the disk.
 pub fn Journal.save(name: Str, edition: Edition, records: [Record]) -> Journal fails DiskError {
+  // Only a new file, which holds these records and has been flushed, takes the journal's place.
+  claim before Storage.rename(renamed, from, to) {
+    (renamed, from, to) == (name, :next_journal, :journal)
+      and any Storage.create(created, role) returned file {
+        (created, role) == (name, :next_journal) and is_saved(file, encode(edition, records).0)
+      }
+  }
+
+  claim before Storage.flush_names(_) { Storage.rename returned _ }
+  claim if succeeds { Storage.flush_names(name) returned _ }
+
   (bytes, checksum) = encode(edition, records)
   file = Held(Storage.create(name, :next_journal, 0))
   Storage.write(file.handle, 0, bytes)
@@ -29,6 +40,11 @@ pub fn Journal.save(name: Str, edition: Edition, records: [Record]) -> Journal f
   Storage.rename(name, :next_journal, :journal)
   Storage.flush_names(name)
   Journal { file, size: bytes.size, checksum, record_count: records.size }
+}
+
+spec fn is_saved(file: Handle, bytes: [u8]) -> Bool {
+  Storage.write(file, 0, bytes) returned _
+    and after Storage.write(_, _, _) returned _ { Storage.flush(file) returned _ }
 }
 
 // Writes a record, which isn't durable until the next `flush`.

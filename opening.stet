@@ -11,13 +11,28 @@ spec fn is_staged(name: Str, file: Handle) -> Bool {
 }
 
 fn Download.recover(edit self, take lock: Held) fails DiskError {
+  claim before Journal.add(_, record) {
+    if record == :settled {
+      any Storage.flush(file) returned _ { is_staged(old @name, file) }
+    }
+  }
+
+  // Until that record has been added, a new journal settles only what the old one did.
+  claim before Journal.save(_, _, saved) {
+    Journal.add(_, :settled) returned _ or every offset: Int {
+      if says_settled(saved, offset) {
+        last journals.load(old @name, _) returned :records(found) and says_settled(found, offset)
+      }
+    }
+  }
+
   records = match journals.load(@name, @edition) {
     :nothing => return @start_over(lock, :fresh)
     :foreign => return @start_over(lock, :other_edition)
     :records(found) => found
   }
 
-  for record in records { @progress.apply(record) }
+  @progress = Progress.replay(records)
   if records.has(:published) {
     if @open_whole(:published) is none { return @start_over(lock, :file_lost) }
     @is_published = true
@@ -36,6 +51,7 @@ fn Download.recover(edit self, take lock: Held) fails DiskError {
   if records.has(:flush_failed) { staged = @move_to_new_file(staged) }
 
   var files = Files { lock, staged, journal: Journal.save(@name, @edition, @progress.summary()) }
+  prove is_staged(@name, files.staged.handle)
   @recovery = @recheck(edit files)
   @files = files
 }
@@ -76,6 +92,10 @@ fn Download.move_to_new_file(self, staged: Held) -> Held fails DiskError {
 
 // Settles the unsettled bytes that a digest vouches for, and drops the rest.
 fn Download.recheck(edit self, edit files: Files) -> Recovery fails DiskError {
+  claim before Journal.add(_, record) {
+    if record == :settled { Storage.flush((old files).staged.handle) returned _ }
+  }
+
   var doubtful = @progress.unsettled.runs().flat_map(run => @edition.blocks_of(run))
   doubtful.dedup()
 

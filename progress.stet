@@ -2,7 +2,7 @@
 // so replaying the journal gives the same state.
 
 import ./edition { Edition }
-import ./range_set { Range, RangeSet }
+import ./range_set { Range, RangeSet, covers }
 
 // - `changing`: these bytes are about to be written.
 // - `settled`: all that was changing has been written and flushed.
@@ -19,13 +19,61 @@ pub spec fn Record.fits(self, file_size: Int) -> Bool {
 // digest matches, but the bytes of an incomplete block can't be checked yet. `unsettled` is the
 // part of `received` that a power cut could lose.
 pub type Progress { pub readonly received: RangeSet, pub readonly unsettled: RangeSet }
+  claim every offset: Int {
+    if @unsettled.has(offset) { @received.has(offset) }
+  }
 
 pub spec fn Progress.is_settled(self, offset: Int) -> Bool {
   @received.has(offset) and not @unsettled.has(offset)
 }
 
+// Whether a journal with these records says that a byte has been received.
+pub spec fn says_received(records: [Record], offset: Int) -> Bool {
+  latest = records.last() else return false
+  earlier = says_received(records[..records.size - 1], offset)
+  match latest {
+    :changing(range) => earlier or range.has(offset)
+    :dropped(range) => earlier and not range.has(offset)
+    :settled | :published | :flush_failed => earlier
+  }
+}
+
+// Whether it says that the byte is settled, so that the next run will believe it unread.
+pub spec fn says_settled(records: [Record], offset: Int) -> Bool {
+  latest = records.last() else return false
+  earlier = records[..records.size - 1]
+  match latest {
+    :changing(range) | :dropped(range) => says_settled(earlier, offset) and not range.has(offset)
+    :settled => says_received(earlier, offset)
+    :published | :flush_failed => says_settled(earlier, offset)
+  }
+}
+
+pub spec fn Progress.is_described_by(self, records: [Record]) -> Bool {
+  every offset: Int {
+    @received.has(offset) == says_received(records, offset)
+      and @is_settled(offset) == says_settled(records, offset)
+  }
+}
+
 pub fn Progress.new() -> Progress {
   Progress { received: RangeSet.new(), unsettled: RangeSet.new() }
+}
+
+pub fn Progress.replay(records: [Record]) -> Progress {
+  claim result.is_described_by(records)
+  claim every size: Size {
+    if every record in records { record.fits(size) } { result.received.is_below(size) }
+  }
+
+  var progress = Progress.new()
+  for done, record in records {
+    invariant progress.is_described_by(records[..done])
+
+    progress.apply(record)
+  }
+
+  progress
 }
 
 pub fn Progress.apply(edit self, record: Record) {
@@ -67,9 +115,30 @@ pub fn Progress.has_settled(self, range: Range) -> Bool {
 
 // Returns a short list of records that lead to this state.
 pub fn Progress.summary(self) -> List<Record> {
-  var records = @settled_runs().map(run => Record.changing(run))
+  claim @is_described_by(result)
+
+  var records = List<Record>()
+  settled = @settled_runs()
+  for done, run in settled {
+    invariant every offset: Int {
+      says_received(records, offset) == covers(settled[..done], offset)
+    }
+
+    records.push(:changing(run))
+  }
+
   records.push(:settled)
-  for run in @unsettled.runs() { records.push(:changing(run)) }
+  unsettled = @unsettled.runs()
+  for done, run in unsettled {
+    invariant every offset: Int {
+      says_settled(records, offset) == @is_settled(offset)
+        and says_received(records, offset)
+          == (@is_settled(offset) or covers(unsettled[..done], offset))
+    }
+
+    records.push(:changing(run))
+  }
+
   records
 }
 
@@ -100,11 +169,7 @@ pub fn Progress.is_present(self, edition: Edition, range: Range) -> Bool {
 }
 
 fn Progress.settled_runs(self) -> List<Range> {
-  claim every run in result {
-    every offset: Int {
-      if run.has(offset) { @is_settled(offset) }
-    }
-  }
+  claim every offset: Int { covers(result, offset) == @is_settled(offset) }
 
   @received.runs().flat_map(run => @unsettled.gaps_in(run))
 }

@@ -1,16 +1,43 @@
 // This file is only here for its proofs, and the package's users can't import it.
+import ./journal { Journal }
+import ./progress { says_settled }
 import ./range_set { covers }
 import ./resumable { Download, Edition, EditionId, Reader }
 import ./storage { Storage }
 
 pub type Call = open(Edition, Size) | accept(EditionId, Int, List<u8>) | flush | publish | read
 
-// No call of the package removes the published file, and only `publish` replaces it.
+spec fn was_flushed(download: Download) -> Bool {
+  download.staged_handle() is some(staged) and Storage.flush(staged) returned _
+}
+
+// Makes any one of the package's calls.
 pub fn make_call(edit download: Download, call: Call) {
+  // No call removes the published file, and only `publish` replaces it.
   claim before Storage.create(_, role, _) { role != :published }
   claim before Storage.remove(_, role) { role != :published }
   claim before Storage.rename(_, from, to) {
     from != :published and (to != :published or call is :publish)
+  }
+
+  // A journal is always labeled with the edition that's being downloaded.
+  claim before Journal.save(name, labeled, _) {
+    name == old download.name
+      and labeled.id == if call is :open(edition, _) { edition.id } else { old download.edition.id }
+  }
+
+  // Whichever way a record reaches the disk, it settles no byte until the staged file has been
+  // flushed. `Download.recover` claims that of `open`, which has no staged file to begin with.
+  claim before Journal.add(_, record) {
+    if record == :settled and call is not :open(_, _) { was_flushed(old download) }
+  }
+
+  claim before Journal.save(_, _, records) {
+    every offset: Int {
+      if says_settled(records, offset) and call is not :open(_, _) {
+        (old download).is_settled(offset) or was_flushed(old download)
+      }
+    }
   }
 
   match call {

@@ -58,6 +58,11 @@ fn damaged_blocks(file: Held, edition: Edition) -> List<Range> fails DiskError {
 
 // The rename has to be durable before the journal says that it happened.
 fn Download.finish_switch(edit self) fails DiskError {
+  proved require every offset in 0..@edition.size { @progress.is_settled(offset) }
+  claim before Journal.save(_, _, records) {
+    Storage.flush_names(old @name) returned _ and (old @progress).is_described_by(records)
+  }
+
   Storage.flush_names(@name)
   last = Journal.save(@name, @edition, [:changing(@edition.whole_file()), :settled, :published])
   _ = take last

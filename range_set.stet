@@ -140,11 +140,7 @@ pub fn RangeSet.new() -> RangeSet {
 pub fn RangeSet.run_count(self) -> Size { @starts_by_end.size }
 
 pub fn RangeSet.runs(self) -> List<Range> {
-  claim every run in result {
-    every offset: Int {
-      if run.has(offset) { @has(offset) }
-    }
-  }
+  claim every offset: Int { covers(result, offset) == @has(offset) }
 
   @starts_by_end.iter().map((end, start) => Range { start, end })
 }

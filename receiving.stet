@@ -93,7 +93,9 @@ fn Download.settle(edit self, edit files: Files) fails DiskError {
   spec staged = (old files).staged.handle
 
   claim before Journal.add(_, record) {
-    if record == :settled { Storage.flush(staged) returned _ }
+    if record == :settled {
+      Storage.flush(staged) returned _ and Storage.write never called
+    }
   }
 
   claim before Progress.apply(_, _) {
@@ -101,6 +103,11 @@ fn Download.settle(edit self, edit files: Files) fails DiskError {
   }
 
   claim before Journal.flush(_) { Journal.add returned _ }
+  claim before Journal.save(_, _, records) {
+    Storage.flush(staged) returned _ and every offset: Int {
+      says_settled(records, offset) == (old self).has_received(offset)
+    }
+  }
 
   Storage.flush(files.staged.handle) catch e {
     @warn_next_run(edit files)

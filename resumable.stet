@@ -6,7 +6,7 @@ part opening, receiving, publishing
 
 import ./edition as editions
 import ./journal as journals { Journal }
-import ./progress { Progress }
+import ./progress { Progress, says_settled }
 import ./range_set { covers }
 import ./storage { DiskError, Handle, Held, Role, Storage }
 
@@ -104,11 +104,13 @@ unique type Files { lock: Held, staged: Held, journal: Journal }
 
 internal spec fn Download.has_received(self, offset: Int) -> Bool { @progress.received.has(offset) }
 
+internal spec fn Download.is_settled(self, offset: Int) -> Bool { @progress.is_settled(offset) }
+
 spec fn Download.is_complete(self) -> Bool {
   every offset in 0..@edition.size { @has_received(offset) }
 }
 
-spec fn Download.staged_handle(self) -> Handle? { (try @files).staged.handle }
+internal spec fn Download.staged_handle(self) -> Handle? { (try @files).staged.handle }
 
 // Starts a download, or resumes it from whatever an earlier run left. Progress on another edition
 // is thrown away, and `recovery` says so.
@@ -266,7 +268,12 @@ pub fn Download.bytes_needed(self) -> Size {
 }
 
 // Returns how many accepted bytes a crash could lose now.
-pub fn Download.bytes_at_risk(self) -> Size { @progress.unsettled.byte_count }
+pub fn Download.bytes_at_risk(self) -> Size {
+  claim (result == 0) == every offset: Int { not @progress.unsettled.has(offset) }
+
+  proof range_set.count_tells(@progress.unsettled, @edition.size)
+  @progress.unsettled.byte_count
+}
 
 // A call takes the files while it works, and puts them back when it's done. So a disk error
 // anywhere in between closes them, and nothing more is written.
