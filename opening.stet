@@ -58,6 +58,18 @@ fn Download.recover(edit self, take lock: Held) fails DiskError {
 
 // The new journal claims nothing, so it's true of whichever staged file a crash leaves.
 fn Download.start_over(edit self, take lock: Held, why: Recovery) fails DiskError {
+  claim before Journal.save(_, _, records) { records.is_empty() }
+  claim before Storage.create(_, role, _) {
+    if role == :staged { Journal.save(old @name) returned _ }
+  }
+
+  // Pieces are only written to a file that's durably there, under its name.
+  claim if succeeds {
+    after Storage.create(_, _, _) returned file {
+      Storage.flush(file) returned _ and Storage.flush_names(@name) returned _
+    }
+  }
+
   journal = Journal.save(@name, @edition, [])
   Storage.remove(@name, :next_staged)
   staged = Held(Storage.create(@name, :staged, @edition.size))
@@ -74,13 +86,50 @@ fn Download.open_whole(self, role: Role) -> Held? fails DiskError {
   if Storage.size(file.handle) == @edition.size { file } else { none }
 }
 
+spec fn was_written(offset: Int) -> Bool {
+  any Storage.write(_, at, bytes) returned _ { at <= offset < at + bytes.size }
+}
+
 // Replaces the staged file with a new one that has the same received bytes.
 fn Download.move_to_new_file(self, staged: Held) -> Held fails DiskError {
+  claim before Storage.write(file, at, bytes) {
+    Storage.create(@name, :next_staged) returned file
+      and last read_range(source, range) returned copied
+      and source.handle == staged.handle
+      and range.start == at
+      and copied == bytes
+  }
+
+  claim before Storage.rename(_, _, _) {
+    every offset: Int {
+      if @has_received(offset) { was_written(offset) }
+    }
+  }
+
+  claim before Storage.rename(_, _, _) {
+    after Storage.write(file, _, _) returned _ { Storage.flush(file) returned _ }
+  }
+
+  claim if succeeds {
+    after Storage.rename(_, _, _) returned _ { Storage.flush_names(@name) returned _ }
+  }
+
   next = Held(Storage.create(@name, :next_staged, @edition.size))
-  for run in @progress.received.runs() {
-    for start in run.start..run.end by chunk_bytes {
+  runs = @progress.received.runs()
+  for done, run in runs {
+    invariant every offset: Int {
+      if covers(runs[..done], offset) { was_written(offset) }
+    }
+
+    var start = run.start
+    while start < run.end {
+      invariant every offset: Int {
+        if covers(runs[..done], offset) or run.start <= offset < start { was_written(offset) }
+      }
+
       chunk = Range { start, end: min(start + chunk_bytes, run.end) }
       Storage.write(next.handle, start, read_range(staged, chunk))
+      start = chunk.end
     }
   }
 

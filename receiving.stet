@@ -151,6 +151,13 @@ fn Download.drop(edit self, edit files: Files, ranges: [Range]) fails DiskError 
 }
 
 fn read_range(file: Held, range: Range) -> List<u8> fails DiskError {
+  claim if succeeds {
+    result.size == range.size()
+      and any Storage.read(handle, at, bytes) returned _ {
+        (handle, at) == (file.handle, range.start) and bytes == result
+      }
+  }
+
   var bytes = List.filled(range.size(), u8(0))
   Storage.read(file.handle, range.start, edit bytes)
   bytes
