@@ -17,6 +17,8 @@ const checked_size = 20
 // A journal that's open for adding records. After a failure, it mustn't be used again.
 pub unique type Journal { file: Held, size: Size, checksum: u32, pub readonly record_count: Size }
 
+pub spec fn Journal.handle(self) -> Handle { @file.handle }
+
 // Atomically and durably replaces the journal with one that has these records.
 //
 // An earlier run's journal is always replaced and never continued. Its tail may be torn, and if its
@@ -50,6 +52,7 @@ spec fn is_saved(file: Handle, bytes: [u8]) -> Bool {
 // Writes a record, which isn't durable until the next `flush`.
 pub fn Journal.add(edit self, record: Record) fails DiskError {
   claim if succeeds { Storage.write(old @file.handle, old @size) returned _ }
+  claim before Storage.write(file, _, _) { file == old @handle() }
 
   bytes = encode_record(record, @checksum)
   Storage.write(@file.handle, @size, bytes)

@@ -110,6 +110,8 @@ pub fn Progress.apply(edit self, record: Record) {
 
 // Returns whether any of the range's bytes is settled.
 pub fn Progress.has_settled(self, range: Range) -> Bool {
+  claim result == any offset: Int { range.has(offset) and @is_settled(offset) }
+
   @unsettled.gaps_in(range).any(gap => @received.has_any(gap))
 }
 

@@ -204,8 +204,10 @@ pub fn RangeSet.has_all(self, range: Range) -> Bool {
 }
 
 pub fn RangeSet.has_any(self, range: Range) -> Bool {
-  claim if not result {
-    every offset: Int { not (range.has(offset) and @has(offset)) }
+  claim result == any offset: Int { range.has(offset) and @has(offset) }
+
+  prove if @first_run_past(range.start) is some(run) and run.overlap(range) is some(part) {
+    range.has(part.start) and @has(part.start)
   }
 
   @first_run_past(range.start) is some(run) and run.overlap(range) is not none

@@ -8,6 +8,23 @@ fn Piece.range(self) -> Range { Range { start: @at, end: @at + @bytes.size } }
 
 fn Piece.part(self, range: Range) -> [u8] { @bytes[range.start - @at..range.end - @at] }
 
+spec fn was_written_to(file: Handle, offset: Int) -> Bool {
+  any Storage.write(handle, at, bytes) returned _ {
+    handle == file and at <= offset < at + bytes.size
+  }
+}
+
+spec fn was_nothing_flushed() -> Bool {
+  Storage.flush never called and Storage.flush_names never called
+}
+
+// Whether all that was settled earlier still is.
+spec fn Download.keeps_settled(self, earlier: Download) -> Bool {
+  every offset: Int {
+    if earlier.is_settled(offset) { @is_settled(offset) }
+  }
+}
+
 // Stores a piece's new bytes, or else none of them. Bytes that are already there are never written
 // again, so a torn write can't hurt them.
 fn Download.receive(edit self, edit files: Files, piece: Piece) -> Refusal? fails DiskError {
@@ -17,6 +34,36 @@ fn Download.receive(edit self, edit files: Files, piece: Piece) -> Refusal? fail
       @has_received(offset) == ((old self).has_received(offset) or piece.range().has(offset))
     }
   }
+
+  // Bytes go where they belong, and only once the journal says that they're changing.
+  claim before Storage.write(file, at, bytes) {
+    file == (old files).journal.handle()
+      or (file == (old files).staged.handle
+        and piece.bytes.slice(at - piece.at, at - piece.at + bytes.size) == bytes
+        and last Journal.add(_, record) returned _
+        and record is :changing(gap)
+        and (gap.start, gap.end) == (at, at + bytes.size))
+  }
+
+  // A byte that a crash would leave settled is never overwritten.
+  claim before Storage.write(file, at, bytes) {
+    file == (old files).journal.handle()
+      or Journal.flush returned _
+      or every offset in at..at + bytes.size { not (old self).is_settled(offset) }
+  }
+
+  // No byte is counted without being written, and each is at risk until the next flush.
+  claim every offset: Int {
+    if @has_received(offset) and not (old self).has_received(offset) {
+      was_written_to((old files).staged.handle, offset)
+    }
+  }
+
+  claim every offset: Int {
+    if @is_settled(offset) { (old self).is_settled(offset) }
+  }
+
+  claim not @keeps_settled(old self) or was_nothing_flushed()
 
   if piece.bytes.is_empty() { return none }
   if @check(edit files, piece) is some(refusal) { return refusal }
@@ -45,6 +92,8 @@ fn Download.check(edit self, edit files: Files, piece: Piece) -> Refusal? fails 
       piece.range().has(offset) or @has_received(offset) == (old self).has_received(offset)
     }
   }
+
+  claim not @keeps_settled(old self) or was_nothing_flushed()
 
   range = piece.range()
   if @edition.blocks_within(range) is some(blocks)
@@ -143,6 +192,17 @@ fn Download.drop(edit self, edit files: Files, ranges: [Range]) fails DiskError 
   claim every offset: Int {
     @has_received(offset) == ((old self).has_received(offset) and not covers(ranges, offset))
   }
+
+  claim every offset: Int {
+    @is_settled(offset) == ((old self).is_settled(offset) and not covers(ranges, offset))
+  }
+
+  claim before Journal.flush(_) {
+    every range in ranges { Journal.add(_, :dropped(range)) returned _ }
+  }
+
+  claim if succeeds { (Journal.flush returned _) == not @keeps_settled(old self) }
+  claim not @keeps_settled(old self) or was_nothing_flushed()
 
   was_settled = ranges.any(range => @progress.has_settled(range))
   for range in ranges { @progress.apply(:dropped(range)) }

@@ -143,6 +143,10 @@ pub fn Download.accept(edit self, edition: EditionId, at: Int, bytes: [u8])
 
   claim if succeeds and not @is_published { @bytes_at_risk() <= @refetch_limit }
   claim before Download.settle(download, _) { download.bytes_at_risk() > download.refetch_limit }
+
+  // Below the limit, only dropping a settled byte costs a flush.
+  claim Download.settle called or not @keeps_settled(old self) or was_nothing_flushed()
+
   claim if old @is_published { Storage.write never called }
   claim @is_published == old @is_published
 
