@@ -3,7 +3,7 @@
 import codec
 import parallel
 import sha256
-import ./range_set { Range }
+import ./range_set { Range, covers }
 
 pub type Digest = [u8; 32]
 pub type BlockSize = Size where it > 0
@@ -83,9 +83,23 @@ internal fn Edition.blocks_around(self, range: Range) -> Range {
 // Returns each block that has any of the range's bytes.
 internal fn Edition.blocks_of(self, range: Range) -> List<Range> {
   require range.start < range.end <= @size
+  claim every block in result {
+    block.size() <= @block_size and any offset: Int { block.has(offset) and range.has(offset) }
+  }
+
+  claim every offset in range.start..range.end { covers(result, offset) }
 
   first = range.start / @block_size
-  List.filled_by(range.end.ceil_div(@block_size) - first, i => @block_at((first + i) * @block_size))
+  blocks = List.filled_by(
+    range.end.ceil_div(@block_size) - first,
+    i => @block_at((first + i) * @block_size),
+  )
+  prove every offset in range.start..range.end { blocks[offset / @block_size - first].has(offset) }
+  prove every block in blocks {
+    block.has(max(block.start, range.start)) and range.has(max(block.start, range.start))
+  }
+
+  blocks
 }
 
 // Returns the blocks that lie wholly inside the range, as one range, or none if there aren't any.

@@ -139,17 +139,42 @@ fn Download.move_to_new_file(self, staged: Held) -> Held fails DiskError {
   next
 }
 
+spec fn was_salvaged(offset: Int) -> Bool {
+  any Download.salvage(_, _, block) returned true { block.has(offset) }
+}
+
 // Settles the unsettled bytes that a digest vouches for, and drops the rest.
 fn Download.recheck(edit self, edit files: Files) -> Recovery fails DiskError {
   claim before Journal.add(_, record) {
     if record == :settled { Storage.flush((old files).staged.handle) returned _ }
   }
 
-  var doubtful = @progress.unsettled.runs().flat_map(run => @edition.blocks_of(run))
-  doubtful.dedup()
+  // Only a block that has an unsettled byte is read.
+  claim before Storage.read(_, at, bytes) {
+    bytes.size <= old @edition.block_size and any offset: Int {
+      at <= offset < at + bytes.size and (old @progress).unsettled.has(offset)
+    }
+  }
 
+  // No settled byte is lost, and an unsettled one is kept only if its block was salvaged.
+  claim @keeps_settled(old self)
+  claim every offset: Int {
+    if @is_settled(offset) and not (old self).is_settled(offset) { was_salvaged(offset) }
+  }
+
+  doubtful = @progress.unsettled_blocks(@edition)
   var lost = List<Range>(), checked = 0, kept = 0
-  for block in doubtful {
+  for done, block in doubtful {
+    invariant every offset: Int {
+      if covers(lost, offset) { @progress.unsettled.has(offset) }
+    }
+
+    invariant every offset: Int {
+      if @progress.unsettled.has(offset) and covers(doubtful[..done], offset) {
+        covers(lost, offset) or was_salvaged(offset)
+      }
+    }
+
     // A block that was never complete can't match its digest, so it isn't read.
     is_complete = @progress.received.has_all(block)
     if is_complete { checked += 1 }
@@ -172,6 +197,16 @@ fn Download.recheck(edit self, edit files: Files) -> Recovery fails DiskError {
 // them doesn't show that they're on the disk, and if an earlier flush failed, another one would
 // skip them.
 fn Download.salvage(self, files: Files, block: Range) -> Bool fails DiskError {
+  claim every contents: List<u8> {
+    if succeeds and contents.size == @edition.size and reads_as(files.staged.handle, contents) {
+      result
+        == every index in block.start / @edition.block_size
+            ..block.end.ceil_div(@edition.block_size) {
+              @edition.matches_block(contents, index)
+            }
+    }
+  }
+
   bytes = read_range(files.staged, block)
   if not @edition.wrong_blocks(block.start, bytes).is_empty() { return false }
 

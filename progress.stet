@@ -27,6 +27,10 @@ pub spec fn Progress.is_settled(self, offset: Int) -> Bool {
   @received.has(offset) and not @unsettled.has(offset)
 }
 
+pub spec fn Progress.has_unsettled(self, range: Range) -> Bool {
+  any offset: Int { range.has(offset) and @unsettled.has(offset) }
+}
+
 // Whether a journal with these records says that a byte has been received.
 pub spec fn says_received(records: [Record], offset: Int) -> Bool {
   latest = records.last() else return false
@@ -113,6 +117,34 @@ pub fn Progress.has_settled(self, range: Range) -> Bool {
   claim result == any offset: Int { range.has(offset) and @is_settled(offset) }
 
   @unsettled.gaps_in(range).any(gap => @received.has_any(gap))
+}
+
+// Returns each block that has an unsettled byte, once.
+pub fn Progress.unsettled_blocks(self, edition: Edition) -> List<Range> {
+  claim every offset: Int {
+    if @unsettled.has(offset) { covers(result, offset) }
+  }
+
+  claim every block in result { block.size() <= edition.block_size and @has_unsettled(block) }
+
+  var blocks = List<Range>()
+  runs = @unsettled.runs()
+  for done, run in runs {
+    invariant every offset: Int {
+      if covers(runs[..done], offset) { covers(blocks, offset) }
+    }
+
+    invariant every block in blocks { block.size() <= edition.block_size and @has_unsettled(block) }
+
+    prove every offset: Int {
+      if run.has(offset) { @unsettled.has(offset) }
+    }
+
+    blocks.append(edition.blocks_of(run))
+  }
+
+  blocks.dedup()
+  blocks
 }
 
 // Returns a short list of records that lead to this state.

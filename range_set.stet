@@ -215,8 +215,19 @@ pub fn RangeSet.has_any(self, range: Range) -> Bool {
 
 // Returns the parts of `range` that are in the set, in order.
 pub fn RangeSet.parts_in(self, range: Range) -> List<Range> {
+  claim every offset: Int {
+    covers(result, offset) == (range.has(offset) and @has(offset))
+  }
+
   var parts = List<Range>(), at = range.start
   while at < range.end and @first_run_past(at) is some(run) and run.overlap(range) is some(part) {
+    invariant range.start <= at
+    invariant every offset: Int {
+      covers(parts, offset) == (range.has(offset) and offset < at and @has(offset))
+    }
+
+    invariant at == range.start or not @has(at)
+
     parts.push(part)
     at = run.end
   }
