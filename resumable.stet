@@ -171,6 +171,7 @@ pub fn Download.accept(edit self, edition: EditionId, at: Int, bytes: [u8])
 // Makes all that's been accepted durable now, as before a planned stop.
 pub fn Download.flush(edit self) fails DiskError uses Storage {
   claim if succeeds { @bytes_at_risk() == 0 }
+  claim if old @bytes_at_risk() == 0 { succeeds and was_nothing_flushed() }
 
   if @bytes_at_risk() == 0 { return }
 

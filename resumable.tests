@@ -19,6 +19,39 @@ test "the journal doesn't grow with the number of pieces" {
   }
 }
 
+test "the journal is shortened only once that would halve it" {
+  var download = open_with_short_journal()
+  flushes_to_open = Storage.flush_count
+
+  // Each piece adds two records. While it also adds a run, a summary wouldn't gain enough.
+  for at in 0..contents.size by 2 {
+    download.accept(download.edition.id, at, contents[at..at + 1])
+  }
+
+  expect Storage.flush_count - flushes_to_open == 2 * 18
+
+  // As the runs join, it's worth two more flushes after pieces 2, 7, 11, 14, 16 and 18.
+  for at in 1..contents.size by 2 {
+    download.accept(download.edition.id, at, contents[at..at + 1])
+  }
+
+  expect Storage.flush_count - flushes_to_open == 2 * 36 + 2 * 6
+}
+
+test "records go to the new journal once it's been shortened" {
+  var download = open_with_short_journal()
+  count = each(1..9)
+  for at in 0..count * 4 by 4 {
+    download.accept(download.edition.id, at, contents[at..at + 4])
+  }
+
+  // The next block's record and bytes are written, but not flushed.
+  Storage.plan(:crash, 2)
+  expect download.accept(download.edition.id, 32, contents[32..]) fails DiskError { .. }
+  Storage.restart_program()
+  expect open_with_short_journal().recovery == :resumed(1, 1)
+}
+
 test "a fault while the journal is shortened loses nothing" {
   var download = open_with_short_journal(), accepted = 0
   Storage.plan(each(Fault.all), each(0..45))

@@ -79,7 +79,7 @@ fn History.wrong_blocks_in(self, start: Int, end: Int) -> List<Int> {
 
 fn History.send_piece(edit self, edit download: Download, edit rng: random.Rng) {
   start = rng.below(18)
-  end = min(start + 1 + rng.below(7), 18)
+  end = min(start + 1 + rng.below(if rng.chance(0.1) { 18 } else { 7 }), 18)
   piece = offsets([Range { start, end }])
   is_lie = rng.chance(0.1)
   if is_lie { @blocks_with_lies.extend(piece.map(at => at / 4)) }

@@ -51,6 +51,15 @@ test "the disk is flushed when more than the limit is at risk, and no sooner" {
   expect Storage.flush_count - flushes_to_open == 2 * (18 / (limit + 1))
 }
 
+test "thousands of pieces cost no flushes but the limit's, and an idle flush costs none" {
+  contents = "abcd".repeat(5000)
+  var download = Download.open(name, Edition.of(contents, 4), 96)
+  flushes_to_open = Storage.flush_count
+  for at in 0..contents.size by 4 { download.accept(download.edition.id, at, "abcd") }
+  download.flush()
+  expect Storage.flush_count - flushes_to_open == 2 * (contents.size / 100)
+}
+
 test "wrong bytes that were never settled are dropped without a flush" {
   contents = "abcd".repeat(64)
   var download = Download.open(name, Edition.of(contents, 4), contents.size)
@@ -114,9 +123,10 @@ test "a block isn't completed from two editions, even if a source lies about its
   expect download.needed() == [range(0, 18)]
 }
 
-test "a whole block replaces wrong bytes that were stored in it" {
+test "whole blocks replace wrong bytes that were stored in them" {
   var download = open(first, 0)
   download.accept(edition_of(first).id, 5, "FG")
+  download.accept(edition_of(first).id, 11, "LM")
   send(edit download, first, 0, 18)
   expect download.present() == [range(0, 18)]
   expect Storage.durable_contents(name, :staged) == copy first.bytes

@@ -1,7 +1,9 @@
 import resumable { Download, Edition }
 import ../simulated_disk { Fault, SimulatedDisk }
 import ../storage { DiskError, Handle, Storage }
-import ./helpers { finish, first, long_contents, name, open, published_text, range, second, send }
+import ./helpers {
+  finish, first, long_contents, name, open, publish, published_text, range, second, send,
+}
 
 with Storage = SimulatedDisk.new(sector_size: 2)
 
@@ -35,6 +37,26 @@ test "only the unsettled blocks that were complete are read" {
   expect Storage.bytes_read - read_before == journal.size + 4 + 4 + 2
   expect download.present() == [range(0, 8), range(16, 18)]
   expect download.needed() == [range(8, 16)] and download.bytes_at_risk() == 0
+}
+
+test "a block with two unsettled parts is read once" {
+  var download = open(first, 100)
+  send(edit download, first, 1, 3)
+  download.flush()
+  send(edit download, first, 0, 4)
+  Storage.cut_power(1)
+  expect open(first, 100).recovery == :resumed(1, 1)
+}
+
+test "neither file is read when a settled download is resumed, even if it's complete" {
+  publish(second)
+  var download = open(first, 0)
+  send(edit download, first, 0, each(17, 18))
+  Storage.cut_power(0)
+  journal = Storage.contents(name, :journal) else panic("it was saved")
+  read_before = Storage.bytes_read
+  expect open(first, 0).recovery == :resumed(0, 0)
+  expect Storage.bytes_read - read_before == journal.size
 }
 
 test "blocks that one recovery dropped aren't read by the next" {
@@ -160,12 +182,12 @@ test "a fault while another edition is opened leaves this one's progress whole, 
   expect published_text() == contents
 }
 
-test "a staged file that's gone, or cut short, isn't believed" {
+test "a staged file that's gone, or has the wrong size, isn't believed" {
   interrupted_download()
   if each(true, false) {
     Storage.remove(name, :staged)
   } else {
-    _ = Storage.create(name, :staged, 9)
+    _ = Storage.create(name, :staged, each(9, 19))
   }
 
   download = open(first, 100)
