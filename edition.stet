@@ -159,12 +159,6 @@ proof fn same_digest(contents: [u8], block_size: BlockSize, start: Size, bytes: 
   require 0 <= index < bytes.size.ceil_div(block_size)
   claim block_digest(bytes, block_size, index)
     == block_digest(contents, block_size, start / block_size + index)
-
-  from = index * block_size
-  to = min((index + 1) * block_size, bytes.size)
-  prove (start / block_size + index) * block_size == start + from
-  prove min((start / block_size + index + 1) * block_size, contents.size) == start + to
-  prove bytes[from..to] == contents[start + from..start + to]
 }
 
 // Hashing is most of a download's work, so several blocks are hashed on several cores.

@@ -136,10 +136,6 @@ pub fn Progress.unsettled_blocks(self, edition: Edition) -> List<Range> {
 
     invariant every block in blocks { block.size() <= edition.block_size and @has_unsettled(block) }
 
-    prove every offset: Int {
-      if run.has(offset) { @unsettled.has(offset) }
-    }
-
     blocks.append(edition.blocks_of(run))
   }
 

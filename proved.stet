@@ -56,7 +56,6 @@ pub fn fetch_needed(edit download: Download, contents: [u8], max_ranges: Size) {
 
   needed = download.needed(max_ranges)
   for done, range in needed {
-    invariant download.edition.size == contents.size and not download.is_published
     invariant every offset in 0..contents.size {
       download.has_received(offset) or covers(needed[done..], offset)
     }

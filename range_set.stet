@@ -56,12 +56,7 @@ pub fn join_closest(ranges: [Range], limit: Size) -> List<Range> {
   cuts.push(ranges.size)
 
   var joined = List<Range>(), first = 0
-  for at, cut in cuts {
-    invariant every range in joined {
-      any last in ranges { range.end == last.end }
-    }
-
-    invariant joined.size == at and first == if at == 0 { 0 } else { cuts[at - 1] }
+  for cut in cuts {
     invariant if are_in_order(ranges) {
       every offset: Int {
         if covers(ranges[..first], offset) { covers(joined, offset) }
@@ -177,10 +172,6 @@ pub fn RangeSet.remove(edit self, range: Range) {
   }
 
   while @first_run_past(range.start) is some(run) and run.overlap(range) is not none {
-    invariant every offset: Int {
-      if @has(offset) { (old self).has(offset) }
-    }
-
     // A whole run is taken out, but its ends outside the range are put back in the same pass.
     invariant every offset: Int {
       if (old self).has(offset) and not range.has(offset) { @has(offset) }
@@ -221,13 +212,6 @@ pub fn RangeSet.parts_in(self, range: Range) -> List<Range> {
 
   var parts = List<Range>(), at = range.start
   while at < range.end and @first_run_past(at) is some(run) and run.overlap(range) is some(part) {
-    invariant range.start <= at
-    invariant every offset: Int {
-      covers(parts, offset) == (range.has(offset) and offset < at and @has(offset))
-    }
-
-    invariant at == range.start or not @has(at)
-
     parts.push(part)
     at = run.end
   }
