@@ -197,13 +197,12 @@ fn Download.recheck(edit self, edit files: Files) -> Recovery fails DiskError {
 // them doesn't show that they're on the disk, and if an earlier flush failed, another one would
 // skip them.
 fn Download.salvage(self, files: Files, block: Range) -> Bool fails DiskError {
+  spec first = block.start / @edition.block_size
+  spec end = block.end.ceil_div(@edition.block_size)
+
   claim every contents: List<u8> {
     if succeeds and contents.size == @edition.size and reads_as(files.staged.handle, contents) {
-      result
-        == every index in block.start / @edition.block_size
-            ..block.end.ceil_div(@edition.block_size) {
-              @edition.matches_block(contents, index)
-            }
+      result == every index in first..end { @edition.matches_block(contents, index) }
     }
   }
 

@@ -18,6 +18,10 @@ spec fn was_nothing_flushed() -> Bool {
   Storage.flush never called and Storage.flush_names never called
 }
 
+spec fn was_durably_dropped(offset: Int) -> Bool {
+  any Download.drop(_, _, ranges) returned _ { covers(ranges, offset) } and Journal.flush returned _
+}
+
 // Whether all that was settled earlier still is.
 spec fn Download.keeps_settled(self, earlier: Download) -> Bool {
   every offset: Int {
@@ -45,11 +49,11 @@ fn Download.receive(edit self, edit files: Files, piece: Piece) -> Refusal? fail
         and (gap.start, gap.end) == (at, at + bytes.size))
   }
 
-  // A byte that a crash would leave settled is never overwritten.
+  // A settled byte is only overwritten once the journal has durably dropped it.
   claim before Storage.write(file, at, bytes) {
-    file == (old files).journal.handle()
-      or Journal.flush returned _
-      or every offset in at..at + bytes.size { not (old self).is_settled(offset) }
+    file == (old files).journal.handle() or every offset in at..at + bytes.size {
+      if (old self).is_settled(offset) { was_durably_dropped(offset) }
+    }
   }
 
   // No byte is counted without being written, and each is at risk until the next flush.
@@ -94,6 +98,11 @@ fn Download.check(edit self, edit files: Files, piece: Piece) -> Refusal? fails 
   }
 
   claim not @keeps_settled(old self) or was_nothing_flushed()
+  claim every offset: Int {
+    if succeeds and (old self).is_settled(offset) {
+      @is_settled(offset) or was_durably_dropped(offset)
+    }
+  }
 
   range = piece.range()
   if @edition.blocks_within(range) is some(blocks)
