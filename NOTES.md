@@ -4,6 +4,7 @@
 - **What is a block checksummed against?** The spec doesn't say. Here an edition comes with a SHA-256 digest for each block, as in a Metalink or a torrent, and those digests are what make it that edition. A mirror that has only a digest of the whole file can't use the package.
 - **Does "about to change" have to be flushed before the write?** That would cost a flush for each scattered piece, so here it's written first and flushed later. If a power cut loses such a record, its bytes are fetched again, within the operator's limit.
 - **How is the operator's tolerance measured?** Here it's the number of accepted bytes that one crash may cost, for each file.
+- **May a wrong piece cost a flush below the limit?** Here it costs one if it drops bytes that were already settled, since a crash could otherwise bring them back half overwritten, and cost their block again. That's taken to be part of what rule 4 takes. A piece that drops only unsettled bytes costs none.
 - **Must rule 1 hold on a disk whose flush succeeds without saving?** Some do that after an earlier flush has failed. Here the failure is noted in the journal, and the next run moves to a new file. If the program is killed before it can write that note, the disk is believed. The alternative is to copy the whole file after every crash during a flush.
 
 ## Rules that must always hold
@@ -22,7 +23,6 @@
 - If the staged file is missing or has the wrong size, the download starts again from nothing.
 - A piece that doesn't fit in the file is refused, and no part of a refused piece is stored.
 - Part of a block can't be checked until the rest arrives. If the digest then doesn't match, all of that block is needed again, whatever the refetch limit is.
-- Dropping bytes that were already settled costs one flush of the journal, even below the limit, since a crash could otherwise bring them back half overwritten. Dropping unsettled bytes costs none.
 - If a flush fails and the journal can't record that, the journal is removed, and the download starts again from nothing.
 - After a failed flush, the next open copies the received bytes to a new file, so it needs room for them twice.
 - After a crash during the switch, the next open may checksum the whole published file, to learn which edition it is.

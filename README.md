@@ -55,23 +55,44 @@ After a `DiskError`, open the download again. The package reaches the disk only 
 - examples/real_folder provides `Storage` from a real folder. Build it with `stet build examples/real_folder/main.stet -o tmp/real_folder`, and `tmp/real_folder SPEC.md tmp/mirror spec.md` copies a file in scattered pieces.
 
 ## How it works
-Before a range is written, the journal gets a record that it's changing. Once more than `refetch_limit` bytes are changing, the data is flushed, a record that they're settled is added, and the journal is flushed. So a 100 GB file with a limit of 1 GB takes about 200 flushes, however scattered its pieces are. After a crash, settled bytes aren't read. Each unsettled block is kept if its digest matches, and is needed again if it doesn't.
+Before a range is written, the journal gets a record that it's changing. Once more than `refetch_limit` bytes are changing, the data is flushed, a record that they're settled is added, and the journal is flushed. So a 100 GB file with a limit of 1 GB takes about 200 flushes, however scattered its pieces are. A source that sends wrong bytes adds one only when settled bytes have to be dropped. After a crash, settled bytes aren't read. Each unsettled block is kept if its digest matches, and is needed again if it doesn't.
 
 On four cores, 4 GiB in shuffled 1 MiB pieces took 10 s to receive and publish, in 18 MB of memory, where a plain copy in order took 5 s. A killed download of 24 GiB reopened in under 0.1 s and finished in 96 s.
 
 ## What's proved
-These hold whatever the disk answers.
-- A byte is reported as present only if it's settled. Of the journal's records, only `settled` settles one. The step that settles bytes writes that record only after the data's flush has succeeded, and counts it only after the journal's has.
-- A piece that's labeled as another edition is refused, with nothing written and no change in progress.
-- When `accept` succeeds on an unpublished download, at most `refetch_limit` bytes are unsettled, and it settles them only when there are more. After `flush` succeeds, none are.
-- No call removes the published file, and only `publish` puts another in its place. It does so only once nothing is needed, nothing is unsettled and the read-back has found no damaged block. Once a download is published, `accept` writes nothing.
+Each proof is about the order and the arguments of one call's disk operations, or about its result, and holds whatever the disk answers. None is about a power cut. The rules are those in NOTES.md.
+
+**What's present (rule 1)**
+- A byte is reported as present only if it's settled, and of the journal's records, only `settled` settles one.
+- That record is added only after the staged file has been flushed, and a running download counts it only after the journal has been too.
+- A whole new journal, whether it's a summary, recovery's or the switch's last, settles only bytes that were settled already or whose file has just been flushed. It's written and flushed before it replaces the old one.
+- A piece's new bytes are written at their own offsets, each range after its `changing` record, and they count as unsettled. A piece overwrites a settled byte only after its drop has been recorded and the journal flushed.
+- Starting over saves an empty journal before it replaces the staged file. The move after a failed flush copies every received byte to the same offset, and flushes them, before it does.
+
+**Editions and readers (rules 2 and 3)**
+- A piece that's labeled as another edition is refused, with nothing written and no change in progress. Each journal is saved with the edition that's being downloaded.
+- No call removes the published file, and only `publish` puts another in its place. Once a download is published, `accept` writes nothing.
+- `publish` does so only once every byte has been received and flushed, and every block of this download's staged file has been read back and has matched this edition's digest. That supposes that the file has the edition's size, and that nobody else changes it meanwhile.
+
+**Flushes (rule 4)**
+- When `accept` succeeds on an unpublished download, at most `refetch_limit` bytes are unsettled, and it settles them only when there are more. Otherwise it flushes nothing, unless it drops a settled byte.
+- After `flush` succeeds, nothing is unsettled, and it flushes nothing if that was already so.
+
+**Rechecking (rule 5)**
+- The step of recovery that rechecks a staged file reads at most a block's length at a time, and only where there's an unsettled byte. It loses no settled byte, and settles another only if its block has matched its digest.
+
+**What's needed (rule 6)**
+- `needed` covers every byte that hasn't been received, in at most `max_ranges` ranges. If it has fewer than that, it covers no others.
+- If all of those ranges are accepted, no byte is needed. `publish` fails with `incomplete` exactly when an unpublished download lacks a byte.
 - The set that tracks the bytes holds exactly those that were added and not removed, and the gaps that it reports are exactly the rest.
 
 ## What's only tested
-- That the steps above add up to the rules in NOTES.md when the power fails. Random histories of pieces, lies, crashes and disk errors are compared with the simulated disk's durable bytes. The real-folder example also meets a fault at each change of Stet's own fake disk, and a `kill -9` on a real one.
-- That `accept` stores a piece's bytes in the right place and counts them as unsettled, and that every settled block is reported as present.
-- Recovery: that it checksums only unsettled blocks, discards another edition's progress, loses no more than the limit and survives another crash.
-- Comparing blocks with their digests, which catches a source that lies about its edition, and that the read-back covers every block.
-- The journal's format, replacing it with its summary, shortening the list of needed ranges, and sources that race.
+- That the steps above add up to the rules when the power fails, so that a crash costs no more than the limit. Random histories of pieces, lies, crashes, disk errors and changes of edition are compared with the simulated disk's durable bytes, and with a count of the flushes that each piece should cost. The real-folder example also meets a fault at each change of Stet's own fake disk, and a `kill -9` on a real one.
+- That an honest piece is accepted, that a block is compared with its digest when a piece completes it, and that every settled block is reported as present. So "present" is proved to mean settled, but is only tested to mean verified.
+- How recovery chooses to resume, to start over, to move to a new file or to finish a switch. That includes discarding another edition's progress, and reading nothing else while it resumes.
+- The journal's bytes: that records read back as they were written, that a torn one ends it, and that another edition's is recognized. The proofs are about the records that go in and come out.
+- How often the journal is shortened, that a shortened list of needed ranges adds the fewest bytes, that a `Reader` keeps its edition, and sources that race.
+
+Some indexes, sums and preconditions aren't proved safe. They're checked at run time, and would panic.
 
 One case is beyond the package. If a flush fails, and the program is killed before it can note that, the next run writes the doubtful blocks again. Some file systems don't save them even then, though the next flush succeeds, and so those blocks would be reported as present without being durable.
