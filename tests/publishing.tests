@@ -38,6 +38,23 @@ test "a settled block that the disk has damaged is fetched again, and not publis
   expect published_text() == second
 }
 
+test "a staged file that has grown, or been replaced or removed, isn't published" {
+  publish(first)
+  var download = open(second, 0)
+  send(edit download, second, 0, 18)
+  match each("grown", "replaced", "removed") {
+    "grown" => Storage.write(Storage.open(name, :staged) else panic("it's there"), 18, "junk")
+    "replaced" => Storage.write(Storage.create(name, :staged, each(9, 18)), 0, second[..9])
+    else => Storage.remove(name, :staged)
+  }
+
+  expect download.publish() fails DiskError { .. }
+  expect published_text() == first
+
+  publish(second)
+  expect published_text() == second
+}
+
 test "a published edition isn't fetched, read or written again" {
   contents = each(first, "")
   publish(contents)
