@@ -190,21 +190,22 @@ pub fn Download.publish(edit self) fails NotReady | DiskError uses Storage {
         and (old self).is_complete()
         and Download.flush returned _
         and last damaged_blocks(file, edition) returned damaged
-        and file.handle == old @staged_handle()
+        and last Storage.open(name, from) returned some(named)
+        and file.handle == named
         and identical(edition, old @edition)
         and damaged.is_empty()
     }
   }
 
-  // Readers are never given a file that has a wrong block.
-  claim before Storage.rename(_, _, to) {
-    every contents: List<u8> {
-      if to == :published
-          and contents.size == old @edition.size
-          and old @staged_handle() is some(staged)
-          and reads_as(staged, contents) {
-        (old @edition).matches(contents)
-      }
+  // Readers are never given a file that has a wrong block or the wrong size.
+  claim before Storage.rename(name, from, to) {
+    if to == :published {
+      last Storage.open(name, from) returned some(file)
+        and last Storage.size(file) returned size
+        and size == old @edition.size
+        and every contents: List<u8> {
+          if contents.size == size and reads_as(file, contents) { (old @edition).matches(contents) }
+        }
     }
   }
 
