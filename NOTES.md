@@ -21,6 +21,7 @@
 - Dropping a download doesn't flush it.
 - Opening another edition throws away the progress on the one before. The same bytes with another block size count as another edition.
 - If the staged file is missing or has the wrong size, the download starts again from nothing.
+- If the staged file is removed, resized or replaced by other bytes while the download is open, `publish` fails with a `DiskError`, and readers keep the previous file.
 - A piece that doesn't fit in the file is refused, and no part of a refused piece is stored.
 - Part of a block can't be checked until the rest arrives. If the digest then doesn't match, all of that block is needed again, whatever the refetch limit is.
 - If a flush fails and the journal can't record that, the journal is removed, and the download starts again from nothing.

@@ -72,7 +72,7 @@ Each proof is about the order and the arguments of one call's disk operations, o
 **Editions and readers (rules 2 and 3)**
 - A piece that's labeled as another edition is refused, with nothing written and no change in progress. Each journal is saved with the edition that's being downloaded.
 - No call removes the published file, and only `publish` puts another in its place. Once a download is published, `accept` writes nothing.
-- `publish` does so only once every byte has been received and flushed, and every block of this download's staged file has been read back and has matched this edition's digest. That supposes that the file has the edition's size, and that nobody else changes it meanwhile.
+- `publish` does so only once every byte has been received and flushed, and the file that has the staged name has been found to have this edition's size, and each of its blocks this edition's digest. That supposes that nobody else changes or replaces the file during the call.
 
 **Flushes (rule 4)**
 - When `accept` succeeds on an unpublished download, at most `refetch_limit` bytes are unsettled, and it settles them only when there are more. Otherwise it flushes nothing, unless it drops a settled byte.

@@ -56,6 +56,10 @@ fn damaged_blocks(file: Held, edition: Edition) -> List<Range> fails DiskError {
   damaged
 }
 
+fn staged_file_changed() -> DiskError {
+  DiskError { reason: "the staged file was removed, replaced or resized" }
+}
+
 // The rename has to be durable before the journal says that it happened.
 fn Download.finish_switch(edit self) fails DiskError {
   proved require every offset in 0..@edition.size { @progress.is_settled(offset) }

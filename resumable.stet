@@ -217,9 +217,18 @@ pub fn Download.publish(edit self) fails NotReady | DiskError uses Storage {
 
   @flush()
   var files = @take_files()
-  damaged = damaged_blocks(files.staged, @edition)
-  if not damaged.is_empty() {
+
+  // The rename goes by name, so this is the file that readers would get.
+  candidate = @open_whole(:staged) else fail staged_file_changed()
+  damaged = damaged_blocks(candidate, @edition)
+  if damaged.first() is some(block) {
     @drop(edit files, damaged)
+
+    // Fetching the blocks again won't mend it if pieces are being written to another file.
+    if read_range(candidate, block) != read_range(files.staged, block) {
+      fail staged_file_changed()
+    }
+
     @files = files
     fail NotReady.damaged(damaged.size)
   }
