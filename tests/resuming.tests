@@ -121,12 +121,15 @@ test "the move after a failed flush copies every run, however long it is" {
   expect runs.all(run => durable[run.start..run.end] == contents[run.start..run.end])
 }
 
-test "if a failed flush can't be noted, the journal is given up" {
+test "a failed flush that can't be noted in the journal costs no progress" {
   var download = open(first, 100)
   send(edit download, first, 0, 8)
+  download.flush()
+  send(edit download, first, 8, 12)
   Storage.plan(:lasting_error, 0)
   with Storage = FullDisk {} { expect download.flush() fails DiskError { .. } }
-  expect open(first, 100).needed() == [range(0, 18)]
+  expect open(first, 100).present() == [range(0, 12)]
+  expect Storage.durable_contents(name, :staged) is some(bytes) and bytes.starts_with(first[..12])
 }
 
 type FullDisk {}
