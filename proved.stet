@@ -20,6 +20,9 @@ pub fn make_call(edit download: Download, call: Call) {
     from != :published and (to != :published or call is :publish)
   }
 
+  // Nor does any remove the files that hold the progress.
+  claim before Storage.remove(_, role) { role is not :staged | :journal }
+
   // A journal is always labeled with the edition that's being downloaded.
   claim before Journal.save(name, labeled, _) {
     name == old download.name
