@@ -24,6 +24,6 @@
 - If the staged file is removed, resized or replaced by other bytes while the download is open, `publish` fails with a `DiskError`, and readers keep the previous file.
 - A piece that doesn't fit in the file is refused, and no part of a refused piece is stored.
 - Part of a block can't be checked until the rest arrives. If the digest then doesn't match, all of that block is needed again, whatever the refetch limit is.
-- If a flush fails and the journal can't record that, the journal is removed, and the download starts again from nothing.
-- After a failed flush, the next open copies the received bytes to a new file, so it needs room for them twice.
+- No disk error costs a range that was present.
+- After a failed flush, or if the `all_clear` file is missing, the next open copies the received bytes to a new file. It fails until there's room for them twice.
 - After a crash during the switch, the next open may checksum the whole published file, to learn which edition it is.

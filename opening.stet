@@ -48,7 +48,10 @@ fn Download.recover(edit self, take lock: Held) fails DiskError {
 
   if @progress.received.byte_count == 0 { return @start_over(lock, :fresh) }
   var staged = @open_whole(:staged) else return @start_over(lock, :file_lost)
-  if records.has(:flush_failed) { staged = @move_to_new_file(staged) }
+  if records.has(:flush_failed) or not @has_all_clear() {
+    staged = @move_to_new_file(staged)
+    @give_all_clear()
+  }
 
   var files = Files { lock, staged, journal: Journal.save(@name, @edition, @progress.summary()) }
   prove is_staged(@name, files.staged.handle)
@@ -65,8 +68,9 @@ fn Download.start_over(edit self, take lock: Held, why: Recovery) fails DiskErro
 
   // Pieces are only written to a file that's durably there, under its name.
   claim if succeeds {
-    after Storage.create(_, _, _) returned file {
-      Storage.flush(file) returned _ and Storage.flush_names(@name) returned _
+    after Storage.create(_, role, _) returned file {
+      (role == :all_clear or Storage.flush(file) returned _)
+        and Storage.flush_names(@name) returned _
     }
   }
 
@@ -74,10 +78,20 @@ fn Download.start_over(edit self, take lock: Held, why: Recovery) fails DiskErro
   Storage.remove(@name, :next_staged)
   staged = Held(Storage.create(@name, :staged, @edition.size))
   Storage.flush(staged.handle)
+  @give_all_clear()
   Storage.flush_names(@name)
   @progress = Progress.new()
   @recovery = why
   @files = Files { lock, staged, journal }
+}
+
+fn Download.has_all_clear(self) -> Bool fails DiskError {
+  Storage.close(Storage.open(@name, :all_clear) else return false)
+  true
+}
+
+fn Download.give_all_clear(self) fails DiskError {
+  Storage.close(Storage.create(@name, :all_clear, 0))
 }
 
 // Opens a file, unless it's missing or doesn't have the edition's size.

@@ -68,6 +68,7 @@ fn Download.finish_switch(edit self) fails DiskError {
   }
 
   Storage.flush_names(@name)
+  Storage.remove(@name, :all_clear)
   last = Journal.save(@name, @edition, [:changing(@edition.whole_file()), :settled, :published])
   _ = take last
   @is_published = true

@@ -184,14 +184,14 @@ fn Download.settle(edit self, edit files: Files) fails DiskError {
 
 // After a failed flush, the lost bytes still read back, and some file systems never save them even
 // if they're written again. The next run would believe them, so it has to be told. If that can't be
-// written either, as on a full disk, it's better to lose the journal. The caller already has a
-// failure to report.
+// written either, as on a full disk, it's told by removing a file, which takes no room. The caller
+// already has a failure to report.
 fn Download.warn_next_run(self, edit files: Files) {
   {
     files.journal.add(:flush_failed)
     files.journal.flush()
   } catch _ {
-    Storage.remove(@name, :journal) catch _ {}
+    Storage.remove(@name, :all_clear) catch _ {}
   }
 }
 

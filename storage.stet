@@ -2,12 +2,13 @@
 
 pub module
 
-// A download keeps up to five files under its name.
+// A download keeps up to six files under its name.
 // - `published`: the complete file that readers get.
 // - `staged`: the next edition, which pieces are written into.
 // - `journal`: the record of what `staged` holds.
 // - `next_staged` and `next_journal`: replacements for those two, while they're being written.
-pub type Role = published | staged | journal | next_staged | next_journal
+// - `all_clear`: an empty file, without which `staged` isn't trusted to save anything more.
+pub type Role = published | staged | journal | next_staged | next_journal | all_clear
 
 // A provider's number for an open file or a lock.
 pub data Handle { number: Int }

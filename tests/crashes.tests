@@ -163,7 +163,7 @@ test "the rules hold through crashes, errors, lies and new editions" (seed: u32)
 
     // The operator tries another edition, meets a fault, and may then go back to this one.
     if rng.chance(0.2) {
-      plan_fault(edit rng, 9)
+      plan_fault(edit rng, 10)
       expect open(other_than(history.contents), 0) fails DiskError { .. }
       stop_program(edit rng)
       history.may_start_over = true

@@ -74,7 +74,7 @@ test "a crash during the switch leaves one whole edition, and costs no refetchin
   publish(first)
   var download = open(second, 0)
   send(edit download, second, 0, 18)
-  Storage.plan(:crash, each(0..7))
+  Storage.plan(:crash, each(0..8))
   expect download.publish() fails DiskError { .. }
   if each(true, false) { Storage.cut_power(each(0..8)) } else { Storage.restart_program() }
   expect published_text() == first or published_text() == second

@@ -92,7 +92,7 @@ test "a crash while the file is moved after a failed flush loses nothing that wa
   send(edit download, first, 6, 12)
   Storage.plan(:lasting_error, 0)
   expect download.flush() fails DiskError { .. }
-  Storage.plan(:crash, each(0..15))
+  Storage.plan(:crash, each(0..16))
   expect open(first, 100) fails DiskError { .. }
   if each(true, false) { Storage.cut_power(each(0..6)) } else { Storage.restart_program() }
 
@@ -132,6 +132,21 @@ test "a failed flush that can't be noted in the journal costs no progress" {
   expect Storage.durable_contents(name, :staged) is some(bytes) and bytes.starts_with(first[..12])
 }
 
+test "a download that has no all-clear is moved once, and keeps its progress" {
+  interrupted_download()
+  Storage.remove(name, :all_clear)
+  expect open(first, 100).present() == [range(0, 12), range(16, 18)]
+
+  Storage.cut_power(0)
+  journal = Storage.contents(name, :journal) else panic("it was saved")
+  read_before = Storage.bytes_read
+  var download = open(first, 100)
+  expect Storage.bytes_read - read_before == journal.size
+
+  finish(edit download, first)
+  expect published_text() == first and Storage.contents(name, :all_clear) is none
+}
+
 type FullDisk {}
 
 FullDisk is Storage {
@@ -166,7 +181,7 @@ test "another edition starts from nothing" {
 
 test "a fault while another edition is opened leaves this one's progress whole, or none of it" {
   interrupted_download()
-  Storage.plan(each(Fault.all), each(0..9))
+  Storage.plan(each(Fault.all), each(0..10))
   expect open(second, 100) fails DiskError { .. }
   if each(true, false) { Storage.cut_power(each(0..6)) } else { Storage.restart_program() }
 

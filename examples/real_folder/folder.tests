@@ -25,7 +25,7 @@ fn contents() -> List<u8> {
 // What a run had been told when it ended.
 type Told { present: List<Range> = [], accepted: Int = 0 }
 
-// Runs until the file is published or the disk fails. That takes fewer than 45 changes.
+// Runs until the file is published or the disk fails. That takes fewer than 50 changes.
 fn run(edit told: Told) {
   bytes = contents()
   with Storage = Folder.new("mirror") {
@@ -58,7 +58,7 @@ fn expect_it_finishes(edit told: Told) {
 test "the power is cut at each change" {
   set_time_limit(120s)
   var told = Told {}
-  Disk.power_loss_after = each(0..45)
+  Disk.power_loss_after = each(0..50)
   run(edit told) catch DiskError(_) {}
   Disk.restart(each(0..4))
   expect_honest(told)
@@ -68,7 +68,7 @@ test "the power is cut at each change" {
 test "each change fails, and the program carries on without a reboot" {
   set_time_limit(120s)
   var told = Told {}
-  Disk.failing_changes = [each(0..45)]
+  Disk.failing_changes = [each(0..50)]
   run(edit told) catch DiskError(_) {}
   Disk.failing_changes = []
   if each(true, false) { Disk.drop_cache() }
