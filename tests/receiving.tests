@@ -158,3 +158,14 @@ test "a disk error stops the download, and its piece isn't present" {
   expect Storage.change_count == changes and download.present() == [range(0, 4)]
   expect open(first, 0) succeeds
 }
+
+test "a stopped download doesn't report bytes that a later one has thrown away" {
+  var download = open(first, 0)
+  send(edit download, first, 0, 4)
+  Storage.plan(:error, 0)
+  expect send(edit download, first, 4, 8) fails DiskError { .. }
+
+  _ = open(second, 0)
+  expect Storage.durable_contents(name, :staged) == List.filled(18, u8(0))
+  expect download.present() == [] and not download.is_present(range(0, 4))
+}
