@@ -106,6 +106,11 @@ internal spec fn Download.has_received(self, offset: Int) -> Bool { @progress.re
 
 internal spec fn Download.is_settled(self, offset: Int) -> Bool { @progress.is_settled(offset) }
 
+// Whether the byte is settled, in a file that's been published or whose name is still locked.
+spec fn Download.is_kept(self, offset: Int) -> Bool {
+  @is_settled(offset) and (@is_published or @files is not none)
+}
+
 spec fn Download.is_complete(self) -> Bool {
   every offset in 0..@edition.size { @has_received(offset) }
 }
@@ -241,7 +246,7 @@ pub fn Download.publish(edit self) fails NotReady | DiskError uses Storage {
 pub fn Download.present(self) -> List<Range> {
   claim every range in result {
     every offset: Int {
-      if range.has(offset) { @progress.is_settled(offset) }
+      if range.has(offset) { @is_kept(offset) }
     }
   }
 
@@ -252,7 +257,7 @@ pub fn Download.present(self) -> List<Range> {
 pub fn Download.is_present(self, range: Range) -> Bool {
   claim if result {
     every offset: Int {
-      if range.has(offset) { @progress.is_settled(offset) }
+      if range.has(offset) { @is_kept(offset) }
     }
   }
 
