@@ -6,6 +6,7 @@
 - **How is the operator's tolerance measured?** Here it's the number of accepted bytes that one crash may cost, for each file.
 - **May a wrong piece cost a flush below the limit?** Here it costs one if it drops bytes that were already settled, since a crash could otherwise bring them back half overwritten, and cost their block again. That's taken to be part of what rule 4 takes. A piece that drops only unsettled bytes costs none.
 - **Must rule 1 hold on a disk whose flush succeeds without saving?** Some do that after an earlier flush has failed. Here the failure is noted in the journal, and the next run moves to a new file. If the program is killed before it can write that note, the disk is believed. The alternative is to copy the whole file after every crash during a flush.
+- **Does rule 1 cover a download that has been published?** Here it frees its name, and reports the whole file as present for as long as it's kept, even once a later edition has replaced it. It could report nothing, or keep the name locked until it's dropped.
 
 ## Rules that must always hold
 1. A range is never reported as present unless its bytes are durable.
@@ -17,7 +18,7 @@
 
 ## Other rules
 - A name has one download at a time, and opening a second fails with `InUse`. Publishing, a disk error or dropping the download frees the name.
-- A download that has freed its name still reports what was present at that moment. It doesn't see what a later download does.
+- A download that a disk error has stopped reports nothing as present. The next open says what is.
 - Dropping a download doesn't flush it.
 - Opening another edition throws away the progress on the one before. The same bytes with another block size count as another edition.
 - If the staged file is missing or has the wrong size, the download starts again from nothing.

@@ -63,7 +63,7 @@ On four cores, 4 GiB in shuffled 1 MiB pieces took 10 s to receive and publish, 
 Each proof is about the order and the arguments of one call's disk operations, or about its result, and holds whatever the disk answers. None is about a power cut. The rules are those in NOTES.md.
 
 **What's present (rule 1)**
-- A byte is reported as present only if it's settled, and of the journal's records, only `settled` settles one.
+- A byte is reported as present only if it's settled, and never by a download that a disk error has stopped. Of the journal's records, only `settled` settles one.
 - That record is added only after the staged file has been flushed, and a running download counts it only after the journal has been too.
 - A whole new journal, whether it's a summary, recovery's or the switch's last, settles only bytes that were settled already or whose file has just been flushed. It's written and flushed before it replaces the old one.
 - A piece's new bytes are written at their own offsets, each range after its `changing` record, and they count as unsettled. A piece overwrites a settled byte only after its drop has been recorded and the journal flushed.

@@ -78,7 +78,7 @@ pub type Recovery =
 // One edition of one file, on its way to the disk. Dropping it doesn't flush.
 //
 // After a `DiskError` it stops and unlocks its name, since what's on the disk is then in doubt.
-// Open it again to carry on.
+// It then reports nothing as present. Open it again to carry on.
 pub unique type Download {
   pub readonly name: Text,
   pub readonly edition: Edition,
@@ -250,6 +250,7 @@ pub fn Download.present(self) -> List<Range> {
     }
   }
 
+  if @has_stopped() { return [] }
   @progress.present(@edition)
 }
 
@@ -261,6 +262,7 @@ pub fn Download.is_present(self, range: Range) -> Bool {
     }
   }
 
+  if @has_stopped() { return false }
   @progress.is_present(@edition, range)
 }
 
@@ -294,6 +296,8 @@ pub fn Download.bytes_at_risk(self) -> Size {
   proof range_set.count_tells(@progress.unsettled, @edition.size)
   @progress.unsettled.byte_count
 }
+
+fn Download.has_stopped(self) -> Bool { @files is none and not @is_published }
 
 // A call takes the files while it works, and puts them back when it's done. So a disk error
 // anywhere in between closes them, and nothing more is written.

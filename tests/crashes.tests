@@ -137,9 +137,12 @@ fn History.run(edit self, edit rng: random.Rng) {
   @check_recovery(download)
   @check_present(download)
   for _ in 0..rng.below(12) {
-    is_running = @step(edit download, edit rng)
+    if not @step(edit download, edit rng) {
+      expect download.present() == []
+      return
+    }
+
     @check_present(download)
-    if not is_running { return }
   }
 }
 

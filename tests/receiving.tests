@@ -155,8 +155,8 @@ test "a disk error stops the download, and its piece isn't present" {
 
   changes = Storage.change_count
   expect send(edit download, first, 8, 12) fails DiskError { .. }
-  expect Storage.change_count == changes and download.present() == [range(0, 4)]
-  expect open(first, 0) succeeds
+  expect Storage.change_count == changes and download.present() == []
+  expect open(first, 0).is_present(range(0, 4))
 }
 
 test "a stopped download doesn't report bytes that a later one has thrown away" {
