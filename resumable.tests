@@ -19,6 +19,30 @@ test "the journal doesn't grow with the number of pieces" {
   }
 }
 
+test "the journal doesn't grow while a source keeps spoiling a block" {
+  var download = Download.open("a", Edition.of(contents, 4), 100)
+  download.spare_records = 4
+  id = download.edition.id
+  download.accept(id, 4, contents[4..8])
+  download.flush()
+  download.accept(id, 8, contents[8..12])
+  flushes = Storage.flush_count
+  for _ in 0..100 {
+    download.accept(id, 0, "AB")
+    expect download.accept(id, 2, "CD") fails Refusal.spoiled_block(_)
+    expect Storage.contents("a", :journal) is some(journal) and journal.size <= 40 + 10 * 24
+  }
+
+  // A summary has three records, and every fourth spoiled block takes the journal past ten.
+  expect Storage.flush_count - flushes == 2 * 25
+
+  _ = take download
+  was_saved = each(true, false)
+  Storage.cut_power(if was_saved { 1 } else { 0 })
+  end = if was_saved { 12 } else { 8 }
+  expect open_with_short_journal().present() == [Range { start: 4, end }]
+}
+
 test "the journal is shortened only once that would halve it" {
   var download = open_with_short_journal()
   flushes_to_open = Storage.flush_count
