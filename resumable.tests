@@ -1,4 +1,5 @@
 // The tests that need private names. Those in tests/ see only what a user does.
+import random
 import ./simulated_disk { Fault, SimulatedDisk }
 
 with Storage = SimulatedDisk.new(sector_size: 8)
@@ -41,6 +42,25 @@ test "the journal doesn't grow while a source keeps spoiling a block" {
   Storage.cut_power(if was_saved { 1 } else { 0 })
   end = if was_saved { 12 } else { 8 }
   expect open_with_short_journal().present() == [Range { start: 4, end }]
+}
+
+test "the file's size limits the journal's, whatever pieces arrive" (seed: u32) {
+  set_time_limit(120s)
+  var rng = random.new(seed)
+  file = contents[..12]
+  var download = Download.open("a", Edition.of(file, 4), rng.below(14))
+  download.spare_records = 4
+  honesty = rng.float() * rng.float()
+  for _ in 0..500 {
+    at = rng.below(file.size)
+    source = if rng.chance(honesty) { file } else { "ABCDEFGHIJKL" }
+    piece = source[at..].first_bytes(1 + rng.below(5))
+    download.accept(download.edition.id, at, piece) catch Refusal(_) {}
+
+    // It may hold twice a summary and the spare records, and then gain two for each byte.
+    :records(records) = journals.load("a", download.edition) else panic("it was saved")
+    expect records.size <= 4 * file.size + 4
+  }
 }
 
 test "the journal is shortened only once that would halve it" {
