@@ -4,7 +4,7 @@
 - **What is a block checksummed against?** The spec doesn't say. Here an edition comes with a SHA-256 digest for each block, as in a Metalink or a torrent, and those digests are what make it that edition. A mirror that has only a digest of the whole file can't use the package.
 - **Does "about to change" have to be flushed before the write?** That would cost a flush for each scattered piece, so here it's written first and flushed later. If a power cut loses such a record, its bytes are fetched again, within the operator's limit.
 - **How is the operator's tolerance measured?** Here it's the number of accepted bytes that one crash may cost, for each file.
-- **May a wrong piece cost a flush below the limit?** Here it costs one if it drops bytes that were already settled, since a crash could otherwise bring them back half overwritten, and cost their block again. That's taken to be part of what rule 4 takes. A piece that drops only unsettled bytes costs none.
+- **May a wrong piece cost a flush below the limit?** Here it costs one if it drops bytes that were already settled, since a crash could otherwise bring them back half overwritten, and cost their block again. That's taken to be part of what rule 4 takes. A piece that drops only unsettled bytes costs none, except for two to shorten the journal, at most once in 50,000 records.
 - **Must rule 1 hold on a disk whose flush succeeds without saving?** Some do that after an earlier flush has failed. Here the failure is noted in the journal, and the next run moves to a new file. If the program is killed before it can write that note, the disk is believed. The alternative is to copy the whole file after every crash during a flush.
 - **Does rule 1 cover a download that has been published?** Here it frees its name, and reports the whole file as present for as long as it's kept, even once a later edition has replaced it. It could report nothing, or keep the name locked until it's dropped.
 

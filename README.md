@@ -55,7 +55,7 @@ After a `DiskError`, open the download again. The package reaches the disk only 
 - examples/real_folder provides `Storage` from a real folder. Build it with `stet build examples/real_folder/main.stet -o tmp/real_folder`, and `tmp/real_folder SPEC.md tmp/mirror spec.md` copies a file in scattered pieces.
 
 ## How it works
-Before a range is written, the journal gets a record that it's changing. Once more than `refetch_limit` bytes are changing, the data is flushed, a record that they're settled is added, and the journal is flushed. So a 100 GB file with a limit of 1 GB takes about 200 flushes, however scattered its pieces are. A source that sends wrong bytes adds one only when settled bytes have to be dropped. After a crash, settled bytes aren't read. Each unsettled block is kept if its digest matches, and is needed again if it doesn't.
+Before a range is written, the journal gets a record that it's changing. Once more than `refetch_limit` bytes are changing, the data is flushed, a record that they're settled is added, and the journal is flushed. So a 100 GB file with a limit of 1 GB takes about 200 flushes, however scattered its pieces are. A source that sends wrong bytes adds one when settled bytes have to be dropped, and a journal that has 50,000 records to spare is shortened with two. After a crash, settled bytes aren't read. Each unsettled block is kept if its digest matches, and is needed again if it doesn't.
 
 On four cores, 4 GiB in shuffled 1 MiB pieces took 10 s to receive and publish, in 18 MB of memory, where a plain copy in order took 5 s. A killed download of 24 GiB reopened in under 0.1 s and finished in 96 s.
 
@@ -75,7 +75,7 @@ Each proof is about the order and the arguments of one call's disk operations, o
 - `publish` does so only once every byte has been received and flushed, and the file that has the staged name has been found to have this edition's size, and each of its blocks this edition's digest. That supposes that nobody else changes or replaces the file during the call.
 
 **Flushes (rule 4)**
-- When `accept` succeeds on an unpublished download, at most `refetch_limit` bytes are unsettled, and it settles them only when there are more. Otherwise it flushes nothing, unless it drops a settled byte.
+- When `accept` succeeds on an unpublished download, at most `refetch_limit` bytes are unsettled, and it settles them only when there are more. Otherwise it flushes nothing, unless it drops a settled byte, or shortens a long journal after a spoiled block.
 - After `flush` succeeds, nothing is unsettled, and it flushes nothing if that was already so.
 
 **Rechecking (rule 5)**

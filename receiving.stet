@@ -175,9 +175,16 @@ fn Download.settle(edit self, edit files: Files) fails DiskError {
   files.journal.add(:settled)
   files.journal.flush()
   @progress.apply(:settled)
+  @shorten_journal_if_long(edit files)
+}
 
-  // Waiting until a summary would halve the journal keeps this to a constant cost for each record.
-  if files.journal.record_count > 2 * @progress.received.run_count() + @spare_records {
+// Waiting until a summary would halve the journal keeps this to a constant cost for each record.
+fn Download.shorten_journal_if_long(self, edit files: Files) fails DiskError {
+  claim before Journal.save(_, _, _) { (old files).journal.record_count > @spare_records }
+
+  // An unsettled run takes a record, and may split a settled run in two.
+  summary_size = @progress.received.run_count() + 2 * @progress.unsettled.run_count()
+  if files.journal.record_count > 2 * summary_size + @spare_records {
     files.journal = Journal.save(@name, @edition, @progress.summary())
   }
 }

@@ -149,8 +149,16 @@ pub fn Download.accept(edit self, edition: EditionId, at: Int, bytes: [u8])
   claim if succeeds and not @is_published { @bytes_at_risk() <= @refetch_limit }
   claim before Download.settle(download, _) { download.bytes_at_risk() > download.refetch_limit }
 
-  // Below the limit, only dropping a settled byte costs a flush.
-  claim Download.settle called or not @keeps_settled(old self) or was_nothing_flushed()
+  // Below the limit, it only flushes to drop a settled byte, or to shorten the journal after a
+  // spoiled block.
+  claim Download.settle called
+    or Journal.save called
+    or not @keeps_settled(old self)
+    or was_nothing_flushed()
+
+  claim before Journal.save(_, _, _) {
+    Journal.add(_, :settled) returned _ or Download.receive returned some(:spoiled_block(_))
+  }
 
   claim if old @is_published { Storage.write never called }
   claim @is_published == old @is_published
@@ -168,7 +176,13 @@ pub fn Download.accept(edit self, edition: EditionId, at: Int, bytes: [u8])
 
   var files = @take_files()
   refusal = @receive(edit files, Piece { at, bytes })
-  if @bytes_at_risk() > @refetch_limit { @settle(edit files) }
+  if @bytes_at_risk() > @refetch_limit {
+    @settle(edit files)
+  } else if refusal is some(:spoiled_block(_)) {
+    // Blocks can be spoiled forever without reaching the limit.
+    @shorten_journal_if_long(edit files)
+  }
+
   @files = files
   if refusal is some(reason) { fail reason }
 }
