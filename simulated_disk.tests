@@ -34,6 +34,23 @@ test "an unflushed rename happens entirely or not at all" {
   expect (text_of(:staged) is none) == (seed == 1)
 }
 
+test "flushing one name's changes neither saves another's nor forgets them" {
+  _ = durable_file(:published, "old")
+  _ = durable_file(:staged, "new")
+  Storage.rename("a", :staged, :published)
+  Storage.restart_program()
+  Storage.flush_names("b")
+  seed = each(0, 1)
+  Storage.cut_power(seed)
+  expect text_of(:published) == if seed == 0 { "old" } else { "new" }
+}
+
+test "a new file's size can survive a power cut" {
+  _ = Storage.create("a", :staged, 4)
+  Storage.cut_power(1)
+  expect Storage.contents("a", :staged) == List.filled(4, u8(0))
+}
+
 test "what a failed flush forgot still reads back, until the power is cut" {
   file = durable_file(:staged, "old")
   Storage.write(file, 0, "new")
