@@ -87,3 +87,33 @@ test "a crash fails every call, and a restart closes every handle" {
   expect Storage.lock("a") is not none and text_of(:staged) == "new"
   expect Storage.durable_contents("a", :staged) == copy "old".bytes
 }
+
+type Change = create(Role, u8) | write(Role, u8) | flush(Role) | rename(Role, Role) | flush_names
+
+fn make_change(name: Str, change: Change) {
+  match change {
+    :create(role, size) => Storage.close(Storage.create(name, role, size))
+    :write(role, at) => Storage.write(Storage.open(name, role) else return, at, "abc")
+    :flush(role) => Storage.flush(Storage.open(name, role) else return)
+    :rename(from, to) => if Storage.contents(name, from) is not none {
+      Storage.rename(name, from, to)
+    }
+    :flush_names => Storage.flush_names(name)
+  }
+}
+
+fn current_files() -> List<List<u8>?> { Role.all.map(role => Storage.contents("a", role)) }
+
+fn durable_files() -> List<List<u8>?> { Role.all.map(role => Storage.durable_contents("a", role)) }
+
+test "a cut can keep all of a name's unflushed changes or none, whatever others do" (
+  own: List<Change>,
+  others: List<Change>,
+) {
+  for change in own { make_change("a", change) }
+  seed = each(0, 1)
+  expected = if seed == 0 { durable_files() } else { current_files() }
+  for change in others { make_change("b", change) }
+  Storage.cut_power(seed)
+  expect current_files() == expected
+}
