@@ -92,6 +92,7 @@ pub fn SimulatedDisk.cut_power(edit self, seed: Int) {
       }
     }
 
+    if rng.chance(odds) { file.durable.grow_to(file.current.size, 0) }
     file.end_flush()
     file.stuck.clear()
     file.current = file.durable
@@ -189,11 +190,14 @@ pub SimulatedDisk is Storage {
     @change_name(:unlink((name, role)))
   }
 
-  fn flush_names(edit self, _name: Str) fails DiskError {
+  fn flush_names(edit self, name: Str) fails DiskError {
     @begin_change()
     @flush_count += 1
-    @durable_names = @names
-    @unflushed_names.clear()
+    for change in @unflushed_names {
+      if change.is_under(name) { apply(edit @durable_names, change) }
+    }
+
+    @unflushed_names.retain(change => not change.is_under(name))
     @free_unreachable_files()
   }
 }
@@ -239,9 +243,13 @@ fn SimulatedDisk.change_name(edit self, take change: NameChange) {
   @unflushed_names.push(change)
 }
 
-// No name may be unflushed, since a power cut could bring its file back.
+// A file is kept while it's open or has a name, or if a power cut could give it one.
 fn SimulatedDisk.free_unreachable_files(edit self) {
-  var reachable = Set.of(@names.values())
+  var reachable = Set.of(@durable_names.values())
+  for change in @unflushed_names {
+    if change is :link(_, number) | :rename(_, _, number) { reachable.add(number) }
+  }
+
   for _, opened in @opened {
     if opened is :file(number) { reachable.add(number) }
   }
@@ -273,6 +281,12 @@ fn File.forget_writes(edit self, is_lasting: Bool) {
 fn store(edit contents: List<u8>, at: Size, bytes: [u8]) {
   contents.grow_to(at + bytes.size, 0)
   contents[at..at + bytes.size].copy_from(bytes)
+}
+
+fn NameChange.is_under(self, name: Str) -> Bool {
+  match self {
+    :link(changed, _) | :rename(changed, _, _) | :unlink(changed) => changed.0 == name
+  }
 }
 
 fn apply(edit names: Map<Name, Int>, change: NameChange) {
