@@ -14,6 +14,9 @@ type Call = open | create | size | read | write | flush | rename | remove | flus
 type Outage { failing: List<Call>, calls_left: Size }
 
 fn Outage.meet(edit self, call: Call) fails DiskError {
+  // Otherwise another edition's download could change the files between two calls.
+  if Storage.lock(name) is not none { panic("{call} was called while the name was unlocked") }
+
   if @calls_left > 0 {
     @calls_left -= 1
   } else if @failing.has(call) {
@@ -102,6 +105,16 @@ test "no outage costs a range that was present, or readers their file" (seed: u3
   run(edit present)
   Storage.cut_power(0)
   expect published_text() == first
+}
+
+test "the name stays locked while an interrupted switch is finished" {
+  var download = open(first, 0)
+  send(edit download, first, 0, 18)
+  Storage.plan(:error, 1)
+  expect download.publish() fails DiskError { .. }
+  with Storage = Outage { failing: [], calls_left: 0 } {
+    expect open(first, 0).recovery == :published
+  }
 }
 
 test "a failed flush is made up for, as long as it can be noted or a file can be removed" {
