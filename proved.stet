@@ -43,6 +43,13 @@ pub fn make_call(edit download: Download, call: Call) {
     }
   }
 
+  // Nor does a download count a byte as settled until both files have been flushed.
+  claim every offset: Int {
+    if download.is_settled(offset) and call is not :open(_, _) {
+      (old download).is_settled(offset) or (was_flushed(old download) and Journal.flush returned _)
+    }
+  }
+
   match call {
     :open(edition, limit) => download = Download.open(download.name, edition, limit)
     :accept(edition, at, bytes) => download.accept(edition, at, bytes)

@@ -8,6 +8,11 @@ pub unique type Reader { file: Held, pub readonly size: Size }
 
 // Returns none if nothing has been published under this name.
 pub fn Reader.open(name: Str) -> Reader? fails DiskError uses Storage {
+  claim if succeeds and result is none { Storage.open(name, :published) returned none }
+  claim if succeeds and result is some(reader) {
+    Storage.open(name, :published) returned some(reader.file.handle)
+  }
+
   file = Held(try Storage.open(name, :published))
   size = Storage.size(file.handle)
   Reader { file, size }
