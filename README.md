@@ -70,6 +70,7 @@ Each proof is about the order and the arguments of one call's disk operations, o
 - Starting over saves an empty journal before it replaces the staged file. The move after a failed flush copies every received byte to the same offset, and flushes them, before it does.
 
 **Editions and readers (rules 2 and 3)**
+- A `Reader` is opened on the published file, and on no other.
 - A piece that's labeled as another edition is refused, with nothing written and no change in progress. Each journal is saved with the edition that's being downloaded.
 - No call removes the published file, and only `publish` puts another in its place. Once a download is published, `accept` writes nothing.
 - `publish` does so only once every byte has been received and flushed, and the file that has the staged name has been found to have this edition's size, and each of its blocks this edition's digest. That supposes that nobody else changes or replaces the file during the call.
@@ -83,16 +84,17 @@ Each proof is about the order and the arguments of one call's disk operations, o
 
 **What's needed (rule 6)**
 - `needed` covers every byte that hasn't been received, in at most `max_ranges` ranges. If it has fewer than that, it covers no others.
-- If all of those ranges are accepted, no byte is needed. `publish` fails with `incomplete` exactly when an unpublished download lacks a byte.
+- If all of those ranges are accepted, with no other piece in between, no byte is needed. `publish` fails with `incomplete` exactly when an unpublished download lacks a byte.
 - The set that tracks the bytes holds exactly those that were added and not removed, and the gaps that it reports are exactly the rest.
 
 ## What's only tested
 - That the steps above add up to the rules when the power fails, so that a crash costs no more than the limit. Random histories of pieces, lies, crashes, disk errors and changes of edition are compared with the simulated disk's durable bytes, and with a count of the flushes that each piece should cost. The real-folder example also meets a fault at each change of Stet's own fake disk, and a `kill -9` on a real one.
+- That nothing present is lost while any kinds of disk call keep failing, that the next run learns of a failed flush, and that a download only reaches the disk while its name is locked.
 - That an honest piece is accepted, that a block is compared with its digest when a piece completes it, and that every settled block is reported as present. So "present" is proved to mean settled, but is only tested to mean verified.
 - How recovery chooses to resume, to start over, to move to a new file or to finish a switch. That includes discarding another edition's progress, and reading nothing else while it resumes.
 - The journal's bytes: that records read back as they were written, that a torn one ends it, and that another edition's is recognized. The proofs are about the records that go in and come out.
-- How often the journal is shortened, that a shortened list of needed ranges adds the fewest bytes, that a `Reader` keeps its edition, and sources that race.
+- How often the journal is shortened and how long it can get, that a shortened list of needed ranges adds the fewest bytes, that a `Reader` keeps its edition, and sources that race.
 
 Some indexes, sums and preconditions aren't proved safe. They're checked at run time, and would panic.
 
-One case is beyond the package. If a flush fails, and the program is killed before it can note that, the next run writes the doubtful blocks again. Some file systems don't save them even then, though the next flush succeeds, and so those blocks would be reported as present without being durable.
+One case is beyond the package. If a flush fails, and the program is killed before it can note that, or the disk lets it neither write nor remove a file, the next run writes the doubtful blocks again. Some file systems don't save them even then, though the next flush succeeds, and so those blocks would be reported as present, and even published, without being durable. On such a disk, restart the machine after a failed flush, before you open the download again.
