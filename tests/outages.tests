@@ -107,6 +107,23 @@ test "no outage costs a range that was present, or readers their file" (seed: u3
   expect published_text() == first
 }
 
+test "no one kind of call costs a resumed download its progress, whenever it begins to fail" {
+  var download = open(first, 4)
+  send(edit download, first, 0, 8)
+  var present = download.present()
+  send(edit download, first, 8, 12)
+  _ = take download
+
+  // A run makes fewer than 80 calls.
+  var outage = Outage { failing: [each(Call.all)], calls_left: each(0..80) }
+  with Storage = edit outage {
+    run(edit present) catch DiskError(_) {}
+  }
+
+  run(edit present)
+  expect published_text() == first
+}
+
 test "the name stays locked while an interrupted switch is finished" {
   var download = open(first, 0)
   send(edit download, first, 0, 18)
