@@ -2,12 +2,6 @@
 
 ## Open questions about the spec
 - **Must rules 1 and 3 hold on a disk whose flush succeeds without saving?** Some do that after an earlier flush has failed. Here the failure is noted in the journal, or else by removing the `all_clear` file, and the next run moves to a new file. If the program is killed first, or the disk refuses both, the disk is believed. The file can then be published, and have wrong blocks after the next power cut. The alternative is to copy the whole file after every crash during a flush.
-- **Does rule 5 cover a crash during the switch?** Here, if it comes between the rename and its record, the next open checksums the whole published file, once. The alternative is to trust a record made before the rename, which costs a flush, and would mistake the previous file for this edition if someone deleted the staged one.
-- **What is a block checksummed against?** The spec doesn't say. Here an edition comes with a SHA-256 digest for each block, as in a Metalink or a torrent, and those digests are what make it that edition. A mirror that has only a digest of the whole file can't use the package.
-- **Does "about to change" have to be flushed before the write?** That would cost a flush for each scattered piece, so here it's written first and flushed later. If a power cut loses such a record, its bytes are fetched again, within the operator's limit.
-- **How is the operator's tolerance measured?** Here it's the number of accepted bytes that one crash may cost, for each file.
-- **May a wrong piece cost a flush below the limit?** Here it costs one if it drops bytes that were already settled, since a crash could otherwise bring them back half overwritten, and cost their block again. That's taken to be part of what rule 4 takes. A piece that drops only unsettled bytes costs none, except for two to shorten the journal, at most once in 50,000 records.
-- **Does rule 1 cover a download that has been published?** Here it frees its name, and reports the whole file as present for as long as it's kept, even once a later edition has replaced it. It could report nothing, or keep the name locked until it's dropped.
 - **Should a block that can't be read be fetched again?** Here a failed read is a `DiskError`, since it may pass. So a lasting one fails every `open` if the block is unsettled, or every `publish`, until the operator removes the staged file.
 
 ## Rules that must always hold
@@ -19,6 +13,12 @@
 6. Once the ranges that I'm told are needed have been accepted, the file is complete.
 
 ## Other rules
+- An edition has a SHA-256 digest for each block, and those digests are what make it that edition.
+- A record that bytes are changing is written before them, but isn't flushed first. If a power cut loses it, they're fetched again.
+- The tolerance in rule 4 is the number of accepted bytes that one crash may cost, for each file.
+- Dropping settled bytes, or shortening a long journal, may flush below that limit.
+- A crash between the switch and its record may cost one check of the whole file, despite rule 5.
+- A published download describes the file as it was switched in, even once a later edition has replaced it.
 - A name has one download at a time, and opening a second fails with `InUse`. Publishing, a disk error or dropping the download frees the name.
 - A download that a disk error has stopped reports nothing as present. The next open says what is.
 - Dropping a download doesn't flush it.
