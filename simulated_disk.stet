@@ -7,7 +7,7 @@
 pub module
 
 import random
-import ./storage { DiskError, Handle, Role, Storage }
+import ./storage { BootId, DiskError, Handle, Role, Storage }
 
 type Name = (Text, Role)
 type Write { at: Size, bytes: List<u8> }
@@ -41,6 +41,7 @@ pub shared type SimulatedDisk {
   opened: Map<Handle, Opened> = Map(),
   last_number: Int = 0,
   planned_fault: (Fault, Size)? = none,
+  power_cut_count: u64 = 0,
   pub readonly has_crashed: Bool = false,
   pub readonly change_count: Int = 0,
   pub readonly flush_count: Int = 0,
@@ -98,6 +99,7 @@ pub fn SimulatedDisk.cut_power(edit self, seed: Int) {
     file.current = file.durable
   }
 
+  @power_cut_count += 1
   @restart_program()
   @free_unreachable_files()
 }
@@ -200,6 +202,8 @@ pub SimulatedDisk is Storage {
     @unflushed_names.retain(change => not change.is_under(name))
     @free_unreachable_files()
   }
+
+  fn boot_id(self) -> BootId? { BootId { number: @power_cut_count } }
 }
 
 fn SimulatedDisk.fail_if_crashed(self) {

@@ -88,6 +88,17 @@ test "a crash fails every call, and a restart closes every handle" {
   expect Storage.durable_contents("a", :staged) == copy "old".bytes
 }
 
+test "each power cut gives a new boot id, and a restart doesn't" {
+  var seen = List<BootId>()
+  for seed in [0, 0, 1, 2] {
+    boot = Storage.boot_id() else panic("this disk can tell")
+    Storage.restart_program()
+    expect Storage.boot_id() == boot and not seen.has(boot)
+    seen.push(boot)
+    Storage.cut_power(seed)
+  }
+}
+
 type Change = create(Role, u8) | write(Role, u8) | flush(Role) | rename(Role, Role) | flush_names
 
 fn make_change(name: Str, change: Change) {

@@ -13,6 +13,9 @@ pub type Role = published | staged | journal | next_staged | next_journal | all_
 // A provider's number for an open file or a lock.
 pub data Handle { number: Int }
 
+// A provider's number for the time from one power cut to the next.
+pub data BootId { number: u64 }
+
 pub data DiskError { reason: Text }
 
 DiskError is Shown {
@@ -54,6 +57,10 @@ pub port Storage {
   remove(name: Str, role: Role) keeps fails DiskError
 
   flush_names(name: Str) keeps fails DiskError
+
+  // Returns the same id to every run of the program until the power is cut, and then another. It
+  // mustn't change while the disk's cache lives on, so return none if you can't be sure.
+  boot_id() -> BootId?
 }
 
 // An open file or a lock, which is closed when it's dropped.

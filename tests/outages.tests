@@ -25,7 +25,7 @@ fn Outage.meet(edit self, call: Call) fails DiskError {
 }
 
 Outage is Storage {
-  forward lock, close
+  forward lock, close, boot_id
 
   fn open(edit self, file_name: Str, role: Role) -> Handle? fails DiskError {
     @meet(:open)

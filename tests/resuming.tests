@@ -150,7 +150,7 @@ test "a download that has no all-clear is moved once, and keeps its progress" {
 type FullDisk {}
 
 FullDisk is Storage {
-  forward lock, open, create, close, size, read, flush, rename, remove, flush_names
+  forward lock, open, create, close, size, read, flush, rename, remove, flush_names, boot_id
 
   fn write(self, _file: Handle, _at: Size, _bytes: [u8]) fails DiskError {
     fail DiskError { reason: "no space" }

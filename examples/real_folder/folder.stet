@@ -4,7 +4,7 @@
 // It uses the system's blocking calls, since the port's operations don't let other tasks run.
 import io
 import system { Disk, Fs, FsError, OpenMode }
-import ../../storage { DiskError, Handle, Role, Storage }
+import ../../storage { BootId, DiskError, Handle, Role, Storage }
 
 pub shared type Folder { path: Path, files: Map<Handle, io.File> = Map(), last_number: Int = 0 }
 
@@ -68,6 +68,10 @@ pub Folder is Storage {
   fn flush_names(self, name: Str) fails DiskError {
     if Disk.sync_parent(@path_of(name, :published)) is :failed(reason) { fail failure(reason) }
   }
+
+  // This machine's boot id would only do for a disk of its own. The folder may be a file server's
+  // or a host's, whose cache outlives a restart here.
+  fn boot_id(self) -> BootId? { none }
 }
 
 fn Folder.path_of(self, name: Str, role: Role) -> Path fails DiskError {
