@@ -1,6 +1,10 @@
 // Two editions of a small file, with blocks of four bytes.
 import random
 import resumable { Download, Edition, Range, Reader }
+import ../simulated_disk { Fault, SimulatedDisk }
+import ../storage { DiskError, Handle, Storage }
+
+with Storage = SimulatedDisk.new()
 
 pub const name = "linux.iso"
 pub const first = "abcdefghijklmnopqr"
@@ -40,4 +44,19 @@ pub fn publish(contents: Str) {
 pub fn published_text() -> Text? {
   reader = try Reader.open(name)
   reader.read(0, reader.size).utf8_lossy()
+}
+
+// Has the next flush of a file meet a fault, and may kill the program a few changes later.
+pub data FailingFlush { fault: Fault, changes_until_kill: Size? = none }
+
+pub FailingFlush is Storage {
+  forward lock, open, create, close, size, read, write, rename, remove, flush_names, boot_id
+
+  fn flush(self, file: Handle) fails DiskError {
+    Storage.plan(@fault, 0)
+    Storage.flush(file) catch e {
+      if @changes_until_kill is some(changes) { Storage.plan(:crash, changes) }
+      fail e
+    }
+  }
 }
