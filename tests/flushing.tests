@@ -1,6 +1,8 @@
 // A run that ends during a flush of the staged file, and what the next one makes of that.
-import ../simulated_disk { SimulatedDisk }
-import ../storage { DiskError, Storage }
+import random
+import resumable { Range }
+import ../simulated_disk { Fault, SimulatedDisk }
+import ../storage { DiskError, Handle, Storage }
 import ./helpers { FailingFlush, first, name, open, publish, published_text, range, second, send }
 
 with Storage = SimulatedDisk.new(sector_size: 2)
@@ -20,6 +22,57 @@ test "a flush that fails just before a kill doesn't put zeros in the published f
 
   send(edit reopened, first, 8, 18)
   reopened.publish()
+  Storage.cut_power(0)
+  expect published_text() == first
+}
+
+// Any file's flush may meet any fault, even during recovery, and a kill may follow at once.
+type FlakyFlushes { rng: random.Rng }
+
+FlakyFlushes is Storage {
+  forward lock, open, create, close, size, read, write, rename, remove, flush_names, boot_id
+
+  fn flush(edit self, file: Handle) fails DiskError {
+    if @rng.chance(0.8) { return Storage.flush(file) }
+
+    fault = Fault.all[@rng.below(Fault.all.size)]
+    with Storage = FailingFlush { fault, changes_until_kill: @rng.below(4) } { Storage.flush(file) }
+  }
+}
+
+// Runs until the file is published or the disk fails, and keeps the last report of what's present.
+fn run(limit: Size, edit present: List<Range>) {
+  var download = open(first, limit)
+  expect present.all(reported => download.is_present(reported))
+  present = download.present()
+  for start in [9, 0, 15, 3, 12, 6] {
+    send(edit download, first, start, start + 3)
+    present = download.present()
+  }
+
+  download.publish()
+}
+
+test "what's present or published is durable, however flushes fail and whenever runs are killed" (
+  seed: u32,
+) {
+  publish(second)
+  var rng = random.new(seed), present = List<Range>()
+  for _ in 0..12 {
+    Storage.plan(:crash, rng.below(50))
+    with Storage = FlakyFlushes { rng: random.new(rng.below(1 << 32)) } {
+      run(rng.below(20), edit present) catch DiskError(_) {}
+    }
+
+    if rng.chance(0.25) { Storage.cut_power(rng.below(20)) } else { Storage.restart_program() }
+
+    published = Storage.durable_contents(name, :published) else panic("readers lost their file")
+    expect published == copy first.bytes or published == copy second.bytes
+    held = Storage.durable_contents(name, :staged) else published
+    expect present.all(part => held[part.start..part.end] == first[part.start..part.end].bytes)
+  }
+
+  run(100, edit present)
   Storage.cut_power(0)
   expect published_text() == first
 }
