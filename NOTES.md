@@ -1,7 +1,6 @@
 # Notes
 
 ## Open questions about the spec
-- **Must rules 1 and 3 hold on a disk whose flush succeeds without saving?** Some do that after an earlier flush has failed. Here the failure is noted in the journal, or else by removing the `all_clear` file, and the next run moves to a new file. If the program is killed first, or the disk refuses both, the disk is believed. The file can then be published, and have wrong blocks after the next power cut. The alternative is to copy the whole file after every crash during a flush.
 - **Should a block that can't be read be fetched again?** Here a failed read is a `DiskError`, since it may pass. So a lasting one fails every `open` if the block is unsettled, or every `publish`, until the operator removes the staged file.
 
 ## Rules that must always hold
@@ -11,6 +10,7 @@
 4. A crash never makes me fetch more again than I said I'd tolerate, and the disk isn't flushed more often than that takes.
 5. After a power cut, only the unsettled blocks are checksummed.
 6. Once the ranges that I'm told are needed have been accepted, the file is complete.
+7. A range that's reported as present, and a file that's been published, survive the next power cut, however a flush failed and whenever the program was killed.
 
 ## Other rules
 - An edition has a SHA-256 digest for each block, and those digests are what make it that edition.
@@ -28,5 +28,4 @@
 - A piece that doesn't fit in the file is refused, and no part of a refused piece is stored.
 - Part of a block can't be checked until the rest arrives. If the digest then doesn't match, all of that block is needed again, whatever the refetch limit is.
 - No failed call to the disk costs a range that was present. Damage to the journal costs whatever was recorded after it.
-- After a failed flush, or if the `all_clear` file is missing, the next open copies the received bytes to a new file. It fails until there's room for them twice.
 - Opening an edition that's been published checks only the file's size. To fetch it again, remove the file.

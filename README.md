@@ -59,6 +59,15 @@ Before a range is written, the journal gets a record that it's changing. Once mo
 
 On four cores, 4 GiB in shuffled 1 MiB pieces took 10 s to receive and publish, in 18 MB of memory, where a plain copy in order took 5 s. A killed download of 24 GiB reopened in under 0.1 s and finished in 96 s.
 
+### When the received bytes are copied
+After a flush has failed, some file systems go on serving bytes that they'll never save, even if those are written again. So `open` copies what's been received to a new file in these cases:
+- A run ended during a flush of the staged file, nothing in the journal shows that the flush succeeded, and the power may have stayed on since. To tell that, each such flush is preceded by a record with the disk's `boot_id`, which costs a small write and no flush.
+- A run left a warning that such a flush had failed, in the journal or by removing the `all_clear` file.
+
+A kill at any other time costs no copy. Nor does a power cut, even during a flush, if `boot_id` shows that there was one. The simulated disk's does. A provider that returns none, as examples/real_folder does, gets the copy. For a machine's own disk on Linux, yours can return 64 bits of the kernel's `boot_id`.
+
+The copy reads and writes each received byte once, takes two more flushes and fetches nothing. It needs room for those bytes twice, and `open` fails until there is. If that `open` is interrupted, the next may copy them again.
+
 ## What's proved
 Each proof is about the order and the arguments of one call's disk operations, or about its result, and holds whatever the disk answers. None is about a power cut. The rules are those in NOTES.md.
 
@@ -96,5 +105,3 @@ Each proof is about the order and the arguments of one call's disk operations, o
 - How often the journal is shortened and how long it can get, that a shortened list of needed ranges adds the fewest bytes, that a `Reader` keeps its edition, and sources that race.
 
 Some indexes, sums and preconditions aren't proved safe. They're checked at run time, and would panic.
-
-One case is beyond the package. If a flush fails, and the program is killed before it can note that, or the disk lets it neither write nor remove a file, the next run writes the doubtful blocks again. Some file systems don't save them even then, though the next flush succeeds, and so those blocks would be reported as present, and even published, without being durable. On such a disk, restart the machine after a failed flush, before you open the download again.

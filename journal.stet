@@ -3,19 +3,23 @@
 // It begins with `magic` and the edition's id. Each record then takes 24 bytes, in little-endian
 // order: a range's start and end (8 bytes each), a kind (4) and a CRC-32C (4). Each checksum
 // continues from the one before, so a record only counts if all that precedes it is intact.
+// A `flushing` record has its boot id in place of the start.
 
 import crc
 import ./edition { Edition }
 import ./progress { Record }
 import ./range_set { Range }
-import ./storage { DiskError, Handle, Held, Storage }
+import ./storage { BootId, DiskError, Handle, Held, Storage }
 
 const magic = "resume/1"
 const record_size = 24
 const checked_size = 20
 
 // A journal that's open for adding records. After a failure, it mustn't be used again.
-pub unique type Journal { file: Held, size: Size, checksum: u32, pub readonly record_count: Size }
+pub unique type Journal { file: Held, pub readonly end: Position }
+
+// A place between two records, and what precedes it.
+pub type Position { offset: Size, checksum: u32, pub readonly record_count: Size }
 
 pub spec fn Journal.handle(self) -> Handle { @file.handle }
 
@@ -41,7 +45,7 @@ pub fn Journal.save(name: Str, edition: Edition, records: [Record]) -> Journal f
   Storage.flush(file.handle)
   Storage.rename(name, :next_journal, :journal)
   Storage.flush_names(name)
-  Journal { file, size: bytes.size, checksum, record_count: records.size }
+  Journal { file, end: Position { offset: bytes.size, checksum, record_count: records.size } }
 }
 
 spec fn is_saved(file: Handle, bytes: [u8]) -> Bool {
@@ -51,14 +55,21 @@ spec fn is_saved(file: Handle, bytes: [u8]) -> Bool {
 
 // Writes a record, which isn't durable until the next `flush`.
 pub fn Journal.add(edit self, record: Record) fails DiskError {
-  claim if succeeds { Storage.write(old @file.handle, old @size) returned _ }
+  claim if succeeds { Storage.write(old @file.handle, old @end.offset) returned _ }
   claim before Storage.write(file, _, _) { file == old @handle() }
 
-  bytes = encode_record(record, @checksum)
-  Storage.write(@file.handle, @size, bytes)
-  @size += record_size
-  @checksum = bytes.load_le32(checked_size)
-  @record_count += 1
+  bytes = encode_record(record, @end.checksum)
+  Storage.write(@file.handle, @end.offset, bytes)
+  @end.offset += record_size
+  @end.checksum = bytes.load_le32(checked_size)
+  @end.record_count += 1
+}
+
+// Goes back to where the last record began, so that the next is written over it.
+pub fn Journal.rewind(edit self, to: Position) {
+  require to.record_count == @end.record_count - 1
+
+  @end = to
 }
 
 pub fn Journal.flush(self) fails DiskError {
@@ -112,19 +123,20 @@ fn decode(edition: Edition, bytes: [u8]) -> List<Record>? {
 }
 
 fn encode_record(record: Record, checksum_so_far: u32) -> [u8; record_size] {
-  no_range = Range { start: 0, end: 0 }
-  (kind, range) = match record {
-    :changing(changing) => (1, changing)
-    :settled => (2, no_range)
-    :dropped(dropped) => (3, dropped)
-    :published => (4, no_range)
-    :flush_failed => (5, no_range)
+  (kind, start, end): (u32, u64, u64) = match record {
+    :changing(range) => (1, u64(range.start), u64(range.end))
+    :settled => (2, 0, 0)
+    :dropped(range) => (3, u64(range.start), u64(range.end))
+    :published => (4, 0, 0)
+    :flush_failed => (5, 0, 0)
+    :flushing(none) => (6, 0, 0)
+    :flushing(some(boot)) => (7, boot.number, 0)
   }
 
   var bytes = [u8(0); record_size]
-  bytes.store_le64(0, u64(range.start))
-  bytes.store_le64(8, u64(range.end))
-  bytes.store_le32(16, u32(kind))
+  bytes.store_le64(0, start)
+  bytes.store_le64(8, end)
+  bytes.store_le32(16, kind)
   checksum = crc.crc32c(checksum_so_far, bytes[..checked_size])
   bytes.store_le32(checked_size, checksum)
   bytes
@@ -135,15 +147,16 @@ fn decode_record(bytes: [u8], file_size: Size) -> Record? {
 
   start = bytes.load_le64(0)
   end = bytes.load_le64(8)
-  if not (start <= end <= u64(file_size)) { return none }
-
-  range = Range { start: Int(start), end: Int(end) }
+  is_range = start <= end <= u64(file_size)
+  range = if is_range { some(Range { start: Int(start), end: Int(end) }) } else { none }
   match bytes.load_le32(16) {
-    1 => :changing(range)
+    1 => :changing(try range)
     2 => :settled
-    3 => :dropped(range)
+    3 => :dropped(try range)
     4 => :published
     5 => :flush_failed
+    6 => :flushing(none)
+    7 => :flushing(BootId { number: start })
     else => none
   }
 }

@@ -45,6 +45,19 @@ test "the largest offsets read back" {
   expect load("a", edition) == :records(records)
 }
 
+test "any boot id reads back, and a record that's been written over leaves no trace" (
+  boot: BootId?,
+) {
+  var journal = Journal.save("a", letters(), sample())
+  position = journal.end
+  journal.add(:flushing(boot))
+  expect load("a", letters()) == :records(sample() + [:flushing(boot)])
+
+  journal.rewind(position)
+  journal.add(:settled)
+  expect Storage.contents("a", :journal) == encode(letters(), sample() + [:settled]).0
+}
+
 test "a damaged byte ends the journal at its record" {
   _ = Journal.save("a", letters(), sample())
   at = each(0..40 + 4 * 24)

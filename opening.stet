@@ -48,7 +48,7 @@ fn Download.recover(edit self, take lock: Held) fails DiskError {
 
   if @progress.received.byte_count == 0 { return @start_over(lock, :fresh) }
   var staged = @open_whole(:staged) else return @start_over(lock, :file_lost)
-  if records.has(:flush_failed) or not @has_all_clear() {
+  if is_flush_in_doubt(records) or not @has_all_clear() {
     staged = @move_to_new_file(staged)
     @give_all_clear()
   }
@@ -83,6 +83,16 @@ fn Download.start_over(edit self, take lock: Held, why: Recovery) fails DiskErro
   @progress = Progress.new()
   @recovery = why
   @files = Files { lock, staged, journal }
+}
+
+// Returns whether the staged file's last flush failed, or may have with the power on ever since. A
+// power cut ends that doubt, since what reads back after it is what the disk really has.
+fn is_flush_in_doubt(records: [Record]) -> Bool {
+  if records.has(:flush_failed) { return true }
+
+  some(:flushing(boot)) = records.last() else return false
+  was_power_cut = boot is some(then) and Storage.boot_id() is some(now) and then != now
+  not was_power_cut
 }
 
 fn Download.has_all_clear(self) -> Bool fails DiskError {

@@ -3,13 +3,21 @@
 
 import ./edition { Edition }
 import ./range_set { Range, RangeSet, covers }
+import ./storage { BootId }
 
 // - `changing`: these bytes are about to be written.
+// - `flushing`: the staged file is about to be flushed, in this boot if the disk knows which.
 // - `settled`: all that was changing has been written and flushed.
 // - `dropped`: these bytes turned out to be wrong, and are needed again.
 // - `published`: the staged file has been verified and switched in.
 // - `flush_failed`: the staged file can't be trusted to save anything more.
-pub type Record = changing(Range) | settled | dropped(Range) | published | flush_failed
+pub type Record =
+  | changing(Range)
+  | flushing(BootId?)
+  | settled
+  | dropped(Range)
+  | published
+  | flush_failed
 
 pub spec fn Record.fits(self, file_size: Int) -> Bool {
   if self is :changing(range) { range.end <= file_size } else { true }
@@ -38,7 +46,7 @@ pub spec fn says_received(records: [Record], offset: Int) -> Bool {
   match latest {
     :changing(range) => earlier or range.has(offset)
     :dropped(range) => earlier and not range.has(offset)
-    :settled | :published | :flush_failed => earlier
+    :settled | :flushing(_) | :published | :flush_failed => earlier
   }
 }
 
@@ -49,7 +57,7 @@ pub spec fn says_settled(records: [Record], offset: Int) -> Bool {
   match latest {
     :changing(range) | :dropped(range) => says_settled(earlier, offset) and not range.has(offset)
     :settled => says_received(earlier, offset)
-    :published | :flush_failed => says_settled(earlier, offset)
+    :flushing(_) | :published | :flush_failed => says_settled(earlier, offset)
   }
 }
 
@@ -86,7 +94,7 @@ pub fn Progress.apply(edit self, record: Record) {
     @is_settled(offset) == match record {
       :changing(range) | :dropped(range) => (old self).is_settled(offset) and not range.has(offset)
       :settled => (old @received).has(offset)
-      :published | :flush_failed => (old self).is_settled(offset)
+      :flushing(_) | :published | :flush_failed => (old self).is_settled(offset)
     }
   }
 
@@ -94,7 +102,7 @@ pub fn Progress.apply(edit self, record: Record) {
     @received.has(offset) == match record {
       :changing(range) => (old @received).has(offset) or range.has(offset)
       :dropped(range) => (old @received).has(offset) and not range.has(offset)
-      :settled | :published | :flush_failed => (old @received).has(offset)
+      :settled | :flushing(_) | :published | :flush_failed => (old @received).has(offset)
     }
   }
 
@@ -108,7 +116,7 @@ pub fn Progress.apply(edit self, record: Record) {
       @received.remove(range)
       @unsettled.remove(range)
     }
-    :published | :flush_failed => {}
+    :flushing(_) | :published | :flush_failed => {}
   }
 }
 

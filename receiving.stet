@@ -146,32 +146,47 @@ fn Download.would_spoil(self, files: Files, piece: Piece, block: Range) -> Bool 
   not @edition.wrong_blocks(block.start, bytes).is_empty()
 }
 
+spec fn was_flush_announced() -> Bool {
+  last Storage.boot_id() returned boot and Journal.add(_, :flushing(boot)) returned _
+}
+
 // The data has to be durable before the journal says so, and the journal before anyone is told.
 fn Download.settle(edit self, edit files: Files) fails DiskError {
   spec staged = (old files).staged.handle
 
   claim before Journal.add(_, record) {
     if record == :settled {
-      Storage.flush(staged) returned _ and Storage.write never called
+      Storage.flush(staged) returned _ and Storage.write.calls.size == 1 and was_flush_announced()
     }
   }
+
+  claim before Storage.flush(_) { was_flush_announced() }
 
   claim before Progress.apply(_, _) {
     Journal.add(_, :settled) returned _ and last Journal.flush returned _
   }
 
-  claim before Journal.flush(_) { Journal.add returned _ }
+  claim before Journal.flush(_) {
+    Journal.add(_, :settled) returned _ or Journal.add(_, :flush_failed) returned _
+  }
+
   claim before Journal.save(_, _, records) {
     Storage.flush(staged) returned _ and every offset: Int {
       says_settled(records, offset) == (old self).has_received(offset)
     }
   }
 
+  // This tells the next run that the flush may have failed, even if this one gets no chance to. It
+  // only matters while the power stays on, so it needn't be flushed.
+  before_flush = files.journal.end
+  files.journal.add(:flushing(Storage.boot_id()))
   Storage.flush(files.staged.handle) catch e {
     @warn_next_run(edit files)
     fail e
   }
 
+  // Keeping both records would have the journal shortened sooner, which costs flushes.
+  files.journal.rewind(before_flush)
   files.journal.add(:settled)
   files.journal.flush()
   @progress.apply(:settled)
@@ -180,19 +195,19 @@ fn Download.settle(edit self, edit files: Files) fails DiskError {
 
 // Waiting until a summary would halve the journal keeps this to a constant cost for each record.
 fn Download.shorten_journal_if_long(self, edit files: Files) fails DiskError {
-  claim before Journal.save(_, _, _) { (old files).journal.record_count > @spare_records }
+  claim before Journal.save(_, _, _) { (old files).journal.end.record_count > @spare_records }
 
   // An unsettled run takes a record, and may split a settled run in two.
   summary_size = @progress.received.run_count() + 2 * @progress.unsettled.run_count()
-  if files.journal.record_count > 2 * summary_size + @spare_records {
+  if files.journal.end.record_count > 2 * summary_size + @spare_records {
     files.journal = Journal.save(@name, @edition, @progress.summary())
   }
 }
 
 // After a failed flush, the lost bytes still read back, and some file systems never save them even
-// if they're written again. The next run would believe them, so it has to be told. If that can't be
-// written either, as on a full disk, it's told by removing a file, which takes no room. The caller
-// already has a failure to report.
+// if they're written again. A disk that's failing may lose the unflushed `flushing` record too, so
+// the next run is told again. If that can't be written, as on a full disk, it's told by removing a
+// file, which takes no room. The caller already has a failure to report.
 fn Download.warn_next_run(self, edit files: Files) {
   {
     files.journal.add(:flush_failed)

@@ -6,7 +6,7 @@ part opening, receiving, publishing
 
 import ./edition as editions
 import ./journal as journals { Journal }
-import ./progress { Progress, says_settled }
+import ./progress { Progress, Record, says_settled }
 import ./range_set { covers }
 import ./storage { DiskError, Handle, Held, Role, Storage }
 

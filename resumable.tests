@@ -98,7 +98,7 @@ test "records go to the new journal once it's been shortened" {
 
 test "a fault while the journal is shortened loses nothing" {
   var download = open_with_short_journal(), accepted = 0
-  Storage.plan(each(Fault.all), each(0..45))
+  Storage.plan(each(Fault.all), each(0..52))
   for at in 0..contents.size {
     download.accept(download.edition.id, at, contents[at..at + 1]) catch DiskError(_) { break }
     accepted += 1

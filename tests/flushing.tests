@@ -2,7 +2,7 @@
 import random
 import resumable { Range }
 import ../simulated_disk { Fault, SimulatedDisk }
-import ../storage { DiskError, Handle, Storage }
+import ../storage { BootId, DiskError, Handle, Storage }
 import ./helpers { FailingFlush, first, name, open, publish, published_text, range, second, send }
 
 with Storage = SimulatedDisk.new(sector_size: 2)
@@ -24,6 +24,62 @@ test "a flush that fails just before a kill doesn't put zeros in the published f
   reopened.publish()
   Storage.cut_power(0)
   expect published_text() == first
+}
+
+fn copy_count() -> Int {
+  Storage.create.calls.count(call => call.args.role == :next_staged)
+}
+
+test "a power cut during a flush, or a kill before it, costs only a read of the unsettled block" {
+  var download = open(first, 100)
+  send(edit download, first, 0, 8)
+  download.flush()
+  send(edit download, first, 8, 12)
+  if each(true, false) {
+    with Storage = FailingFlush { fault: :crash } { expect download.flush() fails DiskError { .. } }
+    Storage.cut_power(1)
+  } else {
+    Storage.restart_program()
+  }
+
+  journal = Storage.contents(name, :journal) else panic("it was saved")
+  reopened = open(first, 100)
+  expect reopened.recovery == :resumed(1, 1) and reopened.present() == [range(0, 12)]
+  expect copy_count() == 0
+  expect Storage.bytes_read == journal.size + 4 and Storage.read(at: 8) called
+}
+
+type MayKnowBoot { does_know: Bool }
+
+MayKnowBoot is Storage {
+  forward lock, open, create, close, size, read, write, flush, rename, remove, flush_names
+
+  fn boot_id(self) -> BootId? {
+    if @does_know { Storage.boot_id() } else { none }
+  }
+}
+
+test "a crash costs a copy only in the staged file's flush, and if no power cut is known of" {
+  (knew_boot, knows_boot) = (each(true, false), each(true, false))
+  var download = open(first, 0)
+  send(edit download, first, 0, 8)
+
+  // The changes are a record, the bytes, a record, that flush, a record and the journal's flush.
+  // Until that last record has been written, nothing shows that the flush succeeded.
+  change = each(0..6)
+  Storage.plan(:crash, change)
+  with Storage = MayKnowBoot { does_know: knew_boot } {
+    expect send(edit download, first, 8, 12) fails DiskError { .. }
+  }
+
+  was_cut = each(true, false)
+  if was_cut { Storage.cut_power(1) } else { Storage.restart_program() }
+  with Storage = MayKnowBoot { does_know: knows_boot } {
+    for _ in 0..2 { expect open(first, 0).is_present(range(0, 8)) }
+  }
+
+  is_cut_known = was_cut and knew_boot and knows_boot
+  expect copy_count() == if change is 3 | 4 and not is_cut_known { 1 } else { 0 }
 }
 
 // Any file's flush may meet any fault, even during recovery, and a kill may follow at once.

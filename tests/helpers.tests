@@ -47,15 +47,15 @@ pub fn published_text() -> Text? {
 }
 
 // Has the next flush of a file meet a fault, and may kill the program a few changes later.
-pub data FailingFlush { fault: Fault, changes_until_kill: Size? = none }
+pub data FailingFlush { fault: Fault?, changes_until_kill: Size? = none }
 
 pub FailingFlush is Storage {
   forward lock, open, create, close, size, read, write, rename, remove, flush_names, boot_id
 
-  fn flush(self, file: Handle) fails DiskError {
-    Storage.plan(@fault, 0)
+  fn flush(edit self, file: Handle) fails DiskError {
+    if @fault.take() is some(fault) { Storage.plan(fault, 0) }
     Storage.flush(file) catch e {
-      if @changes_until_kill is some(changes) { Storage.plan(:crash, changes) }
+      if @changes_until_kill.take() is some(changes) { Storage.plan(:crash, changes) }
       fail e
     }
   }

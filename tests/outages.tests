@@ -4,7 +4,9 @@ import random
 import resumable { Range }
 import ../simulated_disk { SimulatedDisk }
 import ../storage { DiskError, Handle, Role, Storage }
-import ./helpers { finish, first, name, open, publish, published_text, range, second, send }
+import ./helpers {
+  FailingFlush, finish, first, name, open, publish, published_text, range, second, send,
+}
 
 with Storage = SimulatedDisk.new(sector_size: 3)
 
@@ -134,13 +136,16 @@ test "the name stays locked while an interrupted switch is finished" {
   }
 }
 
-test "a failed flush is made up for, as long as it can be noted or a file can be removed" {
+test "a failed flush is made up for, even if it can't be noted and no file can be removed" {
   var download = open(first, 100)
   send(edit download, first, 0, 8)
-  Storage.plan(:lasting_error, 0)
-  spared = each([Call.write, Call.flush][..], [Call.remove][..])
-  var outage = Outage { failing: Call.all.filter(call => not spared.has(call)), calls_left: 1 }
-  with Storage = edit outage { expect download.flush() fails DiskError { .. } }
+  spared = each([Call.write, Call.flush][..], [Call.remove][..], [])
+  var outage = Outage { failing: Call.all.filter(call => not spared.has(call)), calls_left: 2 }
+  with Storage = FailingFlush { fault: :lasting_error } {
+    with Storage = edit outage {
+      expect download.flush() fails DiskError { reason: "input/output error" }
+    }
+  }
 
   // The next run may be killed at any point, and the one after it has to know too.
   Storage.plan(:crash, each(0..20))

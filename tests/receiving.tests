@@ -150,7 +150,7 @@ test "a name has one download at a time" {
 test "a disk error stops the download, and its piece isn't present" {
   var download = open(first, 0)
   send(edit download, first, 0, 4)
-  Storage.plan(:error, each(0..5))
+  Storage.plan(:error, each(0..6))
   expect send(edit download, first, 4, 8) fails DiskError { .. }
 
   changes = Storage.change_count

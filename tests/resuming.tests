@@ -2,7 +2,8 @@ import resumable { Download, Edition }
 import ../simulated_disk { Fault, SimulatedDisk }
 import ../storage { DiskError, Handle, Storage }
 import ./helpers {
-  finish, first, long_contents, name, open, publish, published_text, range, second, send,
+  FailingFlush, finish, first, long_contents, name, open, publish, published_text, range, second,
+  send,
 }
 
 with Storage = SimulatedDisk.new(sector_size: 2)
@@ -72,11 +73,10 @@ test "a block that only reads back from the cache is made durable before it's pr
   var download = open(first, 100)
   send(edit download, first, 0, 8)
   fault = each(Fault.all)
-  Storage.plan(fault, 0)
-  expect download.flush() fails DiskError { .. }
+  with Storage = FailingFlush { fault } { expect download.flush() fails DiskError { .. } }
   Storage.restart_program()
 
-  // Without its last record, it's as if the program was killed before it could note the error.
+  // The journal may lose all that it said of the flush.
   if fault == :error and each(true, false) { Storage.damage(name, :journal, 40 + 24) }
 
   expect open(first, 100).present() == [range(0, 8)]
@@ -90,9 +90,11 @@ test "a crash while the file is moved after a failed flush loses nothing that wa
   send(edit download, first, 0, 6)
   download.flush()
   send(edit download, first, 6, 12)
-  Storage.plan(:lasting_error, 0)
-  expect download.flush() fails DiskError { .. }
-  Storage.plan(:crash, each(0..16))
+  with Storage = FailingFlush { fault: :lasting_error } {
+    expect download.flush() fails DiskError { .. }
+  }
+
+  Storage.plan(:crash, each(0..17))
   expect open(first, 100) fails DiskError { .. }
   if each(true, false) { Storage.cut_power(each(0..6)) } else { Storage.restart_program() }
 
@@ -113,8 +115,10 @@ test "the move after a failed flush copies every run, however long it is" {
     download.accept(edition.id, run.start, contents[run.start..run.end])
   }
 
-  Storage.plan(:lasting_error, 0)
-  expect download.flush() fails DiskError { .. }
+  with Storage = FailingFlush { fault: :lasting_error } {
+    expect download.flush() fails DiskError { .. }
+  }
+
   expect Download.open(name, edition, 0).present() == runs
 
   durable = Storage.durable_contents(name, :staged) else panic("it was moved")
@@ -126,8 +130,11 @@ test "a failed flush that can't be noted in the journal costs no progress" {
   send(edit download, first, 0, 8)
   download.flush()
   send(edit download, first, 8, 12)
-  Storage.plan(:lasting_error, 0)
-  with Storage = FullDisk {} { expect download.flush() fails DiskError { .. } }
+  with Storage = FailingFlush { fault: :lasting_error } {
+    with Storage = FullDisk { writes_left: 1 } { expect download.flush() fails DiskError { .. } }
+  }
+
+  expect Storage.contents(name, :all_clear) is none
   expect open(first, 100).present() == [range(0, 12)]
   expect Storage.durable_contents(name, :staged) is some(bytes) and bytes.starts_with(first[..12])
 }
@@ -147,20 +154,22 @@ test "a download that has no all-clear is moved once, and keeps its progress" {
   expect published_text() == first and Storage.contents(name, :all_clear) is none
 }
 
-type FullDisk {}
+type FullDisk { writes_left: Size }
 
 FullDisk is Storage {
   forward lock, open, create, close, size, read, flush, rename, remove, flush_names, boot_id
 
-  fn write(self, _file: Handle, _at: Size, _bytes: [u8]) fails DiskError {
-    fail DiskError { reason: "no space" }
+  fn write(edit self, file: Handle, at: Size, bytes: [u8]) fails DiskError {
+    if @writes_left == 0 { fail DiskError { reason: "no space" } }
+    @writes_left -= 1
+    Storage.write(file, at, bytes)
   }
 }
 
 test "a power cut during recovery loses nothing that was settled" {
   interrupted_download()
   Storage.restart_program()
-  Storage.plan(:crash, each(0..12))
+  Storage.plan(:crash, each(0..13))
   expect open(first, 100) fails DiskError { .. }
   Storage.cut_power(each(0..12))
 
