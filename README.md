@@ -51,6 +51,7 @@ fn main() {
 
 After a `DiskError`, open the download again. The package reaches the disk only through the `Storage` port, and storage.stet says what it relies on a disk to do.
 
+- `SimulatedDisk` is for testing your own programs. It can `plan` a crash or an error, `restart_program`, `cut_power` and `damage` a byte. After `tear(name, role, range)`, a read that touches those bytes fails, until they're written again or you `heal` them.
 - demo/main.stet has four sources fetching at once, two of them stale, through two power cuts. Build it with `stet build demo/main.stet -o tmp/demo`, and run `tmp/demo`.
 - examples/real_folder provides `Storage` from a real folder. Build it with `stet build examples/real_folder/main.stet -o tmp/real_folder`, and `tmp/real_folder SPEC.md tmp/mirror spec.md` copies a file in scattered pieces.
 

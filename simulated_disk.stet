@@ -2,23 +2,30 @@
 //
 // It's as unkind as `Storage` allows. A power cut keeps, loses or garbles each sector of each
 // unflushed write separately, and keeps or loses each unflushed change of a name. A flush that
-// fails forgets its writes, though they still read back until the power is cut.
+// fails forgets its writes, though they still read back until the power is cut. Bytes only become
+// unreadable where you `tear` them.
 
 pub module
 
 import random
+import ./range_set { RangeSet }
 import ./storage { BootId, DiskError, Handle, Role, Storage }
+
+pub type Range = range_set.Range
 
 type Name = (Text, Role)
 type Write { at: Size, bytes: List<u8> }
 
 // `current` is what reads see, and `durable` is what a power cut is sure to leave. `stuck` has the
-// durable bytes that a lasting error has made unchangeable.
+// durable bytes that a lasting error has made unchangeable. `torn` has the bytes that can't be
+// read, and `durably_torn` keeps them until the write that mends them is saved.
 type File {
   current: List<u8>,
   durable: List<u8>,
   unflushed: List<Write> = [],
   stuck: List<Write> = [],
+  torn: RangeSet = RangeSet.new(),
+  durably_torn: RangeSet = RangeSet.new(),
 }
 
 // Files are identified by numbers, which are never reused.
@@ -79,14 +86,14 @@ pub fn SimulatedDisk.cut_power(edit self, seed: Int) {
   @unflushed_names.clear()
   @names = @durable_names
   for _, edit file in @files {
-    for write in file.unflushed {
+    for write in replace(edit file.unflushed, []) {
       var at = write.at
       while at < write.at + write.bytes.size {
         end = min((at + 1).round_up(@sector_size), write.at + write.bytes.size)
         if rng.chance(odds) {
-          store(edit file.durable, at, write.bytes[at - write.at..end - write.at])
+          file.save(at, write.bytes[at - write.at..end - write.at])
         } else if seed != 0 and rng.chance(0.25) {
-          store(edit file.durable, at, rng.bytes(end - at))
+          file.save(at, rng.bytes(end - at))
         }
 
         at = end
@@ -97,6 +104,7 @@ pub fn SimulatedDisk.cut_power(edit self, seed: Int) {
     file.end_flush()
     file.stuck.clear()
     file.current = file.durable
+    for run in file.durably_torn.runs() { file.torn.add(run) }
   }
 
   @power_cut_count += 1
@@ -104,7 +112,7 @@ pub fn SimulatedDisk.cut_power(edit self, seed: Int) {
   @free_unreachable_files()
 }
 
-// Returns what a read of the whole file would.
+// Returns what a read of the whole file would, if none of it were torn.
 pub fn SimulatedDisk.contents(self, name: Str, role: Role) -> List<u8>? {
   @files[try @names.get((name, role))].current
 }
@@ -122,6 +130,25 @@ pub fn SimulatedDisk.damage(edit self, name: Str, role: Role, at: Size) {
   edit file = @files[@names[(name, role)]]
   file.current[at] = ~file.current[at]
   file.durable[at] = ~file.durable[at]
+}
+
+// Has any read that touches these bytes fail until they're written again, as a power cut may where
+// it interrupts a write. If another cut loses that new write, they're torn again.
+pub fn SimulatedDisk.tear(edit self, name: Str, role: Role, range: Range) {
+  require @contents(name, role) is some(current) and range.end <= current.size
+
+  edit file = @files[@names[(name, role)]]
+  file.torn.add(range)
+  file.durably_torn.add(range)
+}
+
+// Lets torn bytes be read again, unharmed, as when a fault passes.
+pub fn SimulatedDisk.heal(edit self, name: Str, role: Role, range: Range) {
+  require @contents(name, role) is not none
+
+  edit file = @files[@names[(name, role)]]
+  file.torn.remove(range)
+  file.durably_torn.remove(range)
 }
 
 pub SimulatedDisk is Storage {
@@ -150,8 +177,13 @@ pub SimulatedDisk is Storage {
   fn size(edit self, file: Handle) -> Size fails DiskError { @files[@number_of(file)].current.size }
 
   fn read(edit self, file: Handle, at: Size, edit into: [u8]) fails DiskError {
-    bytes = @files[@number_of(file)].current.slice(at, at + into.size)
+    stored = @files[@number_of(file)]
+    bytes = stored.current.slice(at, at + into.size)
       else fail DiskError { reason: "the file is too short" }
+    if stored.torn.has_any(Range { start: at, end: at + into.size }) {
+      fail DiskError { reason: "a sector can't be read" }
+    }
+
     into.copy_from(bytes)
     @bytes_read += into.size
   }
@@ -177,7 +209,7 @@ pub SimulatedDisk is Storage {
     @flush_count += 1
     edit flushed = @files[number]
     flushed.durable.grow_to(flushed.current.size, 0)
-    for write in flushed.unflushed { store(edit flushed.durable, write.at, write.bytes) }
+    for write in replace(edit flushed.unflushed, []) { flushed.save(write.at, write.bytes) }
     flushed.end_flush()
   }
 
@@ -263,12 +295,17 @@ fn SimulatedDisk.free_unreachable_files(edit self) {
 
 fn File.write(edit self, at: Size, bytes: [u8]) {
   store(edit @current, at, bytes)
+  @torn.remove(Range { start: at, end: at + bytes.size })
   @unflushed.push(Write { at, bytes: copy bytes })
+}
+
+fn File.save(edit self, at: Size, bytes: [u8]) {
+  store(edit @durable, at, bytes)
+  @durably_torn.remove(Range { start: at, end: at + bytes.size })
 }
 
 fn File.end_flush(edit self) {
   for write in @stuck { store(edit @durable, write.at, write.bytes) }
-  @unflushed.clear()
 }
 
 fn File.forget_writes(edit self, is_lasting: Bool) {

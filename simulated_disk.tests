@@ -99,6 +99,40 @@ test "each power cut gives a new boot id, and a restart doesn't" {
   }
 }
 
+fn is_readable(start: Size, end: Size) -> Bool {
+  file = Storage.open("a", :staged) else panic("it's there")
+  var bytes = List.filled(end - start, u8(0))
+  Storage.read(file, start, edit bytes) catch DiskError(_) { return false }
+  true
+}
+
+test "torn bytes fail just the reads that touch them, until they're written again or healed" {
+  Storage.write(durable_file(:staged, "abcdef"), 0, "ABCDEF")
+  Storage.tear("a", :staged, Range { start: 2, end: 4 })
+  if each(true, false) { Storage.cut_power(each(0, 1)) } else { Storage.restart_program() }
+  expect is_readable(0, 2) and is_readable(4, 6)
+  expect not is_readable(0, 3) and not is_readable(3, 6)
+
+  Storage.write(Storage.open("a", :staged) else panic("it's there"), 2, "x")
+  expect is_readable(0, 3) and not is_readable(3, 4)
+
+  text = text_of(:staged)
+  Storage.heal("a", :staged, Range { start: 3, end: 4 })
+  expect is_readable(0, 6) and text_of(:staged) == text
+  Storage.cut_power(0)
+  expect is_readable(3, 4)
+}
+
+test "bytes are torn again if a power cut loses the write that mended them" {
+  file = durable_file(:staged, "old")
+  Storage.tear("a", :staged, Range { start: 0, end: 3 })
+  Storage.write(file, 0, "new")
+  (was_flushed, seed) = (each(true, false), each(0, 1))
+  if was_flushed { Storage.flush(file) }
+  Storage.cut_power(seed)
+  expect is_readable(0, 3) == (was_flushed or seed == 1)
+}
+
 type Change = create(Role, u8) | write(Role, u8) | flush(Role) | rename(Role, Role) | flush_names
 
 fn make_change(name: Str, change: Change) {
