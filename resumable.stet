@@ -160,6 +160,11 @@ pub fn Download.accept(edit self, edition: EditionId, at: Int, bytes: [u8])
     Journal.add(_, :settled) returned _ or Download.receive returned some(:spoiled_block(_))
   }
 
+  // A byte that's still needed may be torn, so it's never read.
+  claim before Storage.read(_, start, into) {
+    every offset in start..start + into.size { (old self).has_received(offset) }
+  }
+
   claim if old @is_published { Storage.write never called }
   claim @is_published == old @is_published
 

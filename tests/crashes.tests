@@ -144,6 +144,15 @@ fn History.run(edit self, edit rng: random.Rng) {
 
     @check_present(download)
   }
+
+  if download.is_published { return }
+
+  // The power cut that may follow could tear any byte that isn't settled.
+  for at in 0..18 {
+    if (@at_risk.has(at) or not @accepted.has(at)) and rng.chance(0.1) {
+      Storage.tear(name, :staged, Range { start: at, end: at + 1 })
+    }
+  }
 }
 
 // Plans a fault for one of the next few changes.

@@ -1,6 +1,7 @@
 // Bytes that can't be read.
-import ../simulated_disk { SimulatedDisk }
-import ../storage { DiskError, Storage }
+import random
+import ../simulated_disk { Fault, SimulatedDisk }
+import ../storage { DiskError, Role, Storage }
 import ./helpers { FailingFlush, finish, first, name, open, published_text, range, send }
 
 with Storage = SimulatedDisk.new(sector_size: 2)
@@ -70,4 +71,96 @@ test "settled bytes that can't be read fail the switch, and cost nothing" {
   Storage.heal(name, :staged, range(4, 8))
   reopened.publish()
   expect published_text() == first
+}
+
+type ByteState = missing | unsettled | settled
+
+test "whichever bytes are torn short of being settled, only their blocks' unsettled bytes are lost" (
+  seed: u32,
+) {
+  var rng = random.new(seed), model = [ByteState.missing; 18], download = open(first, 100)
+  for _ in 0..4 {
+    for _ in 0..rng.below(8) {
+      start = rng.below(18)
+      end = min(start + 1 + rng.below(6), 18)
+      send(edit download, first, start, end)
+      for edit state in model[start..end] {
+        if state == :missing { state = :unsettled }
+      }
+
+      if rng.chance(0.2) {
+        download.flush()
+        for edit state in model {
+          if state == :unsettled { state = :settled }
+        }
+      }
+    }
+
+    if model.has(:unsettled) and rng.chance(0.5) {
+      with Storage = FailingFlush {
+        fault: rng.choice(Fault.all),
+        changes_until_kill: rng.below(3),
+      } {
+        expect download.flush() fails DiskError { .. }
+      }
+
+      Storage.restart_program()
+    } else {
+      Storage.cut_power(1)
+    }
+
+    torn = model.map(state => state != :settled and rng.chance(0.2))
+    for at in 0..18 {
+      if torn[at] { Storage.tear(name, :staged, range(at, at + 1)) }
+    }
+
+    var checked = 0, kept = 0
+    for start in 0..18 by 4 {
+      end = min(start + 4, 18)
+      is_checked = model[start..end].has(:unsettled) and not model[start..end].has(:missing)
+      is_kept = is_checked and not torn[start..end].has(true)
+      if is_checked { checked += 1 }
+      if is_kept { kept += 1 }
+      for edit state in model[start..end] {
+        if state == :unsettled {
+          state = if is_kept { :settled } else { :missing }
+        }
+      }
+    }
+
+    download = open(first, 100)
+    expect download.recovery == :resumed(checked, kept)
+      or (download.recovery, checked) == (:fresh, 0)
+    durable = Storage.durable_contents(name, :staged) else panic("it's open")
+    for at, state in model {
+      expect download.needed().any(gap => gap.start <= at < gap.end) == (state == :missing)
+      expect state == :missing or durable[at] == first[at]
+    }
+  }
+
+  finish(edit download, first)
+  Storage.cut_power(0)
+  expect published_text() == first
+}
+
+test "a settled byte or a journal that can't be read for a while costs no byte" {
+  var download = open(first, 100)
+  send(edit download, first, 0, 10)
+  download.flush()
+  send(edit download, first, 10, 16)
+  needs_copy = each(true, false)
+  if needs_copy {
+    with Storage = FailingFlush { fault: :crash } { expect download.flush() fails DiskError { .. } }
+  }
+
+  Storage.restart_program()
+
+  // Without a copy, the only settled bytes that are read are those of the half-settled block.
+  role = each(Role.staged, Role.journal)
+  at = if needs_copy { each(0..10) } else { each(8..10) }
+  Storage.tear(name, role, range(at, each(at + 1, 16)))
+  expect open(first, 100) fails DiskError { .. }
+
+  Storage.heal(name, role, range(0, 16))
+  expect open(first, 100).present() == [range(0, 16)]
 }
