@@ -1,7 +1,7 @@
 # Notes
 
 ## Open questions about the spec
-- **Should a block that can't be read be fetched again?** Here a failed read is a `DiskError`, since it may pass. So a lasting one fails every `open` if the block is unsettled, or every `publish`, until the operator removes the staged file.
+None.
 
 ## Rules that must always hold
 1. A range is never reported as present unless its bytes are durable.
@@ -11,6 +11,7 @@
 5. After a power cut, only the unsettled blocks are checksummed.
 6. Once the ranges that I'm told are needed have been accepted, the file is complete.
 7. A range that's reported as present, and a file that's been published, survive the next power cut, however a flush failed and whenever the program was killed.
+8. Unreadable bytes that were never settled cost no more than the refetch limit, and never keep a download from finishing.
 
 ## Other rules
 - An edition has a SHA-256 digest for each block, and those digests are what make it that edition.
@@ -27,5 +28,6 @@
 - If the staged file is removed, resized or replaced by other bytes while the download is open, `publish` fails with a `DiskError`, and readers keep the previous file.
 - A piece that doesn't fit in the file is refused, and no part of a refused piece is stored.
 - Part of a block can't be checked until the rest arrives. If the digest then doesn't match, all of that block is needed again, whatever the refetch limit is.
+- Only `open` gives up on unsettled bytes that it can't read, and it does so at the first failure. If `accept` can't read stored bytes, it fails with a `DiskError`.
 - No failed call to the disk costs a range that was present. Damage to the journal costs whatever was recorded after it.
 - Opening an edition that's been published checks only the file's size. To fetch it again, remove the file.

@@ -69,6 +69,13 @@ A kill at any other time costs no copy. Nor does a power cut, even during a flus
 
 The copy reads and writes each received byte once, takes two more flushes and fetches nothing. It needs room for those bytes twice, and `open` fails until there is. If that `open` is interrupted, the next may copy them again.
 
+### Bytes that can't be read
+A power cut can leave a sector that was being written unreadable until it's written again. Bytes that weren't settled and can't be read are just needed again. Their block counts as checked and not kept, and its settled bytes and all other blocks are unaffected.
+
+That doesn't extend to the journal or to settled bytes, even if they share a torn sector with newer ones. A failed read of those is a `DiskError` that costs nothing, since it may pass, so try again. If it lasts, stop the download, and:
+- For settled bytes, write anything over them in the staged file, keeping its size. `publish` then finds their blocks damaged, and only those are needed again. Until then they're still reported as present. Or remove the staged file, to start from nothing.
+- For the journal, remove it. The download starts from nothing, and readers keep the previous file.
+
 ## What's proved
 Each proof is about the order and the arguments of one call's disk operations, or about its result, and holds whatever the disk answers. None is about a power cut. The rules are those in NOTES.md.
 

@@ -48,14 +48,15 @@ fn Download.recover(edit self, take lock: Held) fails DiskError {
 
   if @progress.received.byte_count == 0 { return @start_over(lock, :fresh) }
   var staged = @open_whole(:staged) else return @start_over(lock, :file_lost)
+  var unreadable = RangeSet.new()
   if is_flush_in_doubt(records) or not @has_all_clear() {
-    staged = @move_to_new_file(staged)
+    staged = @move_to_new_file(staged, edit unreadable)
     @give_all_clear()
   }
 
   var files = Files { lock, staged, journal: Journal.save(@name, @edition, @progress.summary()) }
   prove is_staged(@name, files.staged.handle)
-  @recovery = @recheck(edit files)
+  @recovery = @recheck(edit files, unreadable)
   @files = files
 }
 
@@ -114,8 +115,14 @@ spec fn was_written(offset: Int) -> Bool {
   any Storage.write(_, at, bytes) returned _ { at <= offset < at + bytes.size }
 }
 
-// Replaces the staged file with a new one that has the same received bytes.
-fn Download.move_to_new_file(self, staged: Held) -> Held fails DiskError {
+spec fn was_unreadable(offset: Int) -> Bool {
+  any read_range(_, range) failed _ { range.has(offset) }
+}
+
+// Replaces the staged file with a new one that has the same received bytes, except for unsettled
+// ones that can't be read. It adds those to `unreadable`.
+fn Download.move_to_new_file(self, staged: Held, edit unreadable: RangeSet) -> Held
+    fails DiskError {
   claim before Storage.write(file, at, bytes) {
     Storage.create(@name, :next_staged) returned file
       and last read_range(source, range) returned copied
@@ -126,7 +133,9 @@ fn Download.move_to_new_file(self, staged: Held) -> Held fails DiskError {
 
   claim before Storage.rename(_, _, _) {
     every offset: Int {
-      if @has_received(offset) { was_written(offset) }
+      if @has_received(offset) and not was_written(offset) {
+        not @is_settled(offset) and was_unreadable(offset)
+      }
     }
   }
 
@@ -139,7 +148,7 @@ fn Download.move_to_new_file(self, staged: Held) -> Held fails DiskError {
   }
 
   next = Held(Storage.create(@name, :next_staged, @edition.size))
-  runs = @progress.received.runs()
+  runs = @progress.settled_runs()
   for done, run in runs {
     invariant every offset: Int {
       if covers(runs[..done], offset) { was_written(offset) }
@@ -157,6 +166,22 @@ fn Download.move_to_new_file(self, staged: Held) -> Held fails DiskError {
     }
   }
 
+  // These are read a block at a time, so that a torn one doesn't cost its neighbors.
+  parts =
+    @progress.unsettled_blocks(@edition).flat_map(block => @progress.unsettled.parts_in(block))
+  for done, part in parts {
+    invariant every offset: Int {
+      if covers(parts[..done], offset) { was_written(offset) or was_unreadable(offset) }
+    }
+
+    bytes = read_range(staged, part) catch DiskError(_) {
+      unreadable.add(part)
+      continue
+    }
+
+    Storage.write(next.handle, part.start, bytes)
+  }
+
   Storage.flush(next.handle)
   Storage.rename(@name, :next_staged, :staged)
   Storage.flush_names(@name)
@@ -167,8 +192,10 @@ spec fn was_salvaged(offset: Int) -> Bool {
   any Download.salvage(_, _, block) returned true { block.has(offset) }
 }
 
-// Settles the unsettled bytes that a digest vouches for, and drops the rest.
-fn Download.recheck(edit self, edit files: Files) -> Recovery fails DiskError {
+// Settles the unsettled bytes that a digest vouches for, and drops the rest. `unreadable` has those
+// that a move has left behind.
+fn Download.recheck(edit self, edit files: Files, unreadable: RangeSet) -> Recovery
+    fails DiskError {
   claim before Journal.add(_, record) {
     if record == :settled { Storage.flush((old files).staged.handle) returned _ }
   }
@@ -202,7 +229,7 @@ fn Download.recheck(edit self, edit files: Files) -> Recovery fails DiskError {
     // A block that was never complete can't match its digest, so it isn't read.
     is_complete = @progress.received.has_all(block)
     if is_complete { checked += 1 }
-    if is_complete and @salvage(files, block) {
+    if is_complete and not unreadable.has_any(block) and @salvage(files, block) {
       kept += 1
     } else {
       lost.append(@progress.unsettled.parts_in(block))
@@ -217,9 +244,9 @@ fn Download.recheck(edit self, edit files: Files) -> Recovery fails DiskError {
   :resumed(checked, kept)
 }
 
-// Returns whether a block matches its digest, and if so writes its unsettled bytes again. Reading
-// them doesn't show that they're on the disk, and if an earlier flush failed, another one would
-// skip them.
+// Returns whether a block can be read and matches its digest, and if so writes its unsettled bytes
+// again. Reading them doesn't show that they're on the disk, and if an earlier flush failed,
+// another one would skip them.
 fn Download.salvage(self, files: Files, block: Range) -> Bool fails DiskError {
   spec first = block.start / @edition.block_size
   spec end = block.end.ceil_div(@edition.block_size)
@@ -230,11 +257,16 @@ fn Download.salvage(self, files: Files, block: Range) -> Bool fails DiskError {
     }
   }
 
-  bytes = read_range(files.staged, block)
+  // A power cut may have torn the unsettled bytes. A failure in the others is reported, since it
+  // may pass.
+  var bytes = List.filled(block.size(), u8(0))
+  unsettled = @progress.unsettled.parts_in(block)
+  read_parts(files.staged, @progress.unsettled.gaps_in(block), block, edit bytes)
+  read_parts(files.staged, unsettled, block, edit bytes) catch DiskError(_) { return false }
   if not @edition.wrong_blocks(block.start, bytes).is_empty() { return false }
 
   piece = Piece { at: block.start, bytes }
-  for part in @progress.unsettled.parts_in(block) {
+  for part in unsettled {
     Storage.write(files.staged.handle, part.start, piece.part(part))
   }
 

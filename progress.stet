@@ -206,7 +206,7 @@ pub fn Progress.is_present(self, edition: Edition, range: Range) -> Bool {
   @received.has_all(blocks) and not @unsettled.has_any(blocks)
 }
 
-fn Progress.settled_runs(self) -> List<Range> {
+pub fn Progress.settled_runs(self) -> List<Range> {
   claim every offset: Int { covers(result, offset) == @is_settled(offset) }
 
   @received.runs().flat_map(run => @unsettled.gaps_in(run))

@@ -138,7 +138,8 @@ fn Download.would_spoil(self, files: Files, piece: Piece, block: Range) -> Bool 
   after = Range { start: min(range.end, block.end), end: block.end }
   if not (@progress.received.has_all(before) and @progress.received.has_all(after)) { return false }
 
-  var bytes = read_range(files.staged, block)
+  var bytes = List.filled(block.size(), u8(0))
+  read_parts(files.staged, @progress.received.parts_in(block), block, edit bytes)
   for gap in @progress.received.gaps_in(block) {
     bytes[gap.start - block.start..gap.end - block.start].copy_from(piece.part(gap))
   }
@@ -252,4 +253,15 @@ fn read_range(file: Held, range: Range) -> List<u8> fails DiskError {
   var bytes = List.filled(range.size(), u8(0))
   Storage.read(file.handle, range.start, edit bytes)
   bytes
+}
+
+// Reads some parts of a block into their places in `bytes`.
+fn read_parts(file: Held, parts: [Range], block: Range, edit bytes: [u8]) fails DiskError {
+  for part in parts {
+    Storage.read(
+      file.handle,
+      part.start,
+      edit bytes[part.start - block.start..part.end - block.start],
+    )
+  }
 }

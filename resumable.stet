@@ -7,7 +7,7 @@ part opening, receiving, publishing
 import ./edition as editions
 import ./journal as journals { Journal }
 import ./progress { Progress, Record, says_settled }
-import ./range_set { covers }
+import ./range_set { RangeSet, covers }
 import ./storage { DiskError, Handle, Held, Role, Storage }
 
 // About how much of a file is read at a time. It's enough to keep several cores hashing.

@@ -25,7 +25,9 @@ DiskError is Shown {
 // What a provider has to guarantee:
 // - A file's writes are durable once `flush` has returned, and so are creations, renames and
 //   removals once `flush_names` has. Until then a power cut may keep any of them, in any order.
-// - A power cut may leave garbage where an unflushed write went, but nowhere else.
+// - A power cut may leave garbage where an unflushed write went, or bytes that can't be read until
+//   they're written again, but nowhere else.
+// - While the power stays on, an unflushed write reads back, even to a later run of the program.
 // - A rename happens entirely or not at all.
 // - A handle stays with its file, even after another file has taken the name.
 pub port Storage {

@@ -1,5 +1,6 @@
 // Bytes that can't be read.
 import random
+import resumable { NotReady }
 import ../simulated_disk { Fault, SimulatedDisk }
 import ../storage { DiskError, Role, Storage }
 import ./helpers { FailingFlush, finish, first, name, open, published_text, range, send }
@@ -163,4 +164,36 @@ test "a settled byte or a journal that can't be read for a while costs no byte" 
 
   Storage.heal(name, role, range(0, 16))
   expect open(first, 100).present() == [range(0, 16)]
+}
+
+test "unsettled bytes that a piece can't be checked against are needed again at the next open" {
+  var download = open(first, 100)
+  send(edit download, first, 0, 10)
+  Storage.tear(name, :staged, range(8, 10))
+  expect send(edit download, first, 10, 12) fails DiskError { .. }
+
+  var reopened = open(first, 100)
+  expect reopened.needed() == [range(8, 18)]
+  finish(edit reopened, first)
+  expect published_text() == first
+}
+
+test "the operator can get past a read that keeps failing, as README.md says" {
+  var download = open(first, 0)
+  send(edit download, first, 0, 18)
+  _ = take download
+  role = each(Role.staged, Role.journal)
+  Storage.tear(name, role, range(4, 8))
+  is_overwritten = role == :staged and each(true, false)
+  if is_overwritten {
+    Storage.write(Storage.open(name, role) else panic("it's there"), 4, "????")
+  } else {
+    Storage.remove(name, role)
+  }
+
+  var reopened = open(first, 0)
+  if is_overwritten { expect reopened.publish() fails NotReady.damaged(1) }
+  expect reopened.needed() == [if is_overwritten { range(4, 8) } else { range(0, 18) }]
+  finish(edit reopened, first)
+  expect published_text() == first
 }
