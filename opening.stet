@@ -10,6 +10,12 @@ spec fn is_staged(name: Str, file: Handle) -> Bool {
       and Storage.rename(name, :next_staged, :staged) returned _)
 }
 
+// Whether the journal ends in a flush, and the disk hasn't shown a power cut since.
+spec fn is_flush_unaccounted_for(records: [Record]) -> Bool {
+  records.last() is some(:flushing(boot))
+    and every Storage.boot_id() returned now { boot is none or now is none or now == boot }
+}
+
 fn Download.recover(edit self, take lock: Held) fails DiskError {
   claim before Journal.add(_, record) {
     if record == :settled {
@@ -24,6 +30,24 @@ fn Download.recover(edit self, take lock: Held) fails DiskError {
         last journals.load(old @name, _) returned :records(found) and says_settled(found, offset)
       }
     }
+  }
+
+  // A file whose flush may have failed is replaced before the journal forgets that.
+  claim before Journal.save(_, _, saved) {
+    saved.is_empty()
+      or saved.has(:published)
+      or Storage.rename(old @name, :next_staged, :staged) returned _
+      or (last journals.load(old @name, _) returned :records(found)
+        and not found.has(:flush_failed)
+        and not is_flush_unaccounted_for(found))
+  }
+
+  // Nothing else costs a copy.
+  claim before Storage.create(name, role, _) {
+    role != :next_staged
+      or Storage.open(name, :all_clear) returned none
+      or (last journals.load(name, _) returned :records(found)
+        and (found.has(:flush_failed) or is_flush_unaccounted_for(found)))
   }
 
   records = match journals.load(@name, @edition) {
@@ -202,8 +226,11 @@ fn Download.recheck(edit self, edit files: Files, unreadable: RangeSet) -> Recov
 
   // Only a block that has an unsettled byte is read.
   claim before Storage.read(_, at, bytes) {
-    bytes.size <= old @edition.block_size and any offset: Int {
-      at <= offset < at + bytes.size and (old @progress).unsettled.has(offset)
+    any block: Range {
+      block.start <= at
+        and at + bytes.size <= block.end
+        and block.size() <= old @edition.block_size
+        and (old @progress).has_unsettled(block)
     }
   }
 
@@ -253,7 +280,18 @@ fn Download.salvage(self, files: Files, block: Range) -> Bool fails DiskError {
 
   claim every contents: List<u8> {
     if succeeds and contents.size == @edition.size and reads_as(files.staged.handle, contents) {
-      result == every index in first..end { @edition.matches_block(contents, index) }
+      result
+        == (Storage.read never failed
+          and every index in first..end { @edition.matches_block(contents, index) })
+    }
+  }
+
+  // A failed read is only passed over if it was of unsettled bytes.
+  claim if succeeds {
+    every read_parts(_, parts, _, _) failed _ {
+      every offset: Int {
+        if covers(parts, offset) { not @is_settled(offset) }
+      }
     }
   }
 

@@ -257,7 +257,31 @@ fn read_range(file: Held, range: Range) -> List<u8> fails DiskError {
 
 // Reads some parts of a block into their places in `bytes`.
 fn read_parts(file: Held, parts: [Range], block: Range, edit bytes: [u8]) fails DiskError {
-  for part in parts {
+  claim every contents: List<u8> {
+    if succeeds and reads_as(file.handle, contents) {
+      every i in 0..bytes.size {
+        if covers(parts, block.start + i) {
+          contents.get(block.start + i) == bytes[i]
+        } else {
+          bytes[i] == (old bytes)[i]
+        }
+      }
+    }
+  }
+
+  for done, part in parts {
+    invariant every contents: List<u8> {
+      if reads_as(file.handle, contents) {
+        every i in 0..bytes.size {
+          if covers(parts[..done], block.start + i) {
+            contents.get(block.start + i) == bytes[i]
+          } else {
+            bytes[i] == (old bytes)[i]
+          }
+        }
+      }
+    }
+
     Storage.read(
       file.handle,
       part.start,
