@@ -76,6 +76,16 @@ test "each change fails, and the program carries on without a reboot" {
   expect_it_finishes(edit told)
 }
 
+test "each change fails, and no later one reaches the disk, as if the program was killed" {
+  set_time_limit(120s)
+  var told = Told {}
+  Disk.failing_changes = [each(0..50)]
+  Disk.failing_changes.grow_by(50, 0)
+  run(edit told) catch DiskError(_) {}
+  Disk.failing_changes = []
+  expect_it_finishes(edit told)
+}
+
 test "names are locked, and can't reach other files" with Storage = Folder.new("mirror") {
   edition = Edition.of("new", 4)
   var download = Download.open("iso", edition, 0)
