@@ -56,7 +56,7 @@ After a `DiskError`, open the download again. The package reaches the disk only 
 - examples/real_folder provides `Storage` from a real folder. Build it with `stet build examples/real_folder/main.stet -o tmp/real_folder`, and `tmp/real_folder SPEC.md tmp/mirror spec.md` copies a file in scattered pieces.
 
 ## How it works
-Before a range is written, the journal gets a record that it's changing. Once more than `refetch_limit` bytes are changing, the data is flushed, a record that they're settled is added, and the journal is flushed. So a 100 GB file with a limit of 1 GB takes about 200 flushes, however scattered its pieces are. A source that sends wrong bytes adds one when settled bytes have to be dropped, and a journal that has 50,000 records to spare is shortened with two. After a crash, settled bytes aren't read. Each unsettled block is kept if its digest matches, and is needed again if it doesn't.
+Before a range is written, the journal gets a record that it's changing. Once more than `refetch_limit` bytes are changing, the data is flushed, a record that they're settled is added, and the journal is flushed. So a 100 GB file with a limit of 1 GB takes about 200 flushes, however scattered its pieces are. A source that sends wrong bytes adds one when settled bytes have to be dropped, and a journal that has 50,000 records to spare is shortened with two. After a crash, settled blocks aren't read, except for the copy below. Each unsettled block is kept if its digest matches, and is needed again if it doesn't.
 
 On four cores, 4 GiB in shuffled 1 MiB pieces took 10 s to receive and publish, in 18 MB of memory, where a plain copy in order took 5 s. A killed download of 24 GiB reopened in under 0.1 s and finished in 96 s.
 
@@ -67,7 +67,7 @@ After a flush has failed, some file systems go on serving bytes that they'll nev
 
 A kill at any other time costs no copy. Nor does a power cut, even during a flush, if `boot_id` shows that there was one. The simulated disk's does. A provider that returns none, as examples/real_folder does, gets the copy. For a machine's own disk on Linux, yours can return 64 bits of the kernel's `boot_id`.
 
-The copy reads and writes each received byte once, takes two more flushes and fetches nothing. It needs room for those bytes twice, and `open` fails until there is. If that `open` is interrupted, the next may copy them again.
+The copy reads and writes each received byte once, takes two more flushes and fetches nothing. It needs room for those bytes twice, and `open` fails until there is. If that `open` is interrupted, the next may copy them again. With 7 GiB received, it took 15 s and 20 MB of memory.
 
 ### Bytes that can't be read
 A power cut can leave a sector that was being written unreadable until it's written again. Bytes that weren't settled and can't be read are just needed again. Their block counts as checked and not kept, and its settled bytes and all other blocks are unaffected.
@@ -84,7 +84,16 @@ Each proof is about the order and the arguments of one call's disk operations, o
 - That record is added only after the staged file has been flushed, and a running download counts it only after the journal has been too.
 - A whole new journal, whether it's a summary, recovery's or the switch's last, settles only bytes that were settled already or whose file has just been flushed. It's written and flushed before it replaces the old one.
 - A piece's new bytes are written at their own offsets, each range after its `changing` record, and they count as unsettled. A piece overwrites a settled byte only after its drop has been recorded and the journal flushed.
-- Starting over saves an empty journal before it replaces the staged file. The move after a failed flush copies every received byte to the same offset, and flushes them, before it does.
+- Starting over saves an empty journal before it replaces the staged file.
+
+**Failed flushes (rule 7)**
+- Each flush that settles bytes comes after a `flushing` record with the disk's boot id.
+- If the journal ends in that record and the disk shows no power cut since, or if it has a warning, a download only resumes once the staged file has been replaced. Nothing else causes a copy, but a missing `all_clear` file.
+- The copy writes every received byte to the same offset, except for unsettled ones whose read failed, and flushes them before it replaces the staged file.
+
+**Unreadable bytes (rule 8)**
+- `accept` never reads a byte that's still needed.
+- When the recheck reads a block, it keeps it exactly if the reads succeed and the digest matches. It only carries on from a failed read of unsettled bytes.
 
 **Editions and readers (rules 2 and 3)**
 - A `Reader` is opened on the published file, and on no other.
@@ -97,7 +106,7 @@ Each proof is about the order and the arguments of one call's disk operations, o
 - After `flush` succeeds, nothing is unsettled, and it flushes nothing if that was already so.
 
 **Rechecking (rule 5)**
-- The step of recovery that rechecks a staged file reads at most a block's length at a time, and only where there's an unsettled byte. It loses no settled byte, and settles another only if its block has matched its digest.
+- The step of recovery that rechecks a staged file reads only within stretches of a block's length that have an unsettled byte. It loses no settled byte, and settles another only if its block has matched its digest.
 
 **What's needed (rule 6)**
 - `needed` covers every byte that hasn't been received, in at most `max_ranges` ranges. If it has fewer than that, it covers no others.
@@ -105,10 +114,12 @@ Each proof is about the order and the arguments of one call's disk operations, o
 - The set that tracks the bytes holds exactly those that were added and not removed, and the gaps that it reports are exactly the rest.
 
 ## What's only tested
-- That the steps above add up to the rules when the power fails, so that a crash costs no more than the limit. Random histories of pieces, lies, crashes, disk errors and changes of edition are compared with the simulated disk's durable bytes, and with a count of the flushes that each piece should cost. The real-folder example also meets a fault at each change of Stet's own fake disk, and a `kill -9` on a real one.
+- That the steps above add up to the rules when the power fails, so that a crash costs no more than the limit. Random histories of pieces, lies, crashes, disk errors, torn bytes and changes of edition are compared with the simulated disk's durable bytes, and with a count of the flushes that each piece should cost. The real-folder example also meets a fault at each change of Stet's own fake disk, and a `kill -9` on a real one.
+- That what's present or published is durable however flushes fail and whenever runs are killed, and that a kill at any other time leaves no `flushing` record behind.
+- That torn bytes which weren't settled cost only their blocks' unsettled bytes, and never keep a download from finishing, and that unreadable settled bytes or an unreadable journal cost nothing.
 - That nothing present is lost while any kinds of disk call keep failing, that the next run learns of a failed flush, and that a download only reaches the disk while its name is locked.
 - That an honest piece is accepted, that a block is compared with its digest when a piece completes it, and that every settled block is reported as present. So "present" is proved to mean settled, but is only tested to mean verified.
-- How recovery chooses to resume, to start over, to move to a new file or to finish a switch. That includes discarding another edition's progress, and reading nothing else while it resumes.
+- How recovery chooses to resume, to start over or to finish a switch. That includes discarding another edition's progress, and reading nothing else while it resumes.
 - The journal's bytes: that records read back as they were written, that a torn one ends it, and that another edition's is recognized. The proofs are about the records that go in and come out.
 - How often the journal is shortened and how long it can get, that a shortened list of needed ranges adds the fewest bytes, that a `Reader` keeps its edition, and sources that race.
 

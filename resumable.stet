@@ -62,7 +62,8 @@ NotReady is Shown {
 
 // What `Download.open` found.
 // - `fresh`: nothing had been received.
-// - `resumed`: it checksummed `checked` unsettled blocks, and `kept` of them had survived.
+// - `resumed`: it checksummed `checked` unsettled blocks, and `kept` of them had survived. One that
+//   couldn't be read counts as checked and not kept.
 // - `published`: this edition had already been switched in, so there's nothing to do.
 // - `other_edition`: the journal was another edition's, or its start was damaged.
 // - `file_lost`: the file that the journal describes was missing or had the wrong size.
