@@ -43,6 +43,7 @@ fn damaged_blocks(file: Held, edition: Edition) -> List<Range> fails DiskError {
   step = chunk_bytes.round_up(edition.block_size)
   var damaged = List<Range>(), buffer = List.filled(min(step, edition.size), u8(0)), at = 0
   while at < edition.size {
+    // Each read begins at a block.
     invariant at == edition.size or at % edition.block_size == 0
     invariant every contents: List<u8> {
       if contents.size == edition.size and reads_as(file.handle, contents) {

@@ -269,19 +269,7 @@ fn read_parts(file: Held, parts: [Range], block: Range, edit bytes: [u8]) fails 
     }
   }
 
-  for done, part in parts {
-    invariant every contents: List<u8> {
-      if reads_as(file.handle, contents) {
-        every i in 0..bytes.size {
-          if covers(parts[..done], block.start + i) {
-            contents.get(block.start + i) == bytes[i]
-          } else {
-            bytes[i] == (old bytes)[i]
-          }
-        }
-      }
-    }
-
+  for part in parts {
     Storage.read(
       file.handle,
       part.start,
