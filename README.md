@@ -93,7 +93,7 @@ Each proof is about the order and the arguments of one call's disk operations, o
 
 **Unreadable bytes (rule 8)**
 - `accept` never reads a byte that's still needed.
-- When the recheck reads a block, it keeps it exactly if the reads succeed and the digest matches. It only carries on from a failed read of unsettled bytes.
+- The check of an unsettled block passes exactly if its reads succeed and its digest matches. It only carries on from a failed read of unsettled bytes.
 
 **Editions and readers (rules 2 and 3)**
 - A `Reader` is opened on the published file, and on no other.
