@@ -12,9 +12,12 @@ None.
 6. Once the ranges that I'm told are needed have been accepted, the file is complete.
 7. A range that's reported as present, and a file that's been published, survive the next power cut, however a flush failed and whenever the program was killed.
 8. Unreadable bytes that were never settled cost no more than the refetch limit, and never keep a download from finishing.
+9. After a reuse that reports no unreadable block, I'm told to fetch no block that the published file has, whatever crashes came before. There are two limits: content that has moved by part of a block isn't found, and a file that's published by hand after a remembered reuse isn't noticed.
+10. Reuse stores only whole blocks that have this edition's digests.
+11. Neither reuse nor repair changes what readers get, until I publish.
 
 ## Other rules
-- An edition has a SHA-256 digest for each block, and those digests are what make it that edition.
+- An edition has a SHA-256 digest for each block, and those digests are what make it that edition. A published block that has one of them counts as that edition's, wherever it came from.
 - A record that bytes are changing is written before them, but isn't flushed first. If a power cut loses it, they're fetched again.
 - The tolerance in rule 4 is the number of accepted bytes that one crash may cost, for each file.
 - Dropping settled bytes, or shortening a long journal, may flush below that limit.
@@ -30,4 +33,10 @@ None.
 - Part of a block can't be checked until the rest arrives. If the digest then doesn't match, all of that block is needed again, whatever the refetch limit is.
 - Only `open` gives up on unsettled bytes that it can't read, and it does so at the first failure. If `accept` can't read stored bytes, it fails with a `DiskError`.
 - No failed call to the disk costs a range that was present. Damage to the journal costs whatever was recorded after it.
-- Opening an edition that's been published checks only the file's size. To fetch it again, remove the file.
+- Opening an edition that's been published checks only the file's size. To fetch it again, open it for repair.
+- Opening for repair first finishes a switch that was interrupted. Once a repair has begun, the edition doesn't count as published until it's published again.
+- Reuse stops reading once nothing is needed, and doesn't read a published block that's longer than the whole edition. A block that it didn't try to read isn't counted as unreadable.
+- If the published file can't be opened, or its size can't be found, reuse fails with a `DiskError` and the download stops.
+- A reuse is remembered even if it filled nothing or found nothing published, and even if the next open reports `fresh` because nothing has been received.
+- After a remembered reuse, another looks only while a block that was whole by then is needed, or once the download has started again from nothing. Losing any other block doesn't make it look.
+- `flush` does nothing when no byte is at risk, so it doesn't then make the memory of a reuse durable.
