@@ -102,6 +102,18 @@ internal fn Edition.blocks_of(self, range: Range) -> List<Range> {
   blocks
 }
 
+// Returns the blocks of these ranges, each filed under its digest.
+internal fn Edition.blocks_by_digest(self, ranges: [Range]) -> Map<Digest, List<Range>> {
+  var blocks = Map<Digest, List<Range>>()
+  for range in ranges {
+    for block in @blocks_of(range) {
+      blocks.get_or_insert(@digests[block.start / @block_size], []).push(block)
+    }
+  }
+
+  blocks
+}
+
 // Returns the blocks that lie wholly inside the range, as one range, or none if there aren't any.
 internal fn Edition.blocks_within(self, range: Range) -> Range? {
   require range.end <= @size

@@ -151,6 +151,13 @@ pub fn Progress.unsettled_blocks(self, edition: Edition) -> List<Range> {
   blocks
 }
 
+// Returns the blocks that lack any byte, with neighbors joined.
+pub fn Progress.incomplete_runs(self, edition: Edition) -> List<Range> {
+  var blocks = RangeSet.new()
+  for gap in @received.gaps_in(edition.whole_file()) { blocks.add(edition.blocks_around(gap)) }
+  blocks.runs()
+}
+
 // Returns a short list of records that lead to this state.
 pub fn Progress.summary(self) -> List<Record> {
   claim @is_described_by(result)

@@ -2,8 +2,9 @@
 
 pub module
 
-part opening, receiving, publishing
+part opening, receiving, reusing, publishing
 
+import sha256
 import ./edition as editions
 import ./journal as journals { Journal }
 import ./progress { Progress, Record, says_settled }
@@ -75,6 +76,10 @@ pub type Recovery =
   | published
   | other_edition
   | file_lost
+
+// What `Download.reuse` did: how many of the download's blocks it filled, and how many of the
+// published file's it couldn't read.
+pub data Reuse { filled: Size = 0, unreadable: Size = 0 }
 
 // One edition of one file, on its way to the disk. Dropping it doesn't flush.
 //
@@ -191,6 +196,21 @@ pub fn Download.accept(edit self, edition: EditionId, at: Int, bytes: [u8])
 
   @files = files
   if refusal is some(reason) { fail reason }
+}
+
+// Cuts the file that's published under this name into blocks, and fills each block that lacks a
+// byte from one that has its digest, as if `accept` had been given it whole. A published block
+// that can't be read is skipped.
+pub fn Download.reuse(edit self) -> Reuse fails DiskError uses Storage {
+  if @is_published { return Reuse {} }
+
+  var files = @take_files(), outcome = Reuse {}
+  if @bytes_needed() > 0 and Reader.open(@name) is some(published) {
+    outcome = @fill_from(edit files, published)
+  }
+
+  @files = files
+  outcome
 }
 
 // Makes all that's been accepted durable now, as before a planned stop.

@@ -1,6 +1,6 @@
-// Two editions of a small file, with blocks of four bytes.
+// Three editions of a small file, with blocks of four bytes.
 import random
-import resumable { Download, Edition, Range, Reader }
+import resumable { Download, Edition, Range, Reader, Reuse }
 import ../simulated_disk { Fault, SimulatedDisk }
 import ../storage { DiskError, Handle, Storage }
 
@@ -9,6 +9,7 @@ with Storage = SimulatedDisk.new()
 pub const name = "linux.iso"
 pub const first = "abcdefghijklmnopqr"
 pub const second = "ABCDEFGHIJKLMNOPQR"
+pub const changed = "abcdXXXXijklmnopqr"
 
 // A file that's longer than the 16 MiB that the package reads at a time.
 pub fn long_contents() -> List<u8> {
@@ -38,6 +39,23 @@ pub fn finish(edit download: Download, contents: Str) {
 pub fn publish(contents: Str) {
   var download = open(contents, 100)
   finish(edit download, contents)
+}
+
+// Durably puts a file where readers find it, without telling any download.
+pub fn publish_by_hand(contents: [u8]) {
+  file = Storage.create(name, :published, 0)
+  Storage.write(file, 0, contents)
+  Storage.flush(file)
+  Storage.close(file)
+  Storage.flush_names(name)
+}
+
+pub fn filled(count: Size, unreadable: Size = 0) -> Reuse { Reuse { filled: count, unreadable } }
+
+// Asks for reuse, and returns whether that read nothing and filled nothing.
+pub fn reuse_reads_nothing(edit download: Download) -> Bool {
+  read_before = Storage.bytes_read
+  download.reuse() == filled(0) and Storage.bytes_read == read_before
 }
 
 // Returns what a new reader gets.

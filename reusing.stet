@@ -1,0 +1,37 @@
+// Filling blocks from the file that's already published.
+
+part of resumable
+
+// Fills each block that lacks a byte from a published block that has its digest.
+fn Download.fill_from(edit self, edit files: Files, published: Reader) -> Reuse fails DiskError {
+  var wanted = @edition.blocks_by_digest(@progress.incomplete_runs(@edition))
+  var filled = 0, unreadable = 0, at = 0
+  while at < published.size and not wanted.is_empty() {
+    source = Range { start: at, end: min(at + @edition.block_size, published.size) }
+    at = source.end
+
+    // It can't match, and with a huge block size it could be all of a huge file.
+    if source.size() > @edition.size { continue }
+
+    // Each block has a read of its own, so that a torn one doesn't cost its neighbors.
+    bytes = read_range(published.file, source) catch DiskError(_) {
+      unreadable += 1
+      continue
+    }
+
+    // Removing them keeps a file of identical blocks from visiting each of them each time.
+    blocks = wanted.swap_remove(sha256.sha256(bytes)) else continue
+    for block in blocks {
+      // An edition that was described wrongly may give a block the digest of another length.
+      if block.size() != bytes.size { continue }
+      if @receive(edit files, Piece { at: block.start, bytes }) is not none {
+        panic("a whole block with the right digest was refused")
+      }
+
+      filled += 1
+      if @bytes_at_risk() > @refetch_limit { @settle(edit files) }
+    }
+  }
+
+  Reuse { filled, unreadable }
+}
