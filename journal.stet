@@ -131,6 +131,8 @@ fn encode_record(record: Record, checksum_so_far: u32) -> [u8; record_size] {
     :flush_failed => (5, 0, 0)
     :flushing(none) => (6, 0, 0)
     :flushing(some(boot)) => (7, boot.number, 0)
+    :unmatched(range) => (8, u64(range.start), u64(range.end))
+    :searching => (9, 0, 0)
   }
 
   var bytes = [u8(0); record_size]
@@ -157,6 +159,8 @@ fn decode_record(bytes: [u8], file_size: Size) -> Record? {
     5 => :flush_failed
     6 => :flushing(none)
     7 => :flushing(BootId { number: start })
+    8 => :unmatched(try range)
+    9 => :searching
     else => none
   }
 }

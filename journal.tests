@@ -40,7 +40,8 @@ test "the format doesn't change" {
 test "the largest offsets read back" {
   top = Size.largest()
   edition = Edition.new(top, top, [[u8(0); 32]])
-  records: List<Record> = [:changing(Range { start: top - 1, end: top }), :flush_failed, :published]
+  last = Range { start: top - 1, end: top }
+  records: List<Record> = [:changing(last), :searching, :unmatched(last), :flush_failed, :published]
   _journal = Journal.save("a", edition, records)
   expect load("a", edition) == :records(records)
 }

@@ -70,7 +70,9 @@ fn Download.recover(edit self, take lock: Held) fails DiskError {
     return
   }
 
-  if @progress.received.byte_count == 0 { return @start_over(lock, :fresh) }
+  // Starting over would forget a reuse that filled nothing.
+  is_fresh = @progress.received.byte_count == 0
+  if is_fresh and @progress.unmatched.byte_count == 0 { return @start_over(lock, :fresh) }
   var staged = @open_whole(:staged) else return @start_over(lock, :file_lost)
   var unreadable = RangeSet.new()
   if is_flush_in_doubt(records) or not @has_all_clear() {
@@ -80,7 +82,7 @@ fn Download.recover(edit self, take lock: Held) fails DiskError {
 
   var files = Files { lock, staged, journal: Journal.save(@name, @edition, @progress.summary()) }
   prove is_staged(@name, files.staged.handle)
-  @recovery = @recheck(edit files, unreadable)
+  @recovery = if is_fresh { :fresh } else { @recheck(edit files, unreadable) }
   @files = files
 }
 

@@ -11,6 +11,8 @@ import ./storage { BootId }
 // - `dropped`: these bytes turned out to be wrong, and are needed again.
 // - `published`: the staged file has been verified and switched in.
 // - `flush_failed`: the staged file can't be trusted to save anything more.
+// - `unmatched`: all of the published file has been read, and it doesn't have these blocks.
+// - `searching`: it's about to be read again, so the `unmatched` records so far no longer count.
 pub type Record =
   | changing(Range)
   | flushing(BootId?)
@@ -18,6 +20,8 @@ pub type Record =
   | dropped(Range)
   | published
   | flush_failed
+  | unmatched(Range)
+  | searching
 
 pub spec fn Record.fits(self, file_size: Int) -> Bool {
   if self is :changing(range) { range.end <= file_size } else { true }
@@ -26,7 +30,14 @@ pub spec fn Record.fits(self, file_size: Int) -> Bool {
 // `received` has every byte that's been written and not dropped. A block is only completed once its
 // digest matches, but the bytes of an incomplete block can't be checked yet. `unsettled` is the
 // part of `received` that a power cut could lose.
-pub type Progress { pub readonly received: RangeSet, pub readonly unsettled: RangeSet }
+//
+// `unmatched` has the blocks that the last reuse couldn't fill, if it read every published one.
+// That stays true whatever a crash loses, unlike a note that reuse has been done.
+pub type Progress {
+  pub readonly received: RangeSet,
+  pub readonly unsettled: RangeSet,
+  pub readonly unmatched: RangeSet,
+}
   claim every offset: Int {
     if @unsettled.has(offset) { @received.has(offset) }
   }
@@ -46,7 +57,7 @@ pub spec fn says_received(records: [Record], offset: Int) -> Bool {
   match latest {
     :changing(range) => earlier or range.has(offset)
     :dropped(range) => earlier and not range.has(offset)
-    :settled | :flushing(_) | :published | :flush_failed => earlier
+    :settled | :flushing(_) | :published | :flush_failed | :unmatched(_) | :searching => earlier
   }
 }
 
@@ -57,7 +68,8 @@ pub spec fn says_settled(records: [Record], offset: Int) -> Bool {
   match latest {
     :changing(range) | :dropped(range) => says_settled(earlier, offset) and not range.has(offset)
     :settled => says_received(earlier, offset)
-    :flushing(_) | :published | :flush_failed => says_settled(earlier, offset)
+    :flushing(_) | :published | :flush_failed | :unmatched(_) | :searching =>
+      says_settled(earlier, offset)
   }
 }
 
@@ -69,7 +81,7 @@ pub spec fn Progress.is_described_by(self, records: [Record]) -> Bool {
 }
 
 pub fn Progress.new() -> Progress {
-  Progress { received: RangeSet.new(), unsettled: RangeSet.new() }
+  Progress { received: RangeSet.new(), unsettled: RangeSet.new(), unmatched: RangeSet.new() }
 }
 
 pub fn Progress.replay(records: [Record]) -> Progress {
@@ -94,7 +106,8 @@ pub fn Progress.apply(edit self, record: Record) {
     @is_settled(offset) == match record {
       :changing(range) | :dropped(range) => (old self).is_settled(offset) and not range.has(offset)
       :settled => (old @received).has(offset)
-      :flushing(_) | :published | :flush_failed => (old self).is_settled(offset)
+      :flushing(_) | :published | :flush_failed | :unmatched(_) | :searching =>
+        (old self).is_settled(offset)
     }
   }
 
@@ -102,7 +115,8 @@ pub fn Progress.apply(edit self, record: Record) {
     @received.has(offset) == match record {
       :changing(range) => (old @received).has(offset) or range.has(offset)
       :dropped(range) => (old @received).has(offset) and not range.has(offset)
-      :settled | :flushing(_) | :published | :flush_failed => (old @received).has(offset)
+      :settled | :flushing(_) | :published | :flush_failed | :unmatched(_) | :searching =>
+        (old @received).has(offset)
     }
   }
 
@@ -116,6 +130,8 @@ pub fn Progress.apply(edit self, record: Record) {
       @received.remove(range)
       @unsettled.remove(range)
     }
+    :unmatched(range) => @unmatched.add(range)
+    :searching => @unmatched = RangeSet.new()
     :flushing(_) | :published | :flush_failed => {}
   }
 }
@@ -184,6 +200,7 @@ pub fn Progress.summary(self) -> List<Record> {
     records.push(:changing(run))
   }
 
+  for run in @unmatched.runs() { records.push(:unmatched(run)) }
   records
 }
 

@@ -199,7 +199,9 @@ fn Download.shorten_journal_if_long(self, edit files: Files) fails DiskError {
   claim before Journal.save(_, _, _) { (old files).journal.end.record_count > @spare_records }
 
   // An unsettled run takes a record, and may split a settled run in two.
-  summary_size = @progress.received.run_count() + 2 * @progress.unsettled.run_count()
+  summary_size = @progress.received.run_count()
+    + 2 * @progress.unsettled.run_count()
+    + @progress.unmatched.run_count()
   if files.journal.end.record_count > 2 * summary_size + @spare_records {
     files.journal = Journal.save(@name, @edition, @progress.summary())
   }

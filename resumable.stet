@@ -201,14 +201,15 @@ pub fn Download.accept(edit self, edition: EditionId, at: Int, bytes: [u8])
 // Cuts the file that's published under this name into blocks, and fills each block that lacks a
 // byte from one that has its digest, as if `accept` had been given it whole. A published block
 // that can't be read is skipped.
+//
+// Once it has finished with no unreadable block, it reads nothing more, in this run or a later one,
+// unless a block that was whole by then is needed again. A crash before the next flush may forget
+// that.
 pub fn Download.reuse(edit self) -> Reuse fails DiskError uses Storage {
   if @is_published { return Reuse {} }
 
-  var files = @take_files(), outcome = Reuse {}
-  if @bytes_needed() > 0 and Reader.open(@name) is some(published) {
-    outcome = @fill_from(edit files, published)
-  }
-
+  var files = @take_files()
+  outcome = if @is_worth_searching() { @search(edit files) } else { Reuse {} }
   @files = files
   outcome
 }

@@ -2,6 +2,32 @@
 
 part of resumable
 
+// Returns whether the published file may have a block that's needed.
+fn Download.is_worth_searching(self) -> Bool {
+  @needed().any(gap => not @progress.unmatched.has_all(gap))
+}
+
+// Fills what it can, and if every published block could be read, records what's left.
+fn Download.search(edit self, edit files: Files) -> Reuse fails DiskError {
+  // The file may have been replaced by hand, so this could fill a block that was unmatched.
+  if @progress.unmatched.byte_count > 0 {
+    files.journal.add(:searching)
+    @progress.apply(:searching)
+  }
+
+  var outcome = Reuse {}
+  if Reader.open(@name) is some(published) { outcome = @fill_from(edit files, published) }
+  if outcome.unreadable > 0 { return outcome }
+
+  // These records aren't flushed. If a power cut loses any, the file is just searched again.
+  for run in @progress.incomplete_runs(@edition) {
+    files.journal.add(:unmatched(run))
+    @progress.apply(:unmatched(run))
+  }
+
+  outcome
+}
+
 // Fills each block that lacks a byte from a published block that has its digest.
 fn Download.fill_from(edit self, edit files: Files, published: Reader) -> Reuse fails DiskError {
   var wanted = @edition.blocks_by_digest(@progress.incomplete_runs(@edition))

@@ -81,7 +81,7 @@ test "each filled block counts toward the refetch limit at once" {
 test "a fault at any point in a reuse stops the download, and the next reuse makes up for it" {
   publish(first)
   var download = open(changed, 5)
-  Storage.plan(each(Fault.all), each(0..16))
+  Storage.plan(each(Fault.all), each(0..17))
   expect download.reuse() fails DiskError { .. }
   expect download.present() == []
   if each(true, false) { Storage.cut_power(each(0..8)) } else { Storage.restart_program() }

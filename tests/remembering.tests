@@ -1,0 +1,159 @@
+// Asking for reuse again, and when that reads the published file.
+import resumable { NotReady, Refusal }
+import ../simulated_disk { Fault, SimulatedDisk }
+import ../storage { DiskError, Role, Storage }
+import ./helpers {
+  FailingFlush, changed, filled, finish, first, name, open, publish, publish_by_hand,
+  published_text, range, reuse_reads_nothing, second, send,
+}
+
+with Storage = SimulatedDisk.new(sector_size: 2)
+
+test "a reuse is remembered through restarts, until publishing finds one of its blocks damaged" {
+  publish(first)
+  var download = open(changed, 100)
+  expect download.reuse() == filled(4) and reuse_reads_nothing(edit download)
+  download.flush()
+  Storage.cut_power(0)
+  download = open(changed, 100)
+  Storage.restart_program()
+  download = open(changed, 100)
+  expect reuse_reads_nothing(edit download)
+
+  Storage.damage(name, :staged, 0)
+  send(edit download, changed, 4, 8)
+  expect download.publish() fails NotReady.damaged(1)
+  if each(false, true) {
+    Storage.cut_power(0)
+    download = open(changed, 100)
+  }
+
+  expect download.reuse() == filled(1)
+  download.publish()
+  expect published_text() == changed
+}
+
+test "a filled block that a power cut tears is filled again" {
+  publish(first)
+  var download = open(changed, 100)
+  expect download.reuse() == filled(4)
+  Storage.cut_power(1)
+  Storage.tear(name, :staged, range(8, 12))
+  download = open(changed, 100)
+  expect download.recovery == :resumed(4, 3)
+  if each(false, true) {
+    Storage.cut_power(0)
+    download = open(changed, 100)
+  }
+
+  expect download.reuse() == filled(1) and download.needed() == [range(4, 8)]
+  expect reuse_reads_nothing(edit download)
+}
+
+test "a block that was fetched before a reuse, and then lost, is looked for" {
+  publish(first)
+  var download = open(changed, 100)
+  send(edit download, changed, 0, each(4, 18))
+  _ = download.reuse()
+  Storage.cut_power(1)
+  Storage.tear(name, :staged, range(0, 1))
+  download = open(changed, 100)
+  expect download.reuse() == filled(1)
+}
+
+test "losing a block that wasn't whole by the end of a reuse doesn't have the file read again" {
+  publish(first)
+  var download = open(changed, 100)
+  send(edit download, changed, 4, 5)
+  expect download.reuse() == filled(4)
+  match each("spoiled", "left incomplete", "torn", "damaged") {
+    "spoiled" =>
+      expect download.accept(download.edition.id, 5, "???") fails Refusal.spoiled_block(_)
+    "left incomplete" => {
+      Storage.restart_program()
+      download = open(changed, 100)
+    }
+    "torn" => {
+      send(edit download, changed, 5, 8)
+      Storage.cut_power(1)
+      Storage.tear(name, :staged, range(6, 7))
+      download = open(changed, 100)
+    }
+    else => {
+      send(edit download, changed, 5, 8)
+      download.flush()
+      Storage.damage(name, :staged, 6)
+      expect download.publish() fails NotReady.damaged(1)
+    }
+  }
+
+  expect download.needed() == [range(4, 8)] and reuse_reads_nothing(edit download)
+}
+
+test "a reuse that filled nothing is remembered too, without a flush" {
+  publish(first)
+  var download = open(second, 100)
+  flushes = Storage.flush_count
+  expect download.reuse() == filled(0)
+  download.flush()
+  expect Storage.flush_count == flushes
+
+  Storage.restart_program()
+  for _ in 0..3 {
+    download = open(second, 100)
+    expect download.recovery == :fresh and reuse_reads_nothing(edit download)
+    Storage.cut_power(0)
+  }
+
+  publish(second)
+  expect Storage.durable_contents(name, :published) == copy second.bytes
+}
+
+test "a reuse is remembered through a failed flush, and a fault in the copy that follows" {
+  publish(first)
+  var download = open(changed, 100)
+  expect download.reuse() == filled(4)
+  with Storage = FailingFlush { fault: :lasting_error } {
+    expect download.flush() fails DiskError { .. }
+  }
+
+  Storage.plan(each(Fault.all), each(0..22))
+  expect open(changed, 100) fails DiskError { .. }
+  Storage.restart_program()
+  download = open(changed, 100)
+  expect reuse_reads_nothing(edit download) and download.needed() == [range(4, 8)]
+  finish(edit download, changed)
+  expect Storage.durable_contents(name, :published) == copy changed.bytes
+}
+
+test "starting from nothing forgets a reuse, and so notices a file that was published by hand" {
+  if each(true, false) { publish(first) }
+  var download = open(changed, 0)
+  _ = download.reuse()
+  publish_by_hand("XXXX")
+  expect reuse_reads_nothing(edit download)
+
+  _ = take download
+  if each(true, false) {
+    Storage.remove(name, each(Role.staged, Role.journal))
+  } else {
+    _ = open(second, 0)
+  }
+
+  var reopened = open(changed, 0)
+  for start in [0, 8, 12, 16] { send(edit reopened, changed, start, min(start + 4, 18)) }
+  expect reopened.reuse() == filled(1) and reopened.needed() == []
+}
+
+test "a later search replaces what an earlier one remembered" {
+  publish(first)
+  var download = open(changed, 100)
+  expect download.reuse() == filled(4)
+  publish_by_hand(changed)
+  for (torn, count) in [(0, 2), (4, 1)] {
+    Storage.cut_power(1)
+    Storage.tear(name, :staged, range(torn, torn + 1))
+    download = open(changed, 100)
+    expect download.reuse() == filled(count) and download.needed() == []
+  }
+}
