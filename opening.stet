@@ -16,7 +16,7 @@ spec fn is_flush_unaccounted_for(records: [Record]) -> Bool {
     and every Storage.boot_id() returned now { boot is none or now is none or now == boot }
 }
 
-fn Download.recover(edit self, take lock: Held) fails DiskError {
+fn Download.recover(edit self, take lock: Held, repair: Bool) fails DiskError {
   claim before Journal.add(_, record) {
     if record == :settled {
       any Storage.flush(file) returned _ { is_staged(old @name, file) }
@@ -59,13 +59,16 @@ fn Download.recover(edit self, take lock: Held) fails DiskError {
   @progress = Progress.replay(records)
   if records.has(:published) {
     if @open_whole(:published) is none { return @start_over(lock, :file_lost) }
+    if repair { return @start_over(lock, :fresh) }
     @is_published = true
     @recovery = :published
     return
   }
 
   if @was_switch_interrupted() {
+    // Even a repair finishes it first, or a power cut could take the file back from its readers.
     @finish_switch()
+    if repair { return @start_over(lock, :fresh) }
     @recovery = :published
     return
   }
@@ -108,6 +111,7 @@ fn Download.start_over(edit self, take lock: Held, why: Recovery) fails DiskErro
   @give_all_clear()
   Storage.flush_names(@name)
   @progress = Progress.new()
+  @is_published = false
   @recovery = why
   @files = Files { lock, staged, journal }
 }

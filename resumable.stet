@@ -62,7 +62,7 @@ NotReady is Shown {
 }
 
 // What `Download.open` found.
-// - `fresh`: nothing had been received.
+// - `fresh`: nothing had been received, or a repair has just begun.
 // - `resumed`: it checksummed `checked` unsettled blocks, and `kept` of them had survived. One that
 //   couldn't be read counts as checked and not kept.
 // - `published`: this edition had already been switched in, so there's nothing to do.
@@ -128,8 +128,15 @@ internal spec fn Download.staged_handle(self) -> Handle? { (try @files).staged.h
 //
 // `refetch_limit` is the most accepted bytes that a crash may cost. The disk is flushed whenever
 // more than that are at risk, so 0 flushes after every piece.
-pub fn Download.open(name: Str, take edition: Edition, refetch_limit: Size) -> Download
-    fails InUse | DiskError uses Storage {
+//
+// With `repair`, an edition that's already published is downloaded again, and `reuse` can fill the
+// blocks that are still good. Otherwise it changes nothing.
+pub fn Download.open(
+  name: Str,
+  take edition: Edition,
+  refetch_limit: Size,
+  repair: Bool = false,
+) -> Download fails InUse | DiskError uses Storage {
   claim if succeeds {
     result.name == name
       and identical(result.edition, old edition)
@@ -140,7 +147,7 @@ pub fn Download.open(name: Str, take edition: Edition, refetch_limit: Size) -> D
 
   lock = Held(Storage.lock(name) else fail InUse {})
   var download = Download { name, edition, refetch_limit, progress: Progress.new() }
-  download.recover(lock)
+  download.recover(lock, repair)
   download
 }
 

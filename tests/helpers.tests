@@ -21,8 +21,8 @@ pub fn edition_of(contents: Str) -> Edition { Edition.of(contents, 4) }
 
 pub fn range(start: Size, end: Size) -> Range { Range { start, end } }
 
-pub fn open(contents: Str, refetch_limit: Size) -> Download {
-  Download.open(name, edition_of(contents), refetch_limit)
+pub fn open(contents: Str, refetch_limit: Size, repair: Bool = false) -> Download {
+  Download.open(name, edition_of(contents), refetch_limit, repair)
 }
 
 // Sends a range of `contents`, as an honest source would.
