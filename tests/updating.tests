@@ -1,0 +1,139 @@
+// Checks the rules for reuse and repair over random histories of pieces, lies, faults, damage and
+// new editions. What's expected is worked out from the disk's own bytes.
+import random
+import resumable { Download, NotReady, Range, Refusal }
+import ../simulated_disk { Fault, SimulatedDisk }
+import ../storage { DiskError, Storage }
+import ./helpers { changed, finish, first, name, open, publish, published_text, range, second }
+
+with Storage = SimulatedDisk.new(sector_size: 3)
+
+const editions: List<Text> = [first, second, changed, "ijklabcdabcdZZZZqr"]
+
+// What the operator has seen of one download.
+type History {
+  contents: Text,
+  limit: Size,
+  // The blocks that a finished reuse left needed, unless a crash may have forgotten it.
+  left_by_reuse: List<Range>? = none,
+  is_reuse_flushed: Bool = false,
+  has_tried_to_publish: Bool = false,
+}
+
+fn blocks() -> List<Range> { List.filled_by(5, i => range(i * 4, min(i * 4 + 4, 18))) }
+
+fn needed_blocks(download: Download) -> List<Range> {
+  blocks().filter(block => download.needed().any(gap => gap.overlap(block) is not none))
+}
+
+fn published_bytes() -> List<u8> {
+  Storage.contents(name, :published) else panic("readers lost their file")
+}
+
+fn History.is_in_published(self, block: Range) -> Bool {
+  published = published_bytes()
+  blocks()
+    .any(other => published[other.start..other.end] == @contents[block.start..block.end].bytes)
+}
+
+fn History.reuse(edit self, edit download: Download) {
+  needed = needed_blocks(download)
+  is_remembered = @left_by_reuse is some(known) and needed.all(block => known.has(block))
+
+  // Once it has begun to look again, nothing is remembered until it finishes.
+  if not is_remembered { @left_by_reuse = none }
+
+  read_before = Storage.bytes_read
+  outcome = download.reuse()
+  left = needed_blocks(download)
+  expect outcome.filled == needed.size - left.size and download.bytes_at_risk() <= @limit
+  if is_remembered or needed.is_empty() {
+    expect Storage.bytes_read == read_before and outcome.unreadable == 0
+  } else if outcome.unreadable == 0 {
+    @left_by_reuse = left
+    @is_reuse_flushed = false
+  }
+
+  if outcome.unreadable == 0 {
+    expect left == needed.filter(block => not @is_in_published(block))
+  }
+}
+
+fn History.send_piece(edit self, edit download: Download, edit rng: random.Rng) {
+  at = rng.below(18)
+  source = if rng.chance(0.2) { "?".repeat(18) } else { copy @contents }
+  flushes = Storage.flush_count
+  download.accept(
+    download.edition.id,
+    at,
+    source[at..].first_bytes(1 + rng.below(7)),
+  ) catch Refusal(_) {}
+  if Storage.flush_count > flushes { @is_reuse_flushed = true }
+}
+
+fn History.publish(edit self, edit download: Download, edit rng: random.Rng) {
+  download.flush()
+  if rng.chance(0.5) {
+    Storage.damage(name, :staged, rng.below(18))
+
+    // A fault before the drop is saved would leave a damaged block present, so it comes later.
+    Storage.plan(:crash, 2 + rng.below(20))
+    expect download.publish() fails NotReady.damaged(1)
+  } else {
+    @has_tried_to_publish = true
+    download.publish()
+  }
+}
+
+// Runs the program once, until it publishes, the disk fails or it has taken a few steps.
+fn History.run(edit self, edit rng: random.Rng) {
+  var download = open(@contents, @limit, repair: rng.chance(0.5))
+  @is_reuse_flushed = true
+  for _ in 0..rng.below(12) {
+    if download.is_published { return }
+    if rng.chance(0.3) {
+      @reuse(edit download)
+    } else if download.bytes_needed() > 0 {
+      @send_piece(edit download, edit rng)
+    } else {
+      @publish(edit download, edit rng)
+    }
+
+    durable = Storage.durable_contents(name, :staged) else published_bytes()
+    expect download.present()
+      .all(run => durable[run.start..run.end] == @contents[run.start..run.end].bytes)
+  }
+}
+
+test "reuse leaves just what the published file lacks, and reads it only when it must" (seed: u32) {
+  set_time_limit(120s)
+  publish(first)
+  var rng = random.new(seed), history = History { contents: changed, limit: rng.below(20) }
+  for _ in 0..30 {
+    readers_get = published_bytes()
+    torn = blocks()[rng.below(5)]
+    if rng.chance(0.2) { Storage.tear(name, :published, torn) }
+    Storage.plan(Fault.all[rng.below(Fault.all.size)], rng.below(60))
+    history.run(edit rng) catch DiskError(_) {}
+    if rng.chance(0.6) {
+      Storage.cut_power(rng.below(20))
+      if not history.is_reuse_flushed { history.left_by_reuse = none }
+    } else {
+      Storage.restart_program()
+    }
+
+    Storage.heal(name, :published, torn)
+    if history.has_tried_to_publish {
+      expect published_bytes() == readers_get or published_text() == history.contents
+      var download = open(history.contents, 0)
+      finish(edit download, history.contents)
+      expect Storage.durable_contents(name, :published) == copy history.contents.bytes
+
+      // If the same edition is drawn, it's repaired.
+      if rng.chance(0.5) { Storage.damage(name, :published, rng.below(18)) }
+      history = History { contents: editions[rng.below(editions.size)], limit: rng.below(20) }
+    } else {
+      expect published_bytes() == readers_get
+    }
+  }
+}
