@@ -86,6 +86,44 @@ test "each change fails, and no later one reaches the disk, as if the program wa
   expect_it_finishes(edit told)
 }
 
+// Repairs a file whose second block is damaged. That takes fewer than 50 changes.
+fn repair() {
+  bytes = contents()
+  with Storage = Folder.new("mirror") {
+    var download = Download.open("iso", Edition.of(bytes, 4096), limit, repair: true)
+    outcome = download.reuse()
+
+    // Reads fail too once the power is off.
+    if Disk.power_loss_after == 0 { return }
+    expect outcome.unreadable == 0
+
+    // An earlier run may have fetched the block, or even published it.
+    block = Range { start: 4096, end: 8192 }
+    was_fetched = download.is_present(block) or Fs.files.get("mirror/iso") == bytes
+    expect download.needed() == if was_fetched { [] } else { [block] }
+    download.accept(download.edition.id, 4096, bytes[4096..8192])
+    download.publish()
+  }
+}
+
+test "the power is cut at each change of a repair" {
+  set_time_limit(120s)
+  var told = Told {}, damaged = contents()
+  run(edit told)
+  damaged[5000] = ~damaged[5000]
+  io.save("mirror/iso", damaged)
+  Disk.restart(0)
+
+  Disk.power_loss_after = each(0..50)
+  repair() catch DiskError(_) {}
+  Disk.restart(each(0..4))
+  expect Fs.files.get("mirror/iso") is some(bytes) and (bytes == damaged or bytes == contents())
+
+  repair()
+  Disk.restart(0)
+  expect Fs.files.get("mirror/iso") == contents()
+}
+
 test "names are locked, and can't reach other files" with Storage = Folder.new("mirror") {
   edition = Edition.of("new", 4)
   var download = Download.open("iso", edition, 0)

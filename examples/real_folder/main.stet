@@ -7,7 +7,8 @@ import resumable { Download, Edition, Range }
 import ../../storage { Storage }
 import ./folder { Folder }
 
-// Copies SOURCE to FOLDER/NAME, resuming if an earlier run was interrupted.
+// Copies SOURCE to FOLDER/NAME, resuming if an earlier run was interrupted. Blocks that FOLDER/NAME
+// already has are reused.
 data Options {
   source: cli.File,
   folder: cli.File,
@@ -15,6 +16,7 @@ data Options {
   block: Bytes = 1 << 20,   // bytes that each digest covers
   piece: Bytes = 1 << 20,   // bytes that arrive at a time
   limit: Size = 256 << 20,  // bytes that a crash may cost
+  repair: Bool = false,     // mend the file if this edition is already published
 }
 
 type Bytes = Size where it > 0
@@ -35,6 +37,15 @@ fn describe(source: io.File, block_size: Bytes) -> Edition {
   }
 
   Edition.new(size, block_size, digests)
+}
+
+// Returns a line that says what it saved.
+fn reuse(edit download: Download) -> Text {
+  needed_before = download.bytes_needed()
+  outcome = download.reuse()
+  saved = needed_before - download.bytes_needed()
+  blocks = outcome.filled.with_noun("block", "blocks")
+  "reused {blocks}, which saved {saved} bytes, and couldn't read {outcome.unreadable}"
 }
 
 fn fetch(edit download: Download, source: io.File, piece_size: Bytes) {
@@ -70,8 +81,9 @@ fn main() -> u8 {
 
   var since = Clock.monotonic()
   with Storage = Folder.new(options.folder.path()) {
-    var download = Download.open(options.name, edition, options.limit)
+    var download = Download.open(options.name, edition, options.limit, options.repair)
     report(edit since, "{download.recovery}, and {download.bytes_needed()} bytes are needed")
+    report(edit since, reuse(edit download))
     fetch(edit download, source, options.piece)
     report(edit since, "received")
     download.publish()
