@@ -8,6 +8,14 @@ import ./range_set { Range, covers }
 pub type Digest = [u8; 32]
 pub type BlockSize = Size where it > 0
 
+// What bytes need to have to fill a block. A digest alone wouldn't do, since an edition that was
+// described wrongly may give a block the digest of some other length of bytes.
+internal data BlockKey { size: Size, digest: Digest }
+
+internal fn BlockKey.new(bytes: [u8]) -> BlockKey {
+  BlockKey { size: bytes.size, digest: sha256.sha256(bytes) }
+}
+
 // Names an edition by its contents. Two editions have the same id only if they have the same bytes
 // and the same block size.
 pub data EditionId { digest: Digest }
@@ -102,12 +110,13 @@ internal fn Edition.blocks_of(self, range: Range) -> List<Range> {
   blocks
 }
 
-// Returns the blocks of these ranges, each filed under its digest.
-internal fn Edition.blocks_by_digest(self, ranges: [Range]) -> Map<Digest, List<Range>> {
-  var blocks = Map<Digest, List<Range>>()
+// Returns the blocks of these ranges, each filed under its key.
+internal fn Edition.blocks_by_key(self, ranges: [Range]) -> Map<BlockKey, List<Range>> {
+  var blocks = Map<BlockKey, List<Range>>()
   for range in ranges {
     for block in @blocks_of(range) {
-      blocks.get_or_insert(@digests[block.start / @block_size], []).push(block)
+      key = BlockKey { size: block.size(), digest: @digests[block.start / @block_size] }
+      blocks.get_or_insert(key, []).push(block)
     }
   }
 

@@ -4,7 +4,6 @@ pub module
 
 part opening, receiving, reusing, publishing
 
-import sha256
 import ./edition as editions
 import ./journal as journals { Journal }
 import ./progress { Progress, Record, says_settled }

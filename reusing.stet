@@ -30,7 +30,7 @@ fn Download.search(edit self, edit files: Files) -> Reuse fails DiskError {
 
 // Fills each block that lacks a byte from a published block that has its digest.
 fn Download.fill_from(edit self, edit files: Files, published: Reader) -> Reuse fails DiskError {
-  var wanted = @edition.blocks_by_digest(@progress.incomplete_runs(@edition))
+  var wanted = @edition.blocks_by_key(@progress.incomplete_runs(@edition))
   var filled = 0, unreadable = 0, at = 0
   while at < published.size and not wanted.is_empty() {
     source = Range { start: at, end: min(at + @edition.block_size, published.size) }
@@ -46,10 +46,8 @@ fn Download.fill_from(edit self, edit files: Files, published: Reader) -> Reuse 
     }
 
     // Removing them keeps a file of identical blocks from visiting each of them each time.
-    blocks = wanted.swap_remove(sha256.sha256(bytes)) else continue
+    blocks = wanted.swap_remove(editions.BlockKey(bytes)) else continue
     for block in blocks {
-      // An edition that was described wrongly may give a block the digest of another length.
-      if block.size() != bytes.size { continue }
       if @receive(edit files, Piece { at: block.start, bytes }) is not none {
         panic("a whole block with the right digest was refused")
       }
