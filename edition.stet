@@ -12,8 +12,14 @@ pub type BlockSize = Size where it > 0
 // described wrongly may give a block the digest of some other length of bytes.
 internal data BlockKey { size: Size, digest: Digest }
 
+internal type BlocksByKey = Map<BlockKey, List<Range>>
+
 internal fn BlockKey.new(bytes: [u8]) -> BlockKey {
   BlockKey { size: bytes.size, digest: sha256.sha256(bytes) }
+}
+
+internal spec fn BlockKey.describes(self, bytes: [u8]) -> Bool {
+  @size == bytes.size and @digest == sha256.sha256(bytes)
 }
 
 // Names an edition by its contents. Two editions have the same id only if they have the same bytes
@@ -50,6 +56,43 @@ internal spec fn Edition.matches_block(self, contents: [u8], index: Int) -> Bool
 
 internal spec fn Edition.matches(self, contents: [u8]) -> Bool {
   every index in 0..@digests.size { @matches_block(contents, index) }
+}
+
+// Whether a block begins at `at`, and these bytes have its size and its digest.
+internal spec fn Edition.is_block(self, at: Int, bytes: [u8]) -> Bool {
+  0 <= at < @size
+    and at % @block_size == 0
+    and bytes.size == min(@block_size, @size - at)
+    and @digests.get(at / @block_size) == sha256.sha256(bytes)
+}
+
+spec fn Edition.has_block(self, block: Range) -> Bool {
+  block.start < @size
+    and block.start % @block_size == 0
+    and block.end == min(block.start + @block_size, @size)
+}
+
+// Whether the range is one of the edition's blocks, and has this size and digest.
+internal spec fn Edition.has_key(self, block: Range, key: BlockKey) -> Bool {
+  @has_block(block)
+    and block.size() == key.size
+    and @digests.get(block.start / @block_size) == key.digest
+}
+
+internal spec fn Edition.are_filed_by_key(self, filed: BlocksByKey) -> Bool {
+  every key, blocks in filed {
+    every block in blocks { @has_key(block, key) }
+  }
+}
+
+// The size and the digest of the block that has this byte.
+internal spec fn Edition.key_at(self, offset: Int) -> BlockKey? {
+  size = try Size.of(min(@block_size, @size - (offset - offset % @block_size)))
+  BlockKey { size, digest: try @digests.get(offset / @block_size) }
+}
+
+internal spec fn Edition.is_filed(self, filed: BlocksByKey, offset: Int) -> Bool {
+  @key_at(offset) is some(key) and filed.get(key) is some(blocks) and covers(blocks, offset)
 }
 
 spec fn block_digest(bytes: [u8], block_size: Int, index: Int) -> Digest? {
@@ -95,6 +138,7 @@ internal fn Edition.blocks_of(self, range: Range) -> List<Range> {
     block.size() <= @block_size and any offset: Int { block.has(offset) and range.has(offset) }
   }
 
+  claim every block in result { @has_block(block) }
   claim every offset in range.start..range.end { covers(result, offset) }
 
   first = range.start / @block_size
@@ -111,16 +155,29 @@ internal fn Edition.blocks_of(self, range: Range) -> List<Range> {
 }
 
 // Returns the blocks of these ranges, each filed under its key.
-internal fn Edition.blocks_by_key(self, ranges: [Range]) -> Map<BlockKey, List<Range>> {
-  var blocks = Map<BlockKey, List<Range>>()
-  for range in ranges {
-    for block in @blocks_of(range) {
-      key = BlockKey { size: block.size(), digest: @digests[block.start / @block_size] }
-      blocks.get_or_insert(key, []).push(block)
-    }
+internal fn Edition.blocks_by_key(self, ranges: [Range]) -> BlocksByKey {
+  claim @are_filed_by_key(result)
+  claim every offset: Int {
+    if covers(ranges, offset) { @is_filed(result, offset) }
   }
 
-  blocks
+  var filed = BlocksByKey()
+  blocks = ranges.flat_map(range => @blocks_of(range))
+  for done, block in blocks {
+    invariant @are_filed_by_key(filed)
+    invariant every offset: Int {
+      if covers(blocks[..done], offset) { @is_filed(filed, offset) }
+    }
+
+    key = BlockKey { size: block.size(), digest: @digests[block.start / @block_size] }
+    prove every offset: Int {
+      if block.has(offset) { @key_at(offset) == key }
+    }
+
+    filed.get_or_insert(key, []).push(block)
+  }
+
+  filed
 }
 
 // Returns the blocks that lie wholly inside the range, as one range, or none if there aren't any.

@@ -177,6 +177,8 @@ fn Download.move_to_new_file(self, staged: Held, edit unreadable: RangeSet) -> H
     after Storage.rename(_, _, _) returned _ { Storage.flush_names(@name) returned _ }
   }
 
+  claim if succeeds { is_staged(@name, result.handle) }
+
   next = Held(Storage.create(@name, :next_staged, @edition.size))
   runs = @progress.settled_runs()
   for done, run in runs {

@@ -169,8 +169,18 @@ pub fn Progress.unsettled_blocks(self, edition: Edition) -> List<Range> {
 
 // Returns the blocks that lack any byte, with neighbors joined.
 pub fn Progress.incomplete_runs(self, edition: Edition) -> List<Range> {
+  claim every offset in 0..edition.size { @received.has(offset) or covers(result, offset) }
+
   var blocks = RangeSet.new()
-  for gap in @received.gaps_in(edition.whole_file()) { blocks.add(edition.blocks_around(gap)) }
+  gaps = @received.gaps_in(edition.whole_file())
+  for done, gap in gaps {
+    invariant every offset: Int {
+      if covers(gaps[..done], offset) { blocks.has(offset) }
+    }
+
+    blocks.add(edition.blocks_around(gap))
+  }
+
   blocks.runs()
 }
 

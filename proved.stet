@@ -5,7 +5,13 @@ import ./range_set { covers }
 import ./resumable { Download, Edition, EditionId, Reader }
 import ./storage { Storage }
 
-pub type Call = open(Edition, Size) | accept(EditionId, Int, List<u8>) | flush | publish | read
+pub type Call =
+  | open(Edition, Size, Bool)
+  | accept(EditionId, Int, List<u8>)
+  | reuse
+  | flush
+  | publish
+  | read
 
 spec fn was_flushed(download: Download) -> Bool {
   download.staged_handle() is some(staged) and Storage.flush(staged) returned _
@@ -26,18 +32,19 @@ pub fn make_call(edit download: Download, call: Call) {
   // A journal is always labeled with the edition that's being downloaded.
   claim before Journal.save(name, labeled, _) {
     name == old download.name
-      and labeled.id == if call is :open(edition, _) { edition.id } else { old download.edition.id }
+      and labeled.id
+        == if call is :open(edition, _, _) { edition.id } else { old download.edition.id }
   }
 
   // Whichever way a record reaches the disk, it settles no byte until the staged file has been
   // flushed. `Download.recover` claims that of `open`, which has no staged file to begin with.
   claim before Journal.add(_, record) {
-    if record == :settled and call is not :open(_, _) { was_flushed(old download) }
+    if record == :settled and call is not :open(_, _, _) { was_flushed(old download) }
   }
 
   claim before Journal.save(_, _, records) {
     every offset: Int {
-      if says_settled(records, offset) and call is not :open(_, _) {
+      if says_settled(records, offset) and call is not :open(_, _, _) {
         (old download).is_settled(offset) or was_flushed(old download)
       }
     }
@@ -45,14 +52,15 @@ pub fn make_call(edit download: Download, call: Call) {
 
   // Nor does a download count a byte as settled until both files have been flushed.
   claim every offset: Int {
-    if download.is_settled(offset) and call is not :open(_, _) {
+    if download.is_settled(offset) and call is not :open(_, _, _) {
       (old download).is_settled(offset) or (was_flushed(old download) and Journal.flush returned _)
     }
   }
 
   match call {
-    :open(edition, limit) => download = Download.open(download.name, edition, limit)
+    :open(edition, limit, repair) => download = Download.open(download.name, edition, limit, repair)
     :accept(edition, at, bytes) => download.accept(edition, at, bytes)
+    :reuse => _ = download.reuse()
     :flush => download.flush()
     :publish => download.publish()
     :read => if Reader.open(download.name) is some(reader) { _ = reader.read(0, reader.size) }

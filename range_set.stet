@@ -184,13 +184,19 @@ pub fn RangeSet.remove(edit self, range: Range) {
 }
 
 pub fn RangeSet.has_all(self, range: Range) -> Bool {
-  claim if result {
-    every offset: Int {
-      if range.has(offset) { @has(offset) }
-    }
+  claim result == every offset: Int {
+    if range.has(offset) { @has(offset) }
   }
 
   if range.is_empty() { return true }
+
+  prove range.has(range.start)
+  prove @has(range.start)
+    == (@first_run_past(range.start) is some(run) and run.start <= range.start)
+  prove if @first_run_past(range.start) is some(run) and run.end < range.end {
+    range.has(run.end) and not @has(run.end)
+  }
+
   @first_run_past(range.start) is some(run) and run.start <= range.start and range.end <= run.end
 }
 

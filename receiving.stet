@@ -162,6 +162,7 @@ fn Download.settle(edit self, edit files: Files) fails DiskError {
   }
 
   claim before Storage.flush(_) { was_flush_announced() }
+  claim before Journal.add(_, record) { record is :flushing(_) | :settled | :flush_failed }
 
   claim before Progress.apply(_, _) {
     Journal.add(_, :settled) returned _ and last Journal.flush returned _

@@ -4,7 +4,7 @@ pub module
 
 part opening, receiving, reusing, publishing
 
-import ./edition as editions
+import ./edition as editions { BlockKey, BlocksByKey }
 import ./journal as journals { Journal }
 import ./progress { Progress, Record, says_settled }
 import ./range_set { RangeSet, covers }
@@ -143,6 +143,7 @@ pub fn Download.open(
   }
 
   claim if succeeds and result.staged_handle() is some(file) { is_staged(name, file) }
+  claim if succeeds and repair { not result.is_published }
 
   lock = Held(Storage.lock(name) else fail InUse {})
   var download = Download { name, edition, refetch_limit, progress: Progress.new() }
@@ -212,6 +213,50 @@ pub fn Download.accept(edit self, edition: EditionId, at: Int, bytes: [u8])
 // unless a block that was whole by then is needed again. A crash before the next flush may forget
 // that.
 pub fn Download.reuse(edit self) -> Reuse fails DiskError uses Storage {
+  // Only whole blocks of this edition are stored.
+  claim before Download.receive(_, _, piece) { (old @edition).is_block(piece.at, piece.bytes) }
+  claim never uses Storage.write except [Download.receive, Journal.add, Journal.save]
+
+  claim if succeeds and result.filled > 0 { @bytes_at_risk() <= @refetch_limit }
+  claim before Download.settle(download, _) { download.bytes_at_risk() > download.refetch_limit }
+  claim @has_flushed_sparingly(old self)
+
+  // Filled bytes are settled in the same order of steps as accepted ones.
+  claim before Journal.add(_, record) { record != :settled or was_flushed(old @staged_handle()) }
+  claim before Journal.save(_, _, _) { was_flushed(old @staged_handle()) }
+  claim before Journal.save(name, edition, _) {
+    name == old @name and edition.id == old @edition.id
+  }
+
+  claim @has_settled_durably(old self, old @staged_handle())
+
+  // It never adds to what has to be fetched.
+  claim if succeeds { @keeps_received(old self) }
+
+  // If it looks, and can read every block, nothing that's left could have been filled.
+  claim if succeeds
+      and not old @is_published
+      and (old self).may_gain_from_reuse()
+      and result.unreadable == 0 {
+    last Storage.open(old @name, :published) returned found
+      and if found is some(file) {
+        last Storage.size(file) returned size
+          and @has_exhausted(file, size, size.ceil_div(@edition.block_size))
+      }
+  }
+
+  // It's only remembered if no read of a published block failed.
+  claim before Journal.add(_, record) {
+    if record is :unmatched(_) { read_range never failed }
+  }
+
+  claim if old @is_published or not (old self).may_gain_from_reuse() {
+    Storage.read never called and Storage.write never called and (fails or result == Reuse {})
+  }
+
+  claim if (old self).has_stopped() { fails }
+  claim @has_stopped() == fails
+
   if @is_published { return Reuse {} }
 
   var files = @take_files()

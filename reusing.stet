@@ -2,9 +2,18 @@
 
 part of resumable
 
-// Returns whether the published file may have a block that's needed.
+// Whether a byte is needed that the published file isn't known to lack.
+spec fn Download.may_gain_from_reuse(self) -> Bool {
+  any offset in 0..@edition.size {
+    not @has_received(offset) and not @progress.unmatched.has(offset)
+  }
+}
+
 fn Download.is_worth_searching(self) -> Bool {
-  @needed().any(gap => not @progress.unmatched.has_all(gap))
+  claim result == @may_gain_from_reuse()
+
+  gaps = @progress.received.gaps_in(@edition.whole_file())
+  gaps.any(gap => not @progress.unmatched.has_all(gap))
 }
 
 // Fills what it can, and if every published block could be read, records what's left.
@@ -21,6 +30,8 @@ fn Download.search(edit self, edit files: Files) -> Reuse fails DiskError {
 
   // These records aren't flushed. If a power cut loses any, the file is just searched again.
   for run in @progress.incomplete_runs(@edition) {
+    invariant if outcome.filled > 0 { @bytes_at_risk() <= @refetch_limit }
+
     files.journal.add(:unmatched(run))
     @progress.apply(:unmatched(run))
   }
@@ -28,13 +39,84 @@ fn Download.search(edit self, edit files: Files) -> Reuse fails DiskError {
   outcome
 }
 
+// Whether nothing has been flushed, except to settle bytes or to drop settled ones.
+spec fn Download.has_flushed_sparingly(self, earlier: Download) -> Bool {
+  Download.settle called
+    or (earlier.keeps_settled(self) and (not @keeps_settled(earlier) or was_nothing_flushed()))
+}
+
+// Whether no more bytes are settled than before, unless both files have been flushed.
+spec fn Download.has_settled_durably(self, earlier: Download, staged: Handle?) -> Bool {
+  earlier.keeps_settled(self) or (was_flushed(staged) and Journal.flush returned _)
+}
+
+spec fn was_flushed(file: Handle?) -> Bool {
+  file is some(handle) and Storage.flush(handle) returned _
+}
+
+spec fn Download.keeps_received(self, earlier: Download) -> Bool {
+  every offset: Int {
+    if earlier.has_received(offset) { @has_received(offset) }
+  }
+}
+
+// Whether each block that lacks a byte is there, under its key.
+spec fn Download.is_indexed_by(self, wanted: BlocksByKey) -> Bool {
+  @edition.are_filed_by_key(wanted) and every offset in 0..@edition.size {
+    @has_received(offset) or @edition.is_filed(wanted, offset)
+  }
+}
+
+// Whether no byte is needed of any block that has the size and the digest of these bytes.
+spec fn Download.has_no_use_for(self, bytes: [u8]) -> Bool {
+  every offset in 0..@edition.size {
+    if @edition.key_at(offset) is some(key) and key.describes(bytes) { @has_received(offset) }
+  }
+}
+
+// Whether that's so of the first `count` blocks of a file, going by what its reads have given.
+spec fn Download.has_exhausted(self, file: Handle, size: Int, count: Int) -> Bool {
+  every contents: List<u8> {
+    if contents.size == size and reads_as(file, contents) {
+      every index in 0..count {
+        @has_no_use_for(nth_block(contents, @edition.block_size, index))
+      }
+    }
+  }
+}
+
+spec fn nth_block(contents: [u8], block_size: Int, index: Int) -> [u8] {
+  contents.slice(index * block_size, min((index + 1) * block_size, contents.size)) else []
+}
+
 // Fills each block that lacks a byte from a published block that has its digest.
 fn Download.fill_from(edit self, edit files: Files, published: Reader) -> Reuse fails DiskError {
+  claim @has_flushed_sparingly(old self)
+  claim @has_settled_durably(old self, (old files).staged.handle)
+  claim if succeeds and result.filled > 0 { @bytes_at_risk() <= @refetch_limit }
+  claim if succeeds and result.unreadable == 0 { read_range never failed }
+  claim if succeeds and result.unreadable == 0 {
+    @has_exhausted(
+      published.file.handle,
+      published.size,
+      published.size.ceil_div(@edition.block_size),
+    )
+  }
+
+  block_size = @edition.block_size
   var wanted = @edition.blocks_by_key(@progress.incomplete_runs(@edition))
-  var filled = 0, unreadable = 0, at = 0
-  while at < published.size and not wanted.is_empty() {
-    source = Range { start: at, end: min(at + @edition.block_size, published.size) }
-    at = source.end
+  var filled: Size = 0, unreadable: Size = 0
+  for index in 0..published.size.ceil_div(block_size) {
+    invariant @is_indexed_by(wanted)
+    invariant files.staged.handle == (old files).staged.handle
+    invariant @has_flushed_sparingly(old self)
+    invariant @has_settled_durably(old self, files.staged.handle)
+    invariant if filled > 0 { @bytes_at_risk() <= @refetch_limit }
+    invariant if unreadable == 0 { read_range never failed }
+    invariant if unreadable == 0 { @has_exhausted(published.file.handle, published.size, index) }
+
+    if wanted.is_empty() { break }
+    source = Range { start: index * block_size, end: min((index + 1) * block_size, published.size) }
 
     // It can't match, and with a huge block size it could be all of a huge file.
     if source.size() > @edition.size { continue }
@@ -45,17 +127,43 @@ fn Download.fill_from(edit self, edit files: Files, published: Reader) -> Reuse 
       continue
     }
 
-    // Removing them keeps a file of identical blocks from visiting each of them each time.
-    blocks = wanted.swap_remove(editions.BlockKey(bytes)) else continue
-    for block in blocks {
-      if @receive(edit files, Piece { at: block.start, bytes }) is not none {
-        panic("a whole block with the right digest was refused")
-      }
-
-      filled += 1
-      if @bytes_at_risk() > @refetch_limit { @settle(edit files) }
-    }
+    filled += @fill_with(edit files, edit wanted, bytes)
   }
 
   Reuse { filled, unreadable }
+}
+
+// Stores the bytes in each wanted block that they match, and returns how many there were.
+fn Download.fill_with(edit self, edit files: Files, edit wanted: BlocksByKey, bytes: [u8]) -> Size
+    fails DiskError {
+  proved require @is_indexed_by(wanted)
+  claim before Download.receive(_, _, piece) { (old @edition).is_block(piece.at, piece.bytes) }
+  claim @has_flushed_sparingly(old self)
+  claim @has_settled_durably(old self, (old files).staged.handle)
+  claim if succeeds { @is_indexed_by(wanted) and @has_no_use_for(bytes) }
+  claim if succeeds { @keeps_received(old self) }
+  claim if succeeds {
+    @bytes_at_risk() <= if result > 0 { @refetch_limit } else { old @bytes_at_risk() }
+  }
+
+  // Removing them keeps a file of identical blocks from visiting each of them each time.
+  blocks = wanted.swap_remove(BlockKey(bytes)) else return 0
+  for done, block in blocks {
+    invariant every offset in 0..@edition.size {
+      @has_received(offset) or @edition.is_filed(wanted, offset) or covers(blocks[done..], offset)
+    }
+
+    invariant files.staged.handle == (old files).staged.handle
+    invariant @has_flushed_sparingly(old self)
+    invariant @has_settled_durably(old self, files.staged.handle)
+    invariant @keeps_received(old self)
+
+    if @receive(edit files, Piece { at: block.start, bytes }) is not none {
+      panic("a whole block with the right digest was refused")
+    }
+
+    if @bytes_at_risk() > @refetch_limit { @settle(edit files) }
+  }
+
+  blocks.size
 }
