@@ -108,8 +108,6 @@ fn Download.fill_from(edit self, edit files: Files, published: Reader) -> Reuse 
   var filled: Size = 0, unreadable: Size = 0
   for index in 0..published.size.ceil_div(block_size) {
     invariant @is_indexed_by(wanted)
-    invariant files.staged.handle == (old files).staged.handle
-    invariant @has_flushed_sparingly(old self)
     invariant @has_settled_durably(old self, files.staged.handle)
     invariant if filled > 0 { @bytes_at_risk() <= @refetch_limit }
     invariant if unreadable == 0 { read_range never failed }
@@ -153,8 +151,6 @@ fn Download.fill_with(edit self, edit files: Files, edit wanted: BlocksByKey, by
       @has_received(offset) or @edition.is_filed(wanted, offset) or covers(blocks[done..], offset)
     }
 
-    invariant files.staged.handle == (old files).staged.handle
-    invariant @has_flushed_sparingly(old self)
     invariant @has_settled_durably(old self, files.staged.handle)
     invariant @keeps_received(old self)
 
