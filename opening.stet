@@ -50,6 +50,11 @@ fn Download.recover(edit self, take lock: Held, repair: Bool) fails DiskError {
         and (found.has(:flush_failed) or is_flush_unaccounted_for(found)))
   }
 
+  claim if succeeds and repair and not old @is_published { not @is_published }
+  claim if succeeds and (old @staged_handle()) is none and @staged_handle() is some(file) {
+    is_staged(@name, file)
+  }
+
   records = match journals.load(@name, @edition) {
     :nothing => return @start_over(lock, :fresh)
     :foreign => return @start_over(lock, :other_edition)
