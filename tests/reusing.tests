@@ -209,3 +209,24 @@ test "reuse does just what supplying each readable block in its places would" (s
   expect Storage.contents(name, :staged) == Storage.contents("twin", :staged)
   expect Storage.contents(name, :published) == previous
 }
+
+// Notes the range of each read, even one that fails.
+type NotedReads { ranges: List<Range> = [] }
+
+NotedReads is Storage {
+  forward lock, open, create, close, size, write, flush, rename, remove, flush_names, boot_id
+
+  fn read(edit self, file: Handle, at: Size, edit into: [u8]) fails DiskError {
+    @ranges.push(range(at, at + into.size))
+    Storage.read(file, at, edit into)
+  }
+}
+
+test "no published byte is read twice, even if it fills several blocks or can't be read" {
+  publish(first)
+  torn = each(0..18)
+  Storage.tear(name, :published, range(torn, torn + 1))
+  var download = open("ijklabcdabcdZZZZmnopqr", 100), reads = NotedReads {}
+  with Storage = edit reads { expect download.reuse().unreadable == 1 }
+  expect reads.ranges == [range(0, 4), range(4, 8), range(8, 12), range(12, 16), range(16, 18)]
+}
