@@ -34,9 +34,9 @@ None.
 - Only `open` gives up on unsettled bytes that it can't read, and it does so at the first failure. If `accept` can't read stored bytes, it fails with a `DiskError`.
 - No failed call to the disk costs a range that was present. Damage to the journal costs whatever was recorded after it.
 - Opening an edition that's been published checks only the file's size. To fetch it again, open it for repair.
-- Opening for repair first finishes a switch that was interrupted. Once a repair has begun, the edition doesn't count as published until it's published again.
+- Opening for repair first finishes a switch that was interrupted, and like any `open` fails if it can't then read the published file. Removing the journal gets past that. Once a repair has begun, the edition doesn't count as published until it's published again.
 - Reuse stops reading once nothing is needed, and doesn't read a published block that's longer than the whole edition. A block that it didn't try to read isn't counted as unreadable.
 - If the published file can't be opened, or its size can't be found, reuse fails with a `DiskError` and the download stops.
 - A reuse is remembered even if it filled nothing or found nothing published, and even if the next open reports `fresh` because nothing has been received.
-- After a remembered reuse, another looks only while a block that was whole by then is needed, or once the download has started again from nothing. Losing any other block doesn't make it look.
+- Once a reuse has begun to look again, the earlier one is forgotten.
 - `flush` does nothing when no byte is at risk, so it doesn't then make the memory of a reuse durable.
