@@ -1,7 +1,7 @@
 # Notes
 
 ## Open questions about the spec
-None.
+- Does a remembered reuse stop one from a different name? The ticket says that "another reuse reads nothing and fills nothing", but then a reuse from an empty `v0` followed by one from `v1` would have me fetch blocks that `v1` has, against rule 9. So each name is remembered separately.
 
 ## Rules that must always hold
 1. A range is never reported as present unless its bytes are durable.
@@ -12,9 +12,10 @@ None.
 6. Once the ranges that I'm told are needed have been accepted, the file is complete.
 7. A range that's reported as present, and a file that's been published, survive the next power cut, however a flush failed and whenever the program was killed.
 8. Unreadable bytes that were never settled cost no more than the refetch limit, and never keep a download from finishing.
-9. After a reuse that reports no unreadable block, I'm told to fetch no block that the published file has, whatever crashes came before. There are two limits: content that has moved by part of a block isn't found, and a file that's published by hand after a remembered reuse isn't noticed.
+9. After a reuse that reports no unreadable block, I'm told to fetch no block that the published file has, whatever crashes came before. That's the file under the name that I gave, or else the download's own. There are three limits: content that has moved by part of a block isn't found, a file that's published by hand after a remembered reuse isn't noticed, and nor is another name's file that's published or replaced after one.
 10. Reuse stores only whole blocks that have this edition's digests.
 11. Neither reuse nor repair changes what readers get, until I publish.
+12. Reuse changes nothing that belongs to the other name, and never takes bytes from its unfinished download.
 
 ## Other rules
 - An edition has a SHA-256 digest for each block, and those digests are what make it that edition. A published block that has one of them counts as that edition's, wherever it came from.
@@ -38,5 +39,5 @@ None.
 - Reuse stops reading once nothing is needed, and doesn't read a published block that's longer than the whole edition. A block that it didn't try to read isn't counted as unreadable.
 - If the published file can't be opened, or its size can't be found, reuse fails with a `DiskError` and the download stops.
 - A reuse is remembered even if it filled nothing or found nothing published, and even if the next open reports `fresh` because nothing has been received.
-- Once a reuse has begun to look again, the earlier one is forgotten.
+- Once a reuse has begun to look again, the earlier one from that name is forgotten. Those from other names aren't.
 - `flush` does nothing when no byte is at risk, so it doesn't then make the memory of a reuse durable.
