@@ -1,4 +1,5 @@
 // Asking for reuse again, and when that reads the published file.
+import codec
 import resumable { NotReady, Refusal }
 import ../simulated_disk { Fault, SimulatedDisk }
 import ../storage { DiskError, Role, Storage }
@@ -156,4 +157,34 @@ test "a later search replaces what an earlier one remembered" {
     download = open(changed, 100)
     expect download.reuse() == filled(count) and download.needed() == []
   }
+}
+
+// These bytes were written by the version whose reuse took no name.
+test "a reuse with no name is journaled as it always was, and is remembered from that" {
+  publish(first)
+  var download = open(changed, 100)
+  expect download.reuse() == filled(4)
+  Storage.cut_power(1)
+  Storage.tear(name, :staged, range(0, 1))
+  download = open(changed, 100)
+  expect download.reuse() == filled(1)
+  download.flush()
+  expect Storage.durable_contents(name, :journal).map(bytes => codec.hex(bytes))
+    == [
+      "726573756d652f318cb015b4b80f26ae467019454cfdbd3d03460c373f62737ed5779dfcc05e969b",
+      "0000000000000000000000000000000002000000718cad28",
+      "000000000000000004000000000000000100000025f45464",
+      "08000000000000001200000000000000010000008c5f8cc5",
+      "04000000000000000800000000000000080000003c2edc24",
+      "0000000000000000040000000000000003000000322c7cba",
+      "0000000000000000000000000000000002000000377b8938",
+      "0000000000000000000000000000000009000000c1a0ad86",
+      "000000000000000004000000000000000100000092fe38f5",
+      "0400000000000000080000000000000008000000a1f2deb1",
+      "0000000000000000000000000000000002000000d7d23a3e",
+    ].join("")
+
+  Storage.cut_power(0)
+  download = open(changed, 100)
+  expect download.needed() == [range(4, 8)] and reuse_reads_nothing(edit download)
 }
