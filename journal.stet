@@ -3,17 +3,19 @@
 // It begins with `magic` and the edition's id. Each record then takes 24 bytes, in little-endian
 // order: a range's start and end (8 bytes each), a kind (4) and a CRC-32C (4). Each checksum
 // continues from the one before, so a record only counts if all that precedes it is intact.
-// A `flushing` record has its boot id in place of the start.
+// A `flushing` record has its boot id in place of the start. A record about another name's file is
+// 32 bytes longer, since it has that name's SHA-256 digest before its checksum.
 
 import crc
-import ./edition { Edition }
+import ./edition { Digest, Edition }
 import ./progress { Record }
 import ./range_set { Range }
 import ./storage { BootId, DiskError, Handle, Held, Storage }
 
 const magic = "resume/1"
-const record_size = 24
-const checked_size = 20
+const fields_size = 20
+const digest_size = 32
+const checksum_size = 4
 
 // A journal that's open for adding records. After a failure, it mustn't be used again.
 pub unique type Journal { file: Held, pub readonly end: Position }
@@ -58,10 +60,10 @@ pub fn Journal.add(edit self, record: Record) fails DiskError {
   claim if succeeds { Storage.write(old @file.handle, old @end.offset) returned _ }
   claim before Storage.write(file, _, _) { file == old @handle() }
 
-  bytes = encode_record(record, @end.checksum)
+  (bytes, checksum) = encode_record(record, @end.checksum)
   Storage.write(@file.handle, @end.offset, bytes)
-  @end.offset += record_size
-  @end.checksum = bytes.load_le32(checked_size)
+  @end.offset += bytes.size
+  @end.checksum = checksum
   @end.record_count += 1
 }
 
@@ -99,9 +101,9 @@ fn encode(edition: Edition, records: [Record]) -> (List<u8>, u32) {
   var bytes = header(edition)
   var checksum = crc.crc32c(0, bytes)
   for record in records {
-    encoded = encode_record(record, checksum)
+    (encoded, next_checksum) = encode_record(record, checksum)
     bytes.extend(encoded)
-    checksum = encoded.load_le32(checked_size)
+    checksum = next_checksum
   }
 
   (bytes, checksum)
@@ -110,19 +112,26 @@ fn encode(edition: Edition, records: [Record]) -> (List<u8>, u32) {
 // Returns the records before the first that's torn, or none if this isn't the edition's journal.
 fn decode(edition: Edition, bytes: [u8]) -> List<Record>? {
   expected = header(edition)
-  body = try bytes.strip_prefix(expected)
+  var rest = try bytes.strip_prefix(expected)
   var records = List<Record>(), checksum = crc.crc32c(0, expected)
-  for index in 0..body.size / record_size {
-    encoded = body[index * record_size..(index + 1) * record_size]
-    checksum = crc.crc32c(checksum, encoded[..checked_size])
-    if checksum != encoded.load_le32(checked_size) { break }
-    records.push(decode_record(encoded, edition.size) else break)
+  while rest.le32(16) is some(kind) {
+    checked = rest.slice(0, checked_size(kind)) else break
+    checksum = crc.crc32c(checksum, checked)
+    if rest.le32(checked.size) != checksum { break }
+    records.push(decode_record(checked, edition.size) else break)
+    rest = rest[checked.size + checksum_size..]
   }
 
   records
 }
 
-fn encode_record(record: Record, checksum_so_far: u32) -> [u8; record_size] {
+// How many of a record's bytes come before its checksum.
+fn checked_size(kind: u32) -> Size {
+  if kind is 10 | 11 { fields_size + digest_size } else { fields_size }
+}
+
+// Returns a record's bytes, and the checksum that they end with.
+fn encode_record(record: Record, checksum_so_far: u32) -> (List<u8>, u32) {
   (kind, start, end): (u32, u64, u64) = match record {
     :changing(range) => (1, u64(range.start), u64(range.end))
     :settled => (2, 0, 0)
@@ -131,21 +140,28 @@ fn encode_record(record: Record, checksum_so_far: u32) -> [u8; record_size] {
     :flush_failed => (5, 0, 0)
     :flushing(none) => (6, 0, 0)
     :flushing(some(boot)) => (7, boot.number, 0)
-    :unmatched(range) => (8, u64(range.start), u64(range.end))
-    :searching => (9, 0, 0)
+    :unmatched(:own, range) => (8, u64(range.start), u64(range.end))
+    :searching(:own) => (9, 0, 0)
+    :unmatched(:other(_), range) => (10, u64(range.start), u64(range.end))
+    :searching(:other(_)) => (11, 0, 0)
   }
 
-  var bytes = [u8(0); record_size]
+  size = checked_size(kind)
+  var bytes = List.filled(size + checksum_size, u8(0))
   bytes.store_le64(0, start)
   bytes.store_le64(8, end)
   bytes.store_le32(16, kind)
-  checksum = crc.crc32c(checksum_so_far, bytes[..checked_size])
-  bytes.store_le32(checked_size, checksum)
-  bytes
+  if record is :unmatched(:other(digest), _) | :searching(:other(digest)) {
+    bytes[fields_size..size].copy_from(digest)
+  }
+
+  checksum = crc.crc32c(checksum_so_far, bytes[..size])
+  bytes.store_le32(size, checksum)
+  (bytes, checksum)
 }
 
 fn decode_record(bytes: [u8], file_size: Size) -> Record? {
-  require bytes.size == record_size
+  require bytes.le32(16) is some(kind) and bytes.size == checked_size(kind)
 
   start = bytes.load_le64(0)
   end = bytes.load_le64(8)
@@ -159,8 +175,16 @@ fn decode_record(bytes: [u8], file_size: Size) -> Record? {
     5 => :flush_failed
     6 => :flushing(none)
     7 => :flushing(BootId { number: start })
-    8 => :unmatched(try range)
-    9 => :searching
+    8 => :unmatched(:own, try range)
+    9 => :searching(:own)
+    10 => :unmatched(:other(decode_digest(bytes)), try range)
+    11 => :searching(:other(decode_digest(bytes)))
     else => none
   }
+}
+
+fn decode_digest(record: [u8]) -> Digest {
+  var digest = [u8(0); digest_size]
+  digest.copy_from(record[fields_size..])
+  digest
 }

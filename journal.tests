@@ -1,4 +1,6 @@
 import codec
+import sha256
+import ./progress { Origin }
 import ./simulated_disk { SimulatedDisk }
 
 with Storage = SimulatedDisk.new(sector_size: 16)
@@ -12,6 +14,12 @@ fn sample() -> List<Record> {
     :dropped(Range { start: 0, end: 4 }),
     :changing(Range { start: 0, end: 1 }),
   ]
+}
+
+fn other_name() -> Origin { :other(sha256.sha256("v1")) }
+
+fn long_records() -> List<Record> {
+  [:searching(other_name()), :unmatched(other_name(), Range { start: 4, end: 8 })]
 }
 
 test "records read back, whether they were saved together or added" {
@@ -37,11 +45,30 @@ test "the format doesn't change" {
     ].join("")
 }
 
+// So were these.
+test "the format of records about another name doesn't change" {
+  (bytes, _) = encode(letters(), long_records())
+  expect codec.hex(bytes[40..])
+    == [
+      "000000000000000000000000000000000b000000",
+      "3bfc269594ef649228e9a74bab00f042efc91d5acc6fbee31a382e80d42388fe332c2352",
+      "040000000000000008000000000000000a000000",
+      "3bfc269594ef649228e9a74bab00f042efc91d5acc6fbee31a382e80d42388fed384cd45",
+    ].join("")
+}
+
 test "the largest offsets read back" {
   top = Size.largest()
   edition = Edition.new(top, top, [[u8(0); 32]])
   last = Range { start: top - 1, end: top }
-  records: List<Record> = [:changing(last), :searching, :unmatched(last), :flush_failed, :published]
+  origin = each(Origin.own, other_name())
+  records: List<Record> = [
+    :changing(last),
+    :searching(origin),
+    :unmatched(origin, last),
+    :flush_failed,
+    :published,
+  ]
   _journal = Journal.save("a", edition, records)
   expect load("a", edition) == :records(records)
 }
@@ -65,6 +92,18 @@ test "a damaged byte ends the journal at its record" {
   Storage.damage("a", :journal, at)
   intact = if at < 40 { Found.foreign } else { :records(copy sample()[..(at - 40) / 24]) }
   expect load("a", letters()) == intact
+}
+
+test "a journal of long and short records ends at one that's damaged or cut short" {
+  records = long_records() + [:settled] + long_records()
+  var bytes = encode(letters(), records).0
+  expect decode(letters(), bytes) == records
+
+  at = each(40..bytes.size)
+  intact = copy records[..[96, 152, 176, 232].count(end => end <= at)]
+  expect decode(letters(), bytes[..at]) == intact
+  bytes[at] = ~bytes[at]
+  expect decode(letters(), bytes) == intact
 }
 
 test "a record with a good checksum but a range outside the file ends the journal" {

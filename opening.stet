@@ -80,7 +80,7 @@ fn Download.recover(edit self, take lock: Held, repair: Bool) fails DiskError {
 
   // Starting over would forget a reuse that filled nothing.
   is_fresh = @progress.received.byte_count == 0
-  if is_fresh and @progress.unmatched.byte_count == 0 { return @start_over(lock, :fresh) }
+  if is_fresh and @progress.unmatched.is_empty() { return @start_over(lock, :fresh) }
   var staged = @open_whole(:staged) else return @start_over(lock, :file_lost)
   var unreadable = RangeSet.new()
   if is_flush_in_doubt(records) or not @has_all_clear() {

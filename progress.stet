@@ -1,9 +1,13 @@
 // What a staged file holds. A download changes this only by applying the records that it journals,
 // so replaying the journal gives the same state.
 
-import ./edition { Edition }
+import ./edition { Digest, Edition }
 import ./range_set { Range, RangeSet, covers }
 import ./storage { BootId }
+
+// Which published file a reuse reads: the one under the download's own name, or under the name that
+// has this digest.
+pub type Origin = own | other(Digest)
 
 // - `changing`: these bytes are about to be written.
 // - `flushing`: the staged file is about to be flushed, in this boot if the disk knows which.
@@ -11,8 +15,8 @@ import ./storage { BootId }
 // - `dropped`: these bytes turned out to be wrong, and are needed again.
 // - `published`: the staged file has been verified and switched in.
 // - `flush_failed`: the staged file can't be trusted to save anything more.
-// - `unmatched`: all of the published file has been read, and it doesn't have these blocks.
-// - `searching`: it's about to be read again, so the `unmatched` records so far no longer count.
+// - `unmatched`: all of this published file has been read, and it doesn't have these blocks.
+// - `searching`: it's about to be read again, so its `unmatched` records so far no longer count.
 pub type Record =
   | changing(Range)
   | flushing(BootId?)
@@ -20,8 +24,8 @@ pub type Record =
   | dropped(Range)
   | published
   | flush_failed
-  | unmatched(Range)
-  | searching
+  | unmatched(Origin, Range)
+  | searching(Origin)
 
 pub spec fn Record.fits(self, file_size: Int) -> Bool {
   if self is :changing(range) { range.end <= file_size } else { true }
@@ -31,12 +35,13 @@ pub spec fn Record.fits(self, file_size: Int) -> Bool {
 // digest matches, but the bytes of an incomplete block can't be checked yet. `unsettled` is the
 // part of `received` that a power cut could lose.
 //
-// `unmatched` has the blocks that the last reuse couldn't fill, if it read every published one.
-// That stays true whatever a crash loses, unlike a note that reuse has been done.
+// For each origin, `unmatched` has the blocks that the last reuse from it couldn't fill, if that
+// read every published one. That stays true whatever a crash loses, unlike a note that reuse has
+// been done.
 pub type Progress {
   pub readonly received: RangeSet,
   pub readonly unsettled: RangeSet,
-  pub readonly unmatched: RangeSet,
+  pub readonly unmatched: Map<Origin, RangeSet>,
 }
   claim every offset: Int {
     if @unsettled.has(offset) { @received.has(offset) }
@@ -57,7 +62,8 @@ pub spec fn says_received(records: [Record], offset: Int) -> Bool {
   match latest {
     :changing(range) => earlier or range.has(offset)
     :dropped(range) => earlier and not range.has(offset)
-    :settled | :flushing(_) | :published | :flush_failed | :unmatched(_) | :searching => earlier
+    :settled | :flushing(_) | :published | :flush_failed | :unmatched(_, _) | :searching(_) =>
+      earlier
   }
 }
 
@@ -68,7 +74,7 @@ pub spec fn says_settled(records: [Record], offset: Int) -> Bool {
   match latest {
     :changing(range) | :dropped(range) => says_settled(earlier, offset) and not range.has(offset)
     :settled => says_received(earlier, offset)
-    :flushing(_) | :published | :flush_failed | :unmatched(_) | :searching =>
+    :flushing(_) | :published | :flush_failed | :unmatched(_, _) | :searching(_) =>
       says_settled(earlier, offset)
   }
 }
@@ -81,7 +87,7 @@ pub spec fn Progress.is_described_by(self, records: [Record]) -> Bool {
 }
 
 pub fn Progress.new() -> Progress {
-  Progress { received: RangeSet.new(), unsettled: RangeSet.new(), unmatched: RangeSet.new() }
+  Progress { received: RangeSet.new(), unsettled: RangeSet.new(), unmatched: Map() }
 }
 
 pub fn Progress.replay(records: [Record]) -> Progress {
@@ -106,7 +112,7 @@ pub fn Progress.apply(edit self, record: Record) {
     @is_settled(offset) == match record {
       :changing(range) | :dropped(range) => (old self).is_settled(offset) and not range.has(offset)
       :settled => (old @received).has(offset)
-      :flushing(_) | :published | :flush_failed | :unmatched(_) | :searching =>
+      :flushing(_) | :published | :flush_failed | :unmatched(_, _) | :searching(_) =>
         (old self).is_settled(offset)
     }
   }
@@ -115,7 +121,7 @@ pub fn Progress.apply(edit self, record: Record) {
     @received.has(offset) == match record {
       :changing(range) => (old @received).has(offset) or range.has(offset)
       :dropped(range) => (old @received).has(offset) and not range.has(offset)
-      :settled | :flushing(_) | :published | :flush_failed | :unmatched(_) | :searching =>
+      :settled | :flushing(_) | :published | :flush_failed | :unmatched(_, _) | :searching(_) =>
         (old @received).has(offset)
     }
   }
@@ -130,8 +136,8 @@ pub fn Progress.apply(edit self, record: Record) {
       @received.remove(range)
       @unsettled.remove(range)
     }
-    :unmatched(range) => @unmatched.add(range)
-    :searching => @unmatched = RangeSet.new()
+    :unmatched(origin, range) => @unmatched.get_or_insert(origin, RangeSet.new()).add(range)
+    :searching(origin) => _ = @unmatched.swap_remove(origin)
     :flushing(_) | :published | :flush_failed => {}
   }
 }
@@ -210,7 +216,10 @@ pub fn Progress.summary(self) -> List<Record> {
     records.push(:changing(run))
   }
 
-  for run in @unmatched.runs() { records.push(:unmatched(run)) }
+  for origin, blocks in @unmatched {
+    for run in blocks.runs() { records.push(:unmatched(origin, run)) }
+  }
+
   records
 }
 

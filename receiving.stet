@@ -202,7 +202,7 @@ fn Download.shorten_journal_if_long(self, edit files: Files) fails DiskError {
   // An unsettled run takes a record, and may split a settled run in two.
   summary_size = @progress.received.run_count()
     + 2 * @progress.unsettled.run_count()
-    + @progress.unmatched.run_count()
+    + @progress.unmatched.map((_, blocks) => blocks.run_count()).sum()
   if files.journal.end.record_count > 2 * summary_size + @spare_records {
     files.journal = Journal.save(@name, @edition, @progress.summary())
   }

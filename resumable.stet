@@ -6,7 +6,7 @@ part opening, receiving, reusing, publishing
 
 import ./edition as editions { BlockKey, BlocksByKey }
 import ./journal as journals { Journal }
-import ./progress { Progress, Record, says_settled }
+import ./progress { Origin, Progress, Record, says_settled }
 import ./range_set { RangeSet, covers }
 import ./storage { DiskError, Handle, Held, Role, Storage }
 
@@ -236,7 +236,7 @@ pub fn Download.reuse(edit self) -> Reuse fails DiskError uses Storage {
   // If it looks, and can read every block, nothing that's left could have been filled.
   claim if succeeds
       and not old @is_published
-      and (old self).may_gain_from_reuse()
+      and (old self).may_gain_from(:own)
       and result.unreadable == 0 {
     last Storage.open(old @name, :published) returned found
       and if found is some(file) {
@@ -247,10 +247,10 @@ pub fn Download.reuse(edit self) -> Reuse fails DiskError uses Storage {
 
   // It's only remembered if no read of a published block failed.
   claim before Journal.add(_, record) {
-    if record is :unmatched(_) { read_range never failed }
+    if record is :unmatched(_, _) { read_range never failed }
   }
 
-  claim if old @is_published or not (old self).may_gain_from_reuse() {
+  claim if old @is_published or not (old self).may_gain_from(:own) {
     Storage.read never called and Storage.write never called and (fails or result == Reuse {})
   }
 
@@ -260,7 +260,7 @@ pub fn Download.reuse(edit self) -> Reuse fails DiskError uses Storage {
   if @is_published { return Reuse {} }
 
   var files = @take_files()
-  outcome = if @is_worth_searching() { @search(edit files) } else { Reuse {} }
+  outcome = if @is_worth_searching(:own) { @search(edit files, :own) } else { Reuse {} }
   @files = files
   outcome
 }

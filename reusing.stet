@@ -3,25 +3,27 @@
 part of resumable
 
 // Whether a byte is needed that the published file isn't known to lack.
-spec fn Download.may_gain_from_reuse(self) -> Bool {
+spec fn Download.may_gain_from(self, origin: Origin) -> Bool {
   any offset in 0..@edition.size {
-    not @has_received(offset) and not @progress.unmatched.has(offset)
+    not @has_received(offset)
+      and not (@progress.unmatched.get(origin) is some(blocks) and blocks.has(offset))
   }
 }
 
-fn Download.is_worth_searching(self) -> Bool {
-  claim result == @may_gain_from_reuse()
+fn Download.is_worth_searching(self, origin: Origin) -> Bool {
+  claim result == @may_gain_from(origin)
 
   gaps = @progress.received.gaps_in(@edition.whole_file())
-  gaps.any(gap => not @progress.unmatched.has_all(gap))
+  unmatched = @progress.unmatched.get(origin) else return not gaps.is_empty()
+  gaps.any(gap => not unmatched.has_all(gap))
 }
 
 // Fills what it can, and if every published block could be read, records what's left.
-fn Download.search(edit self, edit files: Files) -> Reuse fails DiskError {
+fn Download.search(edit self, edit files: Files, origin: Origin) -> Reuse fails DiskError {
   // The file may have been replaced by hand, so this could fill a block that was unmatched.
-  if @progress.unmatched.byte_count > 0 {
-    files.journal.add(:searching)
-    @progress.apply(:searching)
+  if @progress.unmatched.has(origin) {
+    files.journal.add(:searching(origin))
+    @progress.apply(:searching(origin))
   }
 
   var outcome = Reuse {}
@@ -32,8 +34,8 @@ fn Download.search(edit self, edit files: Files) -> Reuse fails DiskError {
   for run in @progress.incomplete_runs(@edition) {
     invariant if outcome.filled > 0 { @bytes_at_risk() <= @refetch_limit }
 
-    files.journal.add(:unmatched(run))
-    @progress.apply(:unmatched(run))
+    files.journal.add(:unmatched(origin, run))
+    @progress.apply(:unmatched(origin, run))
   }
 
   outcome
