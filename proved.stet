@@ -9,6 +9,7 @@ pub type Call =
   | open(Edition, Size, Bool)
   | accept(EditionId, Int, List<u8>)
   | reuse
+  | reuse_from(Text)
   | flush
   | publish
   | read
@@ -61,6 +62,7 @@ pub fn make_call(edit download: Download, call: Call) {
     :open(edition, limit, repair) => download = Download.open(download.name, edition, limit, repair)
     :accept(edition, at, bytes) => download.accept(edition, at, bytes)
     :reuse => _ = download.reuse()
+    :reuse_from(name) => _ = download.reuse_from(name)
     :flush => download.flush()
     :publish => download.publish()
     :read => if Reader.open(download.name) is some(reader) { _ = reader.read(0, reader.size) }

@@ -4,6 +4,7 @@ pub module
 
 part opening, receiving, reusing, publishing
 
+import sha256
 import ./edition as editions { BlockKey, BlocksByKey }
 import ./journal as journals { Journal }
 import ./progress { Origin, Progress, Record, says_settled }
@@ -205,14 +206,18 @@ pub fn Download.accept(edit self, edition: EditionId, at: Int, bytes: [u8])
   if refusal is some(reason) { fail reason }
 }
 
-// Cuts the file that's published under this name into blocks, and fills each block that lacks a
-// byte from one that has its digest, as if `accept` had been given it whole. A published block
-// that can't be read is skipped.
+// Does `reuse_from` with the download's own name. It's a method of its own because a shared port
+// that lists it wouldn't keep a parameter's default.
+pub fn Download.reuse(edit self) -> Reuse fails DiskError uses Storage { @reuse_from(copy @name) }
+
+// Cuts the file that's published under `name` into blocks, and fills each block that lacks a byte
+// from one that has its digest, as if `accept` had been given it whole. A published block that
+// can't be read is skipped. Another name isn't locked or changed.
 //
-// Once it has finished with no unreadable block, it reads nothing more, in this run or a later one,
-// unless a block that was whole by then is needed again. A crash before the next flush may forget
-// that.
-pub fn Download.reuse(edit self) -> Reuse fails DiskError uses Storage {
+// Once it has finished with no unreadable block, it reads nothing more from that name, in this run
+// or a later one, unless a block that was whole by then is needed again. A crash before the next
+// flush may forget that.
+pub fn Download.reuse_from(edit self, name: Str) -> Reuse fails DiskError uses Storage {
   // Only whole blocks of this edition are stored.
   claim before Download.receive(_, _, piece) { (old @edition).is_block(piece.at, piece.bytes) }
   claim never uses Storage.write except [Download.receive, Journal.add, Journal.save]
@@ -224,8 +229,8 @@ pub fn Download.reuse(edit self) -> Reuse fails DiskError uses Storage {
   // Filled bytes are settled in the same order of steps as accepted ones.
   claim before Journal.add(_, record) { record != :settled or was_flushed(old @staged_handle()) }
   claim before Journal.save(_, _, _) { was_flushed(old @staged_handle()) }
-  claim before Journal.save(name, edition, _) {
-    name == old @name and edition.id == old @edition.id
+  claim before Journal.save(saved, edition, _) {
+    saved == old @name and edition.id == old @edition.id
   }
 
   claim @has_settled_durably(old self, old @staged_handle())
@@ -236,9 +241,9 @@ pub fn Download.reuse(edit self) -> Reuse fails DiskError uses Storage {
   // If it looks, and can read every block, nothing that's left could have been filled.
   claim if succeeds
       and not old @is_published
-      and (old self).may_gain_from(:own)
+      and (old self).may_gain_from(name)
       and result.unreadable == 0 {
-    last Storage.open(old @name, :published) returned found
+    last Storage.open(name, :published) returned found
       and if found is some(file) {
         last Storage.size(file) returned size
           and @has_exhausted(file, size, size.ceil_div(@edition.block_size))
@@ -250,7 +255,7 @@ pub fn Download.reuse(edit self) -> Reuse fails DiskError uses Storage {
     if record is :unmatched(_, _) { read_range never failed }
   }
 
-  claim if old @is_published or not (old self).may_gain_from(:own) {
+  claim if old @is_published or not (old self).may_gain_from(name) {
     Storage.read never called and Storage.write never called and (fails or result == Reuse {})
   }
 
@@ -260,7 +265,7 @@ pub fn Download.reuse(edit self) -> Reuse fails DiskError uses Storage {
   if @is_published { return Reuse {} }
 
   var files = @take_files()
-  outcome = if @is_worth_searching(:own) { @search(edit files, :own) } else { Reuse {} }
+  outcome = if @is_worth_searching(name) { @search(edit files, name) } else { Reuse {} }
   @files = files
   outcome
 }

@@ -109,7 +109,7 @@ test "a reuse's records don't have the journal shortened sooner, and outlast its
   download.accept(download.edition.id, 2, contents[2..34])
   expect Storage.flush_count - flushes_to_open == 2 * 20 + 2
   Storage.cut_power(0)
-  expect not Download.open("a", download.edition, 0).is_worth_searching(:own)
+  expect not Download.open("a", download.edition, 0).is_worth_searching("a")
 }
 
 test "a fault while the journal is shortened loses nothing" {

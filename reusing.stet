@@ -1,33 +1,40 @@
-// Filling blocks from the file that's already published.
+// Filling blocks from a file that's already published.
 
 part of resumable
 
-// Whether a byte is needed that the published file isn't known to lack.
-spec fn Download.may_gain_from(self, origin: Origin) -> Bool {
+fn Download.origin_of(self, name: Str) -> Origin {
+  if name == @name { :own } else { :other(sha256.sha256(name)) }
+}
+
+// Whether a byte is needed that the name's published file isn't known to lack.
+spec fn Download.may_gain_from(self, name: Str) -> Bool {
+  origin = @origin_of(name)
   any offset in 0..@edition.size {
     not @has_received(offset)
       and not (@progress.unmatched.get(origin) is some(blocks) and blocks.has(offset))
   }
 }
 
-fn Download.is_worth_searching(self, origin: Origin) -> Bool {
-  claim result == @may_gain_from(origin)
+fn Download.is_worth_searching(self, name: Str) -> Bool {
+  claim result == @may_gain_from(name)
 
   gaps = @progress.received.gaps_in(@edition.whole_file())
-  unmatched = @progress.unmatched.get(origin) else return not gaps.is_empty()
+  unmatched = @progress.unmatched.get(@origin_of(name)) else return not gaps.is_empty()
   gaps.any(gap => not unmatched.has_all(gap))
 }
 
 // Fills what it can, and if every published block could be read, records what's left.
-fn Download.search(edit self, edit files: Files, origin: Origin) -> Reuse fails DiskError {
-  // The file may have been replaced by hand, so this could fill a block that was unmatched.
+fn Download.search(edit self, edit files: Files, name: Str) -> Reuse fails DiskError {
+  origin = @origin_of(name)
+
+  // The file may have been replaced, so this could fill a block that was unmatched.
   if @progress.unmatched.has(origin) {
     files.journal.add(:searching(origin))
     @progress.apply(:searching(origin))
   }
 
   var outcome = Reuse {}
-  if Reader.open(@name) is some(published) { outcome = @fill_from(edit files, published) }
+  if Reader.open(name) is some(published) { outcome = @fill_from(edit files, published) }
   if outcome.unreadable > 0 { return outcome }
 
   // These records aren't flushed. If a power cut loses any, the file is just searched again.

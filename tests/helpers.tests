@@ -36,31 +36,35 @@ pub fn finish(edit download: Download, contents: Str) {
   download.publish()
 }
 
-pub fn publish(contents: Str) {
-  var download = open(contents, 100)
+pub fn publish(contents: Str, under: Str = name) {
+  var download = Download.open(under, edition_of(contents), 100)
   finish(edit download, contents)
 }
 
 // Durably puts a file where readers find it, without telling any download.
-pub fn publish_by_hand(contents: [u8]) {
-  file = Storage.create(name, :published, 0)
+pub fn publish_by_hand(contents: [u8], under: Str = name) {
+  file = Storage.create(under, :published, 0)
   Storage.write(file, 0, contents)
   Storage.flush(file)
   Storage.close(file)
-  Storage.flush_names(name)
+  Storage.flush_names(under)
 }
 
 pub fn filled(count: Size, unreadable: Size = 0) -> Reuse { Reuse { filled: count, unreadable } }
 
+pub fn reuse(edit download: Download, from: Str?) -> Reuse {
+  if from is some(other) { download.reuse_from(other) } else { download.reuse() }
+}
+
 // Asks for reuse, and returns whether that read nothing and filled nothing.
-pub fn reuse_reads_nothing(edit download: Download) -> Bool {
+pub fn reuse_reads_nothing(edit download: Download, from: Str? = none) -> Bool {
   read_before = Storage.bytes_read
-  download.reuse() == filled(0) and Storage.bytes_read == read_before
+  reuse(edit download, from) == filled(0) and Storage.bytes_read == read_before
 }
 
 // Returns what a new reader gets.
-pub fn published_text() -> Text? {
-  reader = try Reader.open(name)
+pub fn published_text(under: Str = name) -> Text? {
+  reader = try Reader.open(under)
   reader.read(0, reader.size).utf8_lossy()
 }
 

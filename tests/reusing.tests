@@ -5,7 +5,7 @@ import ../simulated_disk { Fault, SimulatedDisk }
 import ../storage { DiskError, Handle, Storage }
 import ./helpers {
   changed, edition_of, filled, finish, first, name, open, publish, publish_by_hand, published_text,
-  range, reuse_reads_nothing, send,
+  range, reuse, reuse_reads_nothing, send,
 }
 
 with Storage = SimulatedDisk.new(sector_size: 2)
@@ -167,10 +167,12 @@ test "reuse does just what supplying each readable block in its places would" (s
   var rng = random.new(seed)
   (previous, contents) = (few_letters(edit rng), few_letters(edit rng))
   (block_size, limit) = (1 + rng.below(4), rng.below(12))
-  publish_by_hand(previous)
+  from = each(none, some("v1"))
+  under = from else name
+  publish_by_hand(previous, under)
   torn = previous.map(_ => rng.chance(0.05))
   for at, is_torn in torn {
-    if is_torn { Storage.tear(name, :published, range(at, at + 1)) }
+    if is_torn { Storage.tear(under, :published, range(at, at + 1)) }
   }
 
   edition = Edition.of(contents, block_size)
@@ -203,11 +205,12 @@ test "reuse does just what supplying each readable block in its places would" (s
   }
 
   flushes = Storage.flush_count - flushes_before
-  expect download.reuse() == expected and Storage.flush_count == flushes_before + 2 * flushes
+  expect reuse(edit download, from) == expected
+    and Storage.flush_count == flushes_before + 2 * flushes
   expect download.needed() == twin.needed() and download.present() == twin.present()
   expect download.bytes_at_risk() == twin.bytes_at_risk()
   expect Storage.contents(name, :staged) == Storage.contents("twin", :staged)
-  expect Storage.contents(name, :published) == previous
+  expect Storage.contents(under, :published) == previous
 }
 
 // Notes the range of each read, even one that fails.

@@ -2,11 +2,11 @@ import resumable { Download, NotReady, Refusal }
 import tasks
 import ../simulated_disk { SimulatedDisk }
 import ../storage { Storage }
-import ./helpers { edition_of, first, open, publish, published_text, second }
+import ./helpers { changed, edition_of, filled, first, open, publish, published_text, second }
 
 with Storage = SimulatedDisk.new()
 
-shared port Mirror = Download { accept, publish }
+shared port Mirror = Download { accept, reuse, reuse_from, publish }
 
 // Sends all of the second edition in pieces of `size` bytes, or the first under the second's label.
 fn serve(contents: Str, size: Size) {
@@ -29,4 +29,12 @@ test "sources that race, one of them lying, never show a reader a mixture" {
 
   // The source whose pieces are whole blocks gets each of them in, whatever the others do.
   expect published_text() == second
+}
+
+test "a shared download can reuse, with a name or without" {
+  publish(first)
+  publish("XXXX", "v1")
+  with Mirror = open(changed, 5) {
+    expect Mirror.reuse() == filled(4) and Mirror.reuse_from("v1") == filled(1)
+  }
 }
