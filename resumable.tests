@@ -98,18 +98,27 @@ test "records go to the new journal once it's been shortened" {
 
 test "a reuse's records don't have the journal shortened sooner, and outlast its shortening" {
   previous = "a.c.e.g.i.k.m.o.q.s.u.w.y.0.2.4.6.8."
-  Storage.write(Storage.create("a", :published, 0), 0, previous)
+  from = each("a", "b")
+  Storage.write(Storage.create(from, :published, 0), 0, previous)
   var download = Download.open("a", Edition.of(contents, 1), 0)
   download.spare_records = 4
   flushes_to_open = Storage.flush_count
-  expect download.reuse() == Reuse { filled: 18 }
+  expect download.reuse_from(from) == Reuse { filled: 18 }
   download.accept(download.edition.id, 1, "b")
   expect Storage.flush_count - flushes_to_open == 2 * 19
 
   download.accept(download.edition.id, 2, contents[2..34])
   expect Storage.flush_count - flushes_to_open == 2 * 20 + 2
   Storage.cut_power(0)
-  expect not Download.open("a", download.edition, 0).is_worth_searching("a")
+  expect not Download.open("a", download.edition, 0).is_worth_searching(from)
+}
+
+test "remembering many names costs no flush" {
+  var download = open_with_short_journal()
+  flushes_to_open = Storage.flush_count
+  for version in 0..20 { _ = download.reuse_from("v{version}") }
+  download.accept(download.edition.id, 0, "abcd")
+  expect Storage.flush_count - flushes_to_open == 2
 }
 
 test "a fault while the journal is shortened loses nothing" {

@@ -10,13 +10,17 @@ with Storage = SimulatedDisk.new(sector_size: 3)
 
 const editions: List<Text> = [first, second, changed, "ijklabcdabcdZZZZqr"]
 
+// Nothing is published as v0.
+const other_names: List<Text> = ["v0", "v1", "v2"]
+
 // What the operator has seen of one download.
 type History {
   contents: Text,
   limit: Size,
-  // The blocks that a finished reuse left needed, unless a crash may have forgotten it.
-  left_by_reuse: List<Range>? = none,
-  is_reuse_flushed: Bool = false,
+  // The blocks that a finished reuse from each name left needed, unless a crash may have forgotten
+  // it.
+  left_by_reuse: Map<Text, List<Range>> = Map(),
+  unflushed_reuses: Set<Text> = Set(),
   has_tried_to_publish: Bool = false,
 }
 
@@ -30,32 +34,32 @@ fn published_bytes() -> List<u8> {
   Storage.contents(name, :published) else panic("readers lost their file")
 }
 
-fn History.is_in_published(self, block: Range) -> Bool {
-  published = published_bytes()
+fn History.is_in_published(self, from: Str, block: Range) -> Bool {
+  published = Storage.contents(from, :published) else return false
   blocks()
     .any(other => published[other.start..other.end] == @contents[block.start..block.end].bytes)
 }
 
-fn History.reuse(edit self, edit download: Download) {
+fn History.reuse(edit self, edit download: Download, from: Str) {
   needed = needed_blocks(download)
-  is_remembered = @left_by_reuse is some(known) and needed.all(block => known.has(block))
+  is_remembered = @left_by_reuse.get(from) is some(known) and needed.all(block => known.has(block))
 
   // Once it has begun to look again, nothing is remembered until it finishes.
-  if not is_remembered { @left_by_reuse = none }
+  if not is_remembered { _ = @left_by_reuse.swap_remove(from) }
 
   read_before = Storage.bytes_read
-  outcome = download.reuse()
+  outcome = if from == name { download.reuse() } else { download.reuse_from(from) }
   left = needed_blocks(download)
   expect outcome.filled == needed.size - left.size and download.bytes_at_risk() <= @limit
   if is_remembered or needed.is_empty() {
     expect Storage.bytes_read == read_before and outcome.unreadable == 0
   } else if outcome.unreadable == 0 {
-    @left_by_reuse = left
-    @is_reuse_flushed = false
+    @left_by_reuse[from] = left
+    @unflushed_reuses.add(from)
   }
 
   if outcome.unreadable == 0 {
-    expect left == needed.filter(block => not @is_in_published(block))
+    expect left == needed.filter(block => not @is_in_published(from, block))
   }
 }
 
@@ -68,7 +72,7 @@ fn History.send_piece(edit self, edit download: Download, edit rng: random.Rng) 
     at,
     source[at..].first_bytes(1 + rng.below(7)),
   ) catch Refusal(_) {}
-  if Storage.flush_count > flushes { @is_reuse_flushed = true }
+  if Storage.flush_count > flushes { @unflushed_reuses.clear() }
 }
 
 fn History.publish(edit self, edit download: Download, edit rng: random.Rng) {
@@ -86,13 +90,13 @@ fn History.publish(edit self, edit download: Download, edit rng: random.Rng) {
 }
 
 // Runs the program once, until it publishes, the disk fails or it has taken a few steps.
-fn History.run(edit self, edit rng: random.Rng) {
+fn History.run(edit self, edit rng: random.Rng, names: [Text]) {
   var download = open(@contents, @limit, repair: rng.chance(0.5))
-  @is_reuse_flushed = true
+  @unflushed_reuses.clear()
   for _ in 0..rng.below(12) {
     if download.is_published { return }
     if rng.chance(0.3) {
-      @reuse(edit download)
+      @reuse(edit download, names[rng.below(names.size)])
     } else if download.bytes_needed() > 0 {
       @send_piece(edit download, edit rng)
     } else {
@@ -108,21 +112,28 @@ fn History.run(edit self, edit rng: random.Rng) {
 test "reuse leaves just what the published file lacks, and reads it only when it must" (seed: u32) {
   set_time_limit(120s)
   publish(first)
+  publish("EFGHZZZZabcdMNOPqr", "v1")
+  publish("XXXXefghABCDabcdQR", "v2")
+  var names: List<Text> = [name]
+  if each(false, true) { names.extend(other_names) }
   var rng = random.new(seed), history = History { contents: changed, limit: rng.below(20) }
   for _ in 0..30 {
     readers_get = published_bytes()
     torn = blocks()[rng.below(5)]
-    if rng.chance(0.2) { Storage.tear(name, :published, torn) }
+    for under in [name, "v1"] {
+      if rng.chance(0.2) { Storage.tear(under, :published, torn) }
+    }
+
     Storage.plan(Fault.all[rng.below(Fault.all.size)], rng.below(60))
-    history.run(edit rng) catch DiskError(_) {}
+    history.run(edit rng, names) catch DiskError(_) {}
     if rng.chance(0.6) {
       Storage.cut_power(rng.below(20))
-      if not history.is_reuse_flushed { history.left_by_reuse = none }
+      for from in history.unflushed_reuses { _ = history.left_by_reuse.swap_remove(from) }
     } else {
       Storage.restart_program()
     }
 
-    Storage.heal(name, :published, torn)
+    for under in [name, "v1"] { Storage.heal(under, :published, torn) }
     if history.has_tried_to_publish {
       expect published_bytes() == readers_get or published_text() == history.contents
       var download = open(history.contents, 0)
