@@ -32,6 +32,16 @@ copy 'published, and 0 bytes are needed' --block $block
 copy 'reused 2,047 blocks' --block $block --repair
 cmp "$work/source" "$work/mirror/iso"
 
+# The previous release has another name.
+mv "$work/mirror/iso" "$work/mirror/old"
+old_sum=$(cksum < "$work/mirror/old")
+for i in $(seq 20); do overwrite "$work/source" $((i * 100 + 1)); done
+copy "reused 2,028 blocks, which saved $((2028 * block)) bytes" --block $block --reuse-from old
+cmp "$work/source" "$work/mirror/iso"
+test "$(cksum < "$work/mirror/old")" = "$old_sum"
+test "$(ls -A "$work/mirror" | grep old)" = old
+rm "$work/mirror/old"
+
 # This would take hours if the time grew with the square of the number of identical blocks.
 head -c $((16 << 20)) /dev/zero | tee "$work/mirror/iso" > "$work/source"
 echo new >> "$work/source"

@@ -135,3 +135,11 @@ test "names are locked, and can't reach other files" with Storage = Folder.new("
   download.publish()
   expect reader.read(0, 100) == copy "previous".bytes
 }
+
+test "reuse can't name another download's staged file" with Storage = Folder.new("mirror") {
+  edition = Edition.of("new", 4)
+  var other = Download.open("iso", edition, 0), download = Download.open("next", edition, 0)
+  other.accept(edition.id, 0, "new")
+  expect download.reuse_from("iso").filled == 0
+  expect download.reuse_from(each(".iso.staged", "a/../.iso.staged")) fails DiskError { .. }
+}

@@ -8,15 +8,16 @@ import ../../storage { Storage }
 import ./folder { Folder }
 
 // Copies SOURCE to FOLDER/NAME, resuming if an earlier run was interrupted. Blocks that FOLDER/NAME
-// already has are reused.
+// already has are reused, or those of another file in FOLDER with --reuse-from.
 data Options {
   source: cli.File,
   folder: cli.File,
   name: Text,
-  block: Bytes = 1 << 20,   // bytes that each digest covers
-  piece: Bytes = 1 << 20,   // bytes that arrive at a time
-  limit: Size = 256 << 20,  // bytes that a crash may cost
-  repair: Bool = false,     // mend the file if this edition is already published
+  block: Bytes = 1 << 20,    // bytes that each digest covers
+  piece: Bytes = 1 << 20,    // bytes that arrive at a time
+  limit: Size = 256 << 20,   // bytes that a crash may cost
+  repair: Bool = false,      // mend the file if this edition is already published
+  reuse_from: Text? = none,  // reuse the file that has this name in FOLDER
 }
 
 type Bytes = Size where it > 0
@@ -40,9 +41,9 @@ fn describe(source: io.File, block_size: Bytes) -> Edition {
 }
 
 // Returns a line that says what it saved.
-fn reuse(edit download: Download) -> Text {
+fn reuse(edit download: Download, from: Str) -> Text {
   needed_before = download.bytes_needed()
-  outcome = download.reuse()
+  outcome = download.reuse_from(from)
   saved = needed_before - download.bytes_needed()
   blocks = outcome.filled.with_noun("block", "blocks")
   "reused {blocks}, which saved {saved} bytes, and couldn't read {outcome.unreadable}"
@@ -83,7 +84,7 @@ fn main() -> u8 {
   with Storage = Folder.new(options.folder.path()) {
     var download = Download.open(options.name, edition, options.limit, options.repair)
     report(edit since, "{download.recovery}, and {download.bytes_needed()} bytes are needed")
-    report(edit since, reuse(edit download))
+    report(edit since, reuse(edit download, options.reuse_from else options.name))
     fetch(edit download, source, options.piece)
     report(edit since, "received")
     download.publish()
