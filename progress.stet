@@ -51,6 +51,10 @@ pub spec fn Progress.is_settled(self, offset: Int) -> Bool {
   @received.has(offset) and not @unsettled.has(offset)
 }
 
+pub spec fn Progress.is_unmatched(self, origin: Origin, offset: Int) -> Bool {
+  @unmatched.get(origin) is some(blocks) and blocks.has(offset)
+}
+
 pub spec fn Progress.has_unsettled(self, range: Range) -> Bool {
   any offset: Int { range.has(offset) and @unsettled.has(offset) }
 }
@@ -125,6 +129,20 @@ pub fn Progress.apply(edit self, record: Record) {
         (old @received).has(offset)
     }
   }
+
+  // A record about one origin changes what's remembered of no other.
+  claim every origin: Origin {
+    every offset: Int {
+      was_unmatched = (old self).is_unmatched(origin, offset)
+      @is_unmatched(origin, offset) == match record {
+        :unmatched(searched, range) => was_unmatched or (searched == origin and range.has(offset))
+        :searching(searched) => was_unmatched and searched != origin
+        else => was_unmatched
+      }
+    }
+  }
+
+  claim if record is :unmatched(_, _) | :searching(_) { identical(@unsettled, old @unsettled) }
 
   match record {
     :changing(range) => {

@@ -208,7 +208,13 @@ pub fn Download.accept(edit self, edition: EditionId, at: Int, bytes: [u8])
 
 // Does `reuse_from` with the download's own name. It's a method of its own because a shared port
 // that lists it wouldn't keep a parameter's default.
-pub fn Download.reuse(edit self) -> Reuse fails DiskError uses Storage { @reuse_from(copy @name) }
+pub fn Download.reuse(edit self) -> Reuse fails DiskError uses Storage {
+  claim before Download.reuse_from(_, name) { name == old @name }
+  claim if succeeds { Download.reuse_from returned result }
+  claim never uses Storage except [Download.reuse_from]
+
+  @reuse_from(copy @name)
+}
 
 // Cuts the file that's published under `name` into blocks, and fills each block that lacks a byte
 // from one that has its digest, as if `accept` had been given it whole. A published block that
@@ -218,6 +224,21 @@ pub fn Download.reuse(edit self) -> Reuse fails DiskError uses Storage { @reuse_
 // or a later one, unless a block that was whole by then is needed again. A crash before the next
 // flush may forget that.
 pub fn Download.reuse_from(edit self, name: Str) -> Reuse fails DiskError uses Storage {
+  // It opens only the name's published file, and takes no lock.
+  claim before Storage.open(opened, role) { opened == name and role == :published }
+  claim Storage.lock never called
+
+  // It changes nothing but the download's own files.
+  claim before Storage.write(file, _, _) { (old self).owns(file) }
+  claim before Storage.flush(file) { (old self).owns(file) }
+  claim before Storage.create(changed, _, _) { changed == old @name }
+  claim before Storage.rename(changed, from, to) {
+    changed == old @name and from == :next_journal and to == :journal
+  }
+
+  claim before Storage.remove(changed, _) { changed == old @name }
+  claim before Storage.flush_names(changed) { changed == old @name }
+
   // Only whole blocks of this edition are stored.
   claim before Download.receive(_, _, piece) { (old @edition).is_block(piece.at, piece.bytes) }
   claim never uses Storage.write except [Download.receive, Journal.add, Journal.save]
@@ -253,6 +274,11 @@ pub fn Download.reuse_from(edit self, name: Str) -> Reuse fails DiskError uses S
   // It's only remembered if no read of a published block failed.
   claim before Journal.add(_, record) {
     if record is :unmatched(_, _) { read_range never failed }
+  }
+
+  // It records and forgets nothing about any other name's file.
+  claim before Journal.add(_, record) {
+    if record is :unmatched(origin, _) | :searching(origin) { origin == (old self).origin_of(name) }
   }
 
   claim if old @is_published or not (old self).may_gain_from(name) {

@@ -10,8 +10,7 @@ fn Download.origin_of(self, name: Str) -> Origin {
 spec fn Download.may_gain_from(self, name: Str) -> Bool {
   origin = @origin_of(name)
   any offset in 0..@edition.size {
-    not @has_received(offset)
-      and not (@progress.unmatched.get(origin) is some(blocks) and blocks.has(offset))
+    not @has_received(offset) and not @progress.is_unmatched(origin, offset)
   }
 }
 
@@ -46,6 +45,12 @@ fn Download.search(edit self, edit files: Files, name: Str) -> Reuse fails DiskE
   }
 
   outcome
+}
+
+// Whether the file is the download's staged file or journal, or was created under its name.
+spec fn Download.owns(self, file: Handle) -> Bool {
+  (@files is some(files) and (file == files.staged.handle or file == files.journal.handle()))
+    or Storage.create(@name) returned file
 }
 
 // Whether nothing has been flushed, except to settle bytes or to drop settled ones.
