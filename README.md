@@ -1,5 +1,5 @@
 # resumable
-A durable progress record for huge files that arrive in scattered pieces. It accepts byte ranges in any order and writes them in place, flushes only as often as your tolerance for refetching requires, and after a power cut checksums just the blocks that are in doubt. Readers get the previous file until the new one has been verified and switched in. An update or a repair need only fetch the blocks that the published file lacks.
+A durable progress record for huge files that arrive in scattered pieces. It accepts byte ranges in any order and writes them in place, flushes only as often as your tolerance for refetching requires, and after a power cut checksums just the blocks that are in doubt. Readers get the previous file until the new one has been verified and switched in. An update or a repair need only fetch the blocks that a published file lacks, even if that has another name.
 
 ## Using it
 Add it with `stet add DIR mirror/resumable`, where DIR is this folder. It needs no permissions.
@@ -43,6 +43,7 @@ fn main() {
 |-|-|
 | `Download.open(name, edition, refetch_limit, repair)` | Starts or resumes. `recovery` says what it found. A crash costs at most `refetch_limit` accepted bytes. With `repair: true`, an edition that's already published is started again. |
 | `reuse()` | Fills blocks from the published file. It returns how many it `filled`, and how many published blocks were `unreadable`. |
+| `reuse_from(name)` | Does the same with the file that's published under that name, on the same disk. |
 | `accept(edition_id, at, bytes)` | Stores a piece. Pass the id of the edition that its source says it has. It fails with a `Refusal` if that's another edition, or if a block's digest doesn't match. |
 | `needed(max_ranges)` | Returns what's still to be fetched. With `max_ranges`, the closest ranges are joined to keep the list short. |
 | `present()`, `is_present(range)` | Say which whole blocks are verified and durable. |
@@ -54,7 +55,7 @@ After a `DiskError`, open the download again. The package reaches the disk only 
 
 - `SimulatedDisk` is for testing your own programs. It can `plan` a crash or an error, `restart_program`, `cut_power` and `damage` a byte. After `tear(name, role, range)`, a read that touches those bytes fails, until they're written again or you `heal` them.
 - demo/main.stet has four sources fetching at once, two of them stale, through two power cuts. Build it with `stet build demo/main.stet -o tmp/demo`, and run `tmp/demo`.
-- examples/real_folder provides `Storage` from a real folder. Build it with `stet build examples/real_folder/main.stet -o tmp/real_folder`, and `tmp/real_folder SPEC.md tmp/mirror spec.md` copies a file in scattered pieces. It reuses what's published and reports what that saved, and `--repair` mends a damaged copy.
+- examples/real_folder provides `Storage` from a real folder. Build it with `stet build examples/real_folder/main.stet -o tmp/real_folder`, and `tmp/real_folder SPEC.md tmp/mirror spec.md` copies a file in scattered pieces. It reuses what's published and reports what that saved. `--reuse-from NAME` reuses another file in the folder instead, and `--repair` mends a damaged copy.
 
 ### Updating and repairing
 ```stet
@@ -92,18 +93,44 @@ fn main() {
 
 You can call it after every `open`. Once it has finished with no unreadable block, it reads nothing more, in this run or a later one, unless a block that was whole by then is needed again or the download starts from nothing. Remembering that costs no flush, so a crash before the next flush may forget it.
 
-It has two limits:
+It has three limits:
 - Content that has moved by part of a block isn't found.
 - A file that's published by hand after a remembered reuse isn't noticed.
+- Nor is another name's file, if it's published or replaced after a remembered reuse from that name.
 
 `repair` only matters where `open` would have found this edition published. It then reports `fresh`, and does so again if you still pass it once the repair has been published. An unfinished repair resumes with or without it.
+
+### A release with a new name
+```stet
+import mirror/resumable { Download, Edition }
+import mirror/resumable/simulated_disk { SimulatedDisk }
+import mirror/resumable/storage { Storage }
+
+fn main() {
+  with Storage = SimulatedDisk.new() {
+    var previous = Download.open("disc-1.0.iso", Edition.of("abcdefghijklmnopqr", 4), 100)
+    previous.accept(previous.edition.id, 0, "abcdefghijklmnopqr")
+    previous.publish()
+
+    var download = Download.open("disc-1.1.iso", Edition.of("abcdXXXXijklmnopqr", 4), 100)
+    reuse = download.reuse_from("disc-1.0.iso")
+    Console.print("filled {reuse.filled}, needed {download.needed()}")  // filled 4, needed [4..8]
+    download.accept(download.edition.id, 4, "XXXX")
+    download.publish()
+  }
+}
+```
+
+`reuse_from` only reads that name's published file, so a download of that name may be open, and its unfinished bytes are never used. If nothing is published there, it fills nothing. With the download's own name, it's the same as `reuse()`.
+
+Each name is remembered separately, so you can try several after every `open`. A reuse from one neither stops a reuse from another nor makes it read again.
 
 ## How it works
 Before a range is written, the journal gets a record that it's changing. Once more than `refetch_limit` bytes are changing, the data is flushed, a record that they're settled is added, and the journal is flushed. So a 100 GB file with a limit of 1 GB takes about 200 flushes, however scattered its pieces are. A source that sends wrong bytes adds one when settled bytes have to be dropped, and a journal that has 50,000 records to spare is shortened with two. After a crash, settled blocks aren't read, except for the copy below. Each unsettled block is kept if its digest matches, and is needed again if it doesn't.
 
 On four cores, 4 GiB in shuffled 1 MiB pieces took 10 s to receive and publish, in 18 MB of memory, where a plain copy in order took 5 s. A killed download of 24 GiB reopened in under 0.1 s and finished in 96 s.
 
-A finished reuse journals the blocks that it couldn't fill, and the next one only looks if some other block is needed. Reusing 8 GiB in 1 MiB blocks took 20 s and 19 MB. It holds one block at a time, and under 200 bytes for each that's needed.
+A finished reuse journals the blocks that it couldn't fill, and the next one from that name only looks if some other block is needed. Another name is journaled as its SHA-256 digest. Reusing 8 GiB in 1 MiB blocks took 20 s and 19 MB. It holds one block at a time, and under 200 bytes for each that's needed.
 
 ### When the received bytes are copied
 After a flush has failed, some file systems go on serving bytes that they'll never save, even if those are written again. So `open` copies what's been received to a new file in these cases:
@@ -158,16 +185,19 @@ Each proof is about the order and the arguments of one call's disk operations, o
 - If all of those ranges are accepted, with no other piece in between, no byte is needed. `publish` fails with `incomplete` exactly when an unpublished download lacks a byte.
 - The set that tracks the bytes holds exactly those that were added and not removed, and the gaps that it reports are exactly the rest.
 
-**Reuse and repair (rules 9 to 11)**
-- When `reuse` looks and reports no unreadable block, no block that still lacks a byte has the size and the digest of a block of the published file. That supposes that nobody changes the file during the call.
-- On a running download, it looks exactly if a byte is needed that it doesn't remember the published file to lack. Otherwise it reads, writes and fills nothing. It records no such lack after a failed read of a published block. That what it remembers is right is only tested.
+**Reuse and repair (rules 9 to 12)**
+- `reuse()` only reaches the disk through `reuse_from` with the download's own name, and returns its answer.
+- `reuse_from` opens no existing file but the given name's published one, and takes no lock. It only writes and flushes the download's staged file and journal, or a file that it has created, and it only creates, renames and removes files under the download's own name.
+- When it looks and reports no unreadable block, no block that still lacks a byte has the size and the digest of a block of the published file. That supposes that nobody changes the file during the call.
+- On a running download, it looks exactly if a byte is needed that it doesn't remember the published file to lack. Otherwise it reads, writes and fills nothing. It records no such lack after a failed read of a published block, and the records that it adds change what's remembered of that name alone. That what it remembers is right is only tested.
 - Each piece that it stores is one whole block, with this edition's digest for that block. If it succeeds, it has made no byte needed.
 - It settles bytes by the same steps as `accept`, only when more than `refetch_limit` are at risk, and leaves no more than that if it filled a block. If it settles none, it only flushes to drop a settled byte.
 - It fails on a stopped download, and leaves a download stopped exactly when it fails.
 - Neither it nor `open` removes or replaces the published file. Opening for repair never gives a download that counts as published.
 
 ## What's only tested
-- That what reuse remembers stays right through crashes, disk errors, damage and new editions, and is kept when it should be. Random histories of updates and repairs compare what's needed with the published bytes, and check that those stay the same until `publish`.
+- That what reuse remembers stays right through crashes, disk errors, damage and new editions, and is kept when it should be. Random histories of updates and repairs, from one name and from several, compare what's needed with the published bytes, and check that those stay the same until `publish`.
+- That a reuse and the other name's own download don't disturb each other, and that a reuse with no name leaves the same journal as it always has.
 - That reuse's counts and flushes are those of supplying each block by hand, that it reads no published byte twice, and that half a million identical blocks take little time. That a repair starts from nothing, and that the option changes nothing else.
 - That the steps above add up to the rules when the power fails, so that a crash costs no more than the limit. Random histories of pieces, lies, crashes, disk errors, torn bytes and changes of edition are compared with the simulated disk's durable bytes, and with a count of the flushes that each piece should cost. The real-folder example also meets a fault at each change of Stet's own fake disk, and a `kill -9` on a real one.
 - That what's present or published is durable however flushes fail and whenever runs are killed, and that a kill at any other time leaves no `flushing` record behind.
