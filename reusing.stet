@@ -3,6 +3,9 @@
 part of resumable
 
 fn Download.origin_of(self, name: Str) -> Origin {
+  claim (result == :own) == (name == @name)
+  claim if result is :other(digest) { digest == sha256.sha256(name) }
+
   if name == @name { :own } else { :other(sha256.sha256(name)) }
 }
 
