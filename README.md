@@ -149,53 +149,65 @@ That doesn't extend to the journal or to settled bytes, even if they share a tor
 - For the journal, remove it. The download starts from nothing, and readers keep the previous file.
 
 ## What's proved
-Each proof is about the order and the arguments of one call's disk operations, or about its result, and holds whatever the disk answers. None is about a power cut. The rules are those in NOTES.md.
+The rules are those in NOTES.md, and this section says which part of each is proved. A proof covers one call, whatever the disk answers. That the calls add up to the rules when the power fails is only tested.
+
+A received byte is *unsettled* until the journal records that it's been flushed, and *settled* from then on. The *staged file* is the one that pieces are written into.
+
+Three gaps apply throughout, and tests cover them:
+- Accepting, reusing, flushing and recovering share one routine for settling bytes, whose order of steps is proved. That each of them uses it is only tested.
+- The proofs about the refetch limit go by `bytes_at_risk()`. That's proved to be 0 exactly when nothing is unsettled, but is otherwise only tested to be the right count.
+- After `open` has copied the received bytes, it's only tested that the download goes on to write and flush the new file, and not the old one.
 
 **What's present (rule 1)**
-- A byte is reported as present only if it's settled, and never by a download that a disk error has stopped. Of the journal's records, only `settled` settles one.
-- That record is added only after the staged file has been flushed, and a running download counts it only after the journal has been too.
-- A whole new journal, whether it's a summary, recovery's or the switch's last, settles only bytes that were settled already or whose file has just been flushed. It's written and flushed before it replaces the old one.
-- A piece's new bytes are written at their own offsets, each range after its `changing` record, and they count as unsettled. A piece overwrites a settled byte only after its drop has been recorded and the journal flushed.
+- Only settled bytes are reported as present, and a stopped download reports none.
+- No call records a byte as newly settled without having flushed the staged file first.
+- The settling routine flushes the staged file, adds its record and flushes the journal, in that order. Only then does it count the bytes as settled.
+- A new journal is written and flushed before it replaces the old one.
+- A piece's new bytes are written at their own offsets, after the record that they're changing, and start out unsettled. A piece overwrites a settled byte only after the journal has durably dropped it.
 - Starting over saves an empty journal before it replaces the staged file.
 
 **Failed flushes (rule 7)**
-- Each flush that settles bytes comes after a `flushing` record with the disk's boot id.
-- If the journal ends in that record and the disk shows no power cut since, or if it has a warning, a download only resumes once the staged file has been replaced. Nothing else causes a copy, but a missing `all_clear` file.
-- The copy writes every received byte to the same offset, except for unsettled ones whose read failed, and flushes them before it replaces the staged file.
+- Before it flushes, the settling routine records that a flush is starting, with the disk's boot id.
+- `open` replaces the staged file with a copy before it resumes if the journal warns of a failed flush, or if it ends as a flush was starting and the disk shows no power cut since. The only other possible cause of a copy is a missing `all_clear` file.
+- The copy has every received byte at the same offset, except for unsettled ones that couldn't be read. It's flushed before it replaces the staged file.
 
 **Unreadable bytes (rule 8)**
 - `accept` never reads a byte that's still needed.
-- The check of an unsettled block passes exactly if its reads succeed and its digest matches. It only carries on from a failed read of unsettled bytes.
+- An unsettled block passes recovery's check exactly if it can be read and its digest matches. The check only carries on from a failed read if those bytes were unsettled.
 
 **Editions and readers (rules 2 and 3)**
 - A `Reader` is opened on the published file, and on no other.
-- A piece that's labeled as another edition is refused, with nothing written and no change in progress. Each journal is saved with the edition that's being downloaded.
+- A piece that's labeled as another edition is refused, with nothing written and no change in progress. Each journal is labeled with the edition that's being downloaded.
 - No call removes the published file, and only `publish` puts another in its place. Once a download is published, `accept` writes nothing.
-- `publish` does so only once every byte has been received and flushed, and the file that has the staged name has been found to have this edition's size, and each of its blocks this edition's digest. That supposes that nobody else changes or replaces the file during the call.
+- `publish` switches a file in only once every byte has been received and flushed, and it has found the file's size and every block's digest to be this edition's. That supposes that nobody else changes or replaces the file during the call.
 
 **Flushes (rule 4)**
-- When `accept` succeeds on an unpublished download, at most `refetch_limit` bytes are unsettled, and it settles them only when there are more. Otherwise it flushes nothing, unless it drops a settled byte, or shortens a long journal after a spoiled block.
-- After `flush` succeeds, nothing is unsettled, and it flushes nothing if that was already so.
+- After `accept` succeeds on an unpublished download, at most `refetch_limit` bytes are at risk.
+- `accept` flushes nothing unless that limit is passed, it drops a settled byte, or it shortens a long journal after a block's pieces fail its digest.
+- After `flush` succeeds, nothing is unsettled. It flushes nothing if that was already so.
 
 **Rechecking (rule 5)**
-- The step of recovery that rechecks a staged file reads only within stretches of a block's length that have an unsettled byte. It loses no settled byte, and settles another only if its block has matched its digest.
+- Recovery's check of the staged file reads nothing that's more than a block's length from an unsettled byte. That it reads just the unsettled blocks is only tested.
+- It loses no settled byte, and keeps an unsettled one only if its block matches its digest.
 
 **What's needed (rule 6)**
-- `needed` covers every byte that hasn't been received, in at most `max_ranges` ranges. If it has fewer than that, it covers no others.
-- If all of those ranges are accepted, with no other piece in between, no byte is needed. `publish` fails with `incomplete` exactly when an unpublished download lacks a byte.
-- The set that tracks the bytes holds exactly those that were added and not removed, and the gaps that it reports are exactly the rest.
+- `needed` covers every byte that hasn't been received, in at most `max_ranges` ranges. If it returns fewer ranges than that, it covers no other byte.
+- Once all of those ranges have been accepted, with no other piece in between, no byte is needed.
+- `publish` fails with `incomplete` exactly when an unpublished download lacks a byte.
 
 **Reuse and repair (rules 9 to 12)**
-- `reuse()` only reaches the disk through `reuse_from` with the download's own name, and returns its answer.
-- `reuse_from` opens no existing file but the given name's published one, and takes no lock. It only writes and flushes the download's staged file and journal, or a file that it has created, and it only creates, renames and removes files under the download's own name.
-- When it looks and reports no unreadable block, no block that still lacks a byte has the size and the digest of a block of the published file. That supposes that nobody changes the file during the call.
-- On a running download, it looks exactly if a byte is needed that it doesn't remember the published file to lack. Otherwise it reads, writes and fills nothing. It records no such lack after a failed read of a published block, and the records that it adds change what's remembered of that name alone. That what it remembers is right is only tested.
-- Each piece that it stores is one whole block, with this edition's digest for that block. If it succeeds, it has made no byte needed.
-- It settles bytes by the same steps as `accept`, only when more than `refetch_limit` are at risk, and leaves no more than that if it filled a block. If it settles none, it only flushes to drop a settled byte.
-- It fails on a stopped download, and leaves a download stopped exactly when it fails.
-- Neither it nor `open` removes or replaces the published file. Opening for repair never gives a download that counts as published.
+- `reuse()` is `reuse_from` with the download's own name.
+- Reuse opens no existing file but the one that's published under the given name, and takes no lock. It changes only the download's own files, and neither removes nor replaces a published one.
+- A running download searches that file exactly if it needs a byte that it doesn't remember the file to lack. Otherwise reuse reads, writes and fills nothing. That it remembers rightly is only tested.
+- After a search that reports no unreadable block, no block is needed that has the size and the digest of one of that file's blocks. That supposes that nobody changes the file during the call.
+- A search that couldn't read a block isn't remembered, and a search's records change nothing that's remembered of another name.
+- Reuse stores only whole blocks that have this edition's digests. If it succeeds, it has added nothing to what's needed.
+- After a reuse that fills a block, at most `refetch_limit` bytes are at risk. It flushes nothing unless that limit is passed or it drops a settled byte. That it keeps to the limit partway through is only tested.
+- Reuse fails on a stopped download, and leaves a download stopped exactly when it fails.
+- Opening for repair never gives a download that counts as published.
 
 ## What's only tested
+- That readers get the new file once `publish` succeeds, and that a disk error in `accept`, `flush` or `publish` stops the download.
 - That what reuse remembers stays right through crashes, disk errors, damage and new editions, and is kept when it should be. Random histories of updates and repairs, from one name and from several, compare what's needed with the published bytes, and check that those stay the same until `publish`.
 - That a reuse and the other name's own download don't disturb each other, and that a reuse with no name leaves the same journal as it always has.
 - That reuse's counts and flushes are those of supplying each block by hand, that it reads no published byte twice, and that half a million identical blocks take little time. That a repair starts from nothing, and that the option changes nothing else.
