@@ -22,10 +22,10 @@ Use a `SimulatedDisk`, the name `f`, blocks of 4 and a refetch limit of 100.
 **What it did.** Step 4 gave `resumed(2, 2)` with 0..8 present, though the durable bytes there were zeros, and `publish` succeeded. After step 5 the published file was eight zeros and `ijklmnopqr`, the previous file was gone, and `open` gave `published` with 0..18 present. Damage at byte 64, 87 or 111 of the 136-byte journal gave the same file. At 0, 39, 40, 63, 112 or 135 the file was right.
 
 ### Known gaps, for the owner to decide
-README.md or NOTES.md names each of these, and tickets asked for 1, 4 and 5. I tried them, and they could hurt. The small cases use the edition and the limit above.
+Each of these follows from a limit in README.md or NOTES.md, and tickets asked for 1, 4 and 5. I tried them, and they could hurt. The small cases use the edition and the limit above.
 1. **One torn byte at the journal's end costs the whole download.** Flush 0..16, accept 16..18, cut the power and tear the journal's last byte, which was never flushed. Every `open` fails. After removing the journal, as README.md says, 0..18 is needed. Every new piece writes there, so it's a likely place for a power cut to tear.
 2. **A published file that's replaced by another of the same size still counts as published.** In the real folder, I copied other bytes over it and ran the download again. It printed "published, and 0 bytes are needed", and left the wrong bytes.
-3. **So does a staged file's progress still count.** Flush 0..16, drop the download, and replace the staged file with 18 zeros. `open` reports 0..16 as present. Only `publish` notices.
+3. **A staged file that's replaced by another of the same size keeps its progress.** Flush 0..16, drop the download, and replace the staged file with 18 zeros. `open` reports 0..16 as present. Only `publish` notices.
 4. **An unreadable settled byte stops publishing until someone mends it by hand.** With 5..6 torn, each `publish` fails with "a sector can't be read", while 0..18 is present and nothing is needed. README.md says to write over those bytes, but nothing says which they are.
 5. **A reuse that comes too early can't be asked for again.** Have `v2` reuse from `v1` before `v1` is published, and again afterward. It fills nothing, and all of `v2` is needed, even with `repair: true`. A mirror that fetches two releases at once could meet this.
 6. **A copy that fails keeps its room.** If a write fails while `open` copies the received bytes, the partial `next_staged` file stays. If the cause was a full disk, that would leave it full for every other download.
