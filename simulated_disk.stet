@@ -19,6 +19,9 @@ type Write { at: Size, bytes: List<u8> }
 // `current` is what reads see, and `durable` is what a power cut is sure to leave. `stuck` has the
 // durable bytes that a lasting error has made unchangeable. `torn` has the bytes that can't be
 // read, and `durably_torn` keeps them until the write that mends them is saved.
+//
+// A file is kept while it's open or has a name, or if a power cut could give it one. So
+// `reference_count` counts its handles, its durable names and the unflushed changes that name it.
 type File {
   current: List<u8>,
   durable: List<u8>,
@@ -26,10 +29,12 @@ type File {
   stuck: List<Write> = [],
   torn: RangeSet = RangeSet.new(),
   durably_torn: RangeSet = RangeSet.new(),
+  reference_count: Size = 0,
 }
 
 // Files are identified by numbers, which are never reused.
 type NameChange = link(Name, Int) | rename(Name, Name, Int) | unlink(Name)
+type NumberedChange { number: Int, change: NameChange }
 type Opened = file(Int) | lock(Text)
 
 // What goes wrong at a change. After a `crash`, every call fails until `restart_program` or
@@ -44,8 +49,10 @@ pub shared type SimulatedDisk {
   files: Map<Int, File> = Map(),
   names: Map<Name, Int> = Map(),
   durable_names: Map<Name, Int> = Map(),
-  unflushed_names: List<NameChange> = [],
+  unflushed_names: Map<Text, List<NumberedChange>> = Map(),
   opened: Map<Handle, Opened> = Map(),
+  locked_names: Set<Text> = Set(),
+  unreachable_files: List<Int> = [],
   last_number: Int = 0,
   planned_fault: (Fault, Size)? = none,
   power_cut_count: u64 = 0,
@@ -69,7 +76,7 @@ pub fn SimulatedDisk.plan(edit self, fault: Fault, changes: Size) {
 
 // Ends the program but leaves the power on, so what wasn't flushed is neither lost nor durable.
 pub fn SimulatedDisk.restart_program(edit self) {
-  @opened.clear()
+  for _, opened in replace(edit @opened, Map()) { @release(opened) }
   @planned_fault = none
   @has_crashed = false
 }
@@ -79,13 +86,20 @@ pub fn SimulatedDisk.restart_program(edit self) {
 pub fn SimulatedDisk.cut_power(edit self, seed: Int) {
   var rng = random.new(seed)
   odds = if seed == 0 { 0.0 } else if seed == 1 { 1.0 } else { rng.float().sqrt() }
-  for change in @unflushed_names {
-    if rng.chance(odds) { apply(edit @durable_names, change) }
+
+  // Changes and files meet their fates in the order that they were made.
+  changes = replace(edit @unflushed_names, Map()).values().flat_map(under_name => under_name)
+  for unflushed in changes.sorted_by(unflushed => unflushed.number) {
+    if rng.chance(odds) {
+      @save_name(unflushed.change)
+    } else if unflushed.change.named_file() is some(number) {
+      @drop_reference(number)
+    }
   }
 
-  @unflushed_names.clear()
   @names = @durable_names
-  for _, edit file in @files {
+  for number in @files.keys().sorted() {
+    edit file = @files[number]
     for write in replace(edit file.unflushed, []) {
       var at = write.at
       while at < write.at + write.bytes.size {
@@ -154,7 +168,7 @@ pub fn SimulatedDisk.heal(edit self, name: Str, role: Role, range: Range) {
 pub SimulatedDisk is Storage {
   fn lock(edit self, name: Str) -> Handle? fails DiskError {
     @fail_if_crashed()
-    if @opened.any((_, opened) => opened == :lock(name)) { return none }
+    if @locked_names.has(name) { return none }
     @new_handle(:lock(name))
   }
 
@@ -172,7 +186,9 @@ pub SimulatedDisk is Storage {
     @new_handle(:file(number))
   }
 
-  fn close(edit self, file: Handle) { _ = @opened.swap_remove(file) }
+  fn close(edit self, file: Handle) {
+    if @opened.swap_remove(file) is some(opened) { @release(opened) }
+  }
 
   fn size(edit self, file: Handle) -> Size fails DiskError { @files[@number_of(file)].current.size }
 
@@ -227,11 +243,7 @@ pub SimulatedDisk is Storage {
   fn flush_names(edit self, name: Str) fails DiskError {
     @begin_change()
     @flush_count += 1
-    for change in @unflushed_names {
-      if change.is_under(name) { apply(edit @durable_names, change) }
-    }
-
-    @unflushed_names.retain(change => not change.is_under(name))
+    for unflushed in @unflushed_names.swap_remove(name) else [] { @save_name(unflushed.change) }
     @free_unreachable_files()
   }
 
@@ -269,28 +281,42 @@ fn SimulatedDisk.new_number(edit self) -> Int {
 }
 
 fn SimulatedDisk.new_handle(edit self, take opened: Opened) -> Handle {
+  match opened {
+    :file(number) => @files[number].reference_count += 1
+    :lock(name) => @locked_names.add(name)
+  }
+
   handle = Handle { number: @new_number() }
   @opened[handle] = opened
   handle
 }
 
-fn SimulatedDisk.change_name(edit self, take change: NameChange) {
-  apply(edit @names, change)
-  @unflushed_names.push(change)
+fn SimulatedDisk.release(edit self, opened: Opened) {
+  match opened {
+    :file(number) => @drop_reference(number)
+    :lock(name) => _ = @locked_names.swap_remove(name)
+  }
 }
 
-// A file is kept while it's open or has a name, or if a power cut could give it one.
+fn SimulatedDisk.change_name(edit self, take change: NameChange) {
+  _ = apply(edit @names, change)
+  if change.named_file() is some(number) { @files[number].reference_count += 1 }
+  edit changes = @unflushed_names.get_or_insert(change.name(), [])
+  changes.push(NumberedChange { number: @change_count, change })
+}
+
+// Makes a change durable. Its reference to a file passes to the name that it gives.
+fn SimulatedDisk.save_name(edit self, change: NameChange) {
+  for number in apply(edit @durable_names, change) { @drop_reference(number) }
+}
+
+fn SimulatedDisk.drop_reference(edit self, number: Int) {
+  @files[number].reference_count -= 1
+  if @files[number].reference_count == 0 { @unreachable_files.push(number) }
+}
+
 fn SimulatedDisk.free_unreachable_files(edit self) {
-  var reachable = Set.of(@durable_names.values())
-  for change in @unflushed_names {
-    if change is :link(_, number) | :rename(_, _, number) { reachable.add(number) }
-  }
-
-  for _, opened in @opened {
-    if opened is :file(number) { reachable.add(number) }
-  }
-
-  @files.retain((number, _) => reachable.has(number))
+  for number in replace(edit @unreachable_files, []) { _ = @files.swap_remove(number) }
 }
 
 fn File.write(edit self, at: Size, bytes: [u8]) {
@@ -324,19 +350,34 @@ fn store(edit contents: List<u8>, at: Size, bytes: [u8]) {
   contents[at..at + bytes.size].copy_from(bytes)
 }
 
-fn NameChange.is_under(self, name: Str) -> Bool {
+fn NameChange.name(self) -> Str {
   match self {
-    :link(changed, _) | :rename(changed, _, _) | :unlink(changed) => changed.0 == name
+    :link(changed, _) | :rename(changed, _, _) | :unlink(changed) => changed.0
   }
 }
 
-fn apply(edit names: Map<Name, Int>, change: NameChange) {
+fn NameChange.named_file(self) -> Int? {
+  if self is :link(_, number) | :rename(_, _, number) { number } else { none }
+}
+
+// Returns the files that lose a name.
+fn apply(edit names: Map<Name, Int>, change: NameChange) -> List<Int> {
   match change {
-    :link(name, number) => names[name] = number
-    :rename(from, to, number) => {
-      if names.get(from) == number { _ = names.swap_remove(from) }
-      names[to] = number
+    :link(name, number) => {
+      unlinked = unlink(edit names, name)
+      names[name] = number
+      unlinked
     }
-    :unlink(name) => _ = names.swap_remove(name)
+    :rename(from, to, number) => {
+      var unlinked = unlink(edit names, to)
+      if names.get(from) == number { unlinked.append(unlink(edit names, from)) }
+      names[to] = number
+      unlinked
+    }
+    :unlink(name) => unlink(edit names, name)
   }
+}
+
+fn unlink(edit names: Map<Name, Int>, name: Name) -> List<Int> {
+  if names.swap_remove(name) is some(number) { [number] } else { [] }
 }

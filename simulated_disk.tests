@@ -162,3 +162,19 @@ test "a cut can keep all of a name's unflushed changes or none, whatever others 
   Storage.cut_power(seed)
   expect current_files() == expected
 }
+
+test "a file is kept exactly while it has a name or a handle" (steps: List<(Change, u8?)>) {
+  for (change, cut) in steps {
+    make_change("a", change)
+    if cut is some(seed) { Storage.cut_power(seed) }
+  }
+
+  if each(true, false) { Storage.restart_program() }
+  Storage.flush_names("a")
+  var reachable = Set.of(Storage.names.values())
+  for opened in Storage.opened.values() {
+    if opened is :file(number) { reachable.add(number) }
+  }
+
+  expect Set.of(Storage.files.keys()) == reachable
+}
