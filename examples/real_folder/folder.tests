@@ -143,3 +143,22 @@ test "reuse can't name another download's staged file" with Storage = Folder.new
   expect download.reuse_from("iso").filled == 0
   expect download.reuse_from(each(".iso.staged", "a/../.iso.staged")) fails DiskError { .. }
 }
+
+test "a piece doesn't reach another folder's download" with Storage = Folder.new("mirror") {
+  (small, capitals) = ("abcdefghijklmnopqr", "ABCDEFGHIJKLMNOPQR")
+  io.make_folders("other")
+  var download = Download.open("iso", Edition.of(small, 4), 0)
+  with Storage = Folder.new("other") {
+    var other = Download.open("iso", Edition.of(capitals, 4), 0)
+    other.accept(other.edition.id, 0, capitals)
+    expect download.accept(download.edition.id, 0, small[..8]) fails DiskError { .. }
+    expect download.needed() == [Range { start: 0, end: 18 }]
+    expect Download.open("iso", other.edition, 0) fails InUse {}
+  }
+
+  download.accept(download.edition.id, 0, small)
+  download.publish()
+  Disk.restart(0)
+  expect Fs.files.get("mirror/iso") == copy small.bytes
+  expect Fs.files.get("other/.iso.staged") == copy capitals.bytes
+}
