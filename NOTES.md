@@ -16,6 +16,7 @@
 10. Reuse stores only whole blocks that have this edition's digests.
 11. Neither reuse nor repair changes what readers get, until I publish.
 12. Reuse changes nothing that belongs to the other name, and never takes bytes from its unfinished download.
+13. A download or a reader never reads or changes another disk's files.
 
 ## Other rules
 - An edition has a SHA-256 digest for each block, and those digests are what make it that edition. A published block that has one of them counts as that edition's, wherever it came from.
@@ -24,7 +25,7 @@
 - Dropping settled bytes, or shortening a long journal, may flush below that limit.
 - A crash between the switch and its record may cost one check of the whole file, despite rule 5.
 - A published download describes the file as it was switched in, even once a later edition has replaced it.
-- A name has one download at a time, and opening a second fails with `InUse`. Publishing, a disk error or dropping the download frees the name.
+- A name has one download at a time, and opening a second fails with `InUse`. Publishing, a disk error that stops the download, or dropping it on its own disk frees the name.
 - A download that a disk error has stopped reports nothing as present. The next open says what is.
 - Dropping a download doesn't flush it.
 - Opening another edition throws away the progress on the one before. The same bytes with another block size count as another edition.

@@ -2,7 +2,7 @@
 A durable progress record for huge files that arrive in scattered pieces. It accepts byte ranges in any order and writes them in place, flushes only as often as your tolerance for refetching requires, and after a power cut checksums just the blocks that are in doubt. Readers get the previous file until the new one has been verified and switched in. An update or a repair need only fetch the blocks that a published file lacks, even if that has another name.
 
 ## Using it
-Add it with `stet add DIR mirror/resumable`, where DIR is this folder. It needs no permissions.
+Add it with `stet add DIR mirror/resumable`, where DIR is this folder. It needs no permissions, except that `SimulatedDisk.new` and `DiskId.random` draw a random number. To call those, add `may use Random` below its entry in package.stet.
 
 ```stet
 import mirror/resumable { Download, Edition, Reader }
@@ -124,6 +124,14 @@ fn main() {
 `reuse_from` only reads that name's published file, so a download of that name may be open, and its unfinished bytes are never used. If nothing is published there, it fills nothing. With the download's own name, it's the same as `reuse()`.
 
 Each name is remembered separately, so you can try several after every `open`. A reuse from one neither stops a reuse from another nor makes it read again.
+
+### More than one disk
+A download or a reader belongs to the disk that it was opened on. While another is provided, a call that needs the disk fails with a `DiskError`, and reads and changes no file. That doesn't stop the download, which carries on once its own disk is provided.
+
+Disks are told apart by `Storage.disk_id`. A provider of your own can draw `DiskId.random()` when it's made, and one that wraps another forwards the call. There are three limits:
+- Dropping a download or a reader while another disk is provided closes nothing on either disk. So the download's name stays in use until its own provider is dropped or the program restarts.
+- A copy of a `SimulatedDisk` has its original's id, so nothing stops a download from writing to the wrong one of the two. Make each disk with `new`.
+- Two providers of the same folder count as two disks.
 
 ## How it works
 Before a range is written, the journal gets a record that it's changing. Once more than `refetch_limit` bytes are changing, the data is flushed, a record that they're settled is added, and the journal is flushed. So a 100 GB file with a limit of 1 GB takes about 200 flushes, however scattered its pieces are. A source that sends wrong bytes adds one when settled bytes have to be dropped, and a journal that has 50,000 records to spare is shortened with two. After a crash, settled blocks aren't read, except for the copy below. Each unsettled block is kept if its digest matches, and is needed again if it doesn't.

@@ -21,6 +21,8 @@ pub fn Reader.open(name: Str) -> Reader? fails DiskError uses Storage {
 // Returns `count` bytes from offset `at`, or fewer if the file ends first.
 pub fn Reader.read(self, at: Size, count: Size) -> List<u8> fails DiskError uses Storage {
   if at >= @size { return [] }
+
+  @file.check_disk()
   read_range(@file, Range { start: at, end: min(at + count, @size) })
 }
 

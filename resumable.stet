@@ -85,6 +85,8 @@ pub data Reuse { filled: Size = 0, unreadable: Size = 0 }
 //
 // After a `DiskError` it stops and unlocks its name, since what's on the disk is then in doubt.
 // It then reports nothing as present. Open it again to carry on.
+//
+// While another disk is provided, a call that needs the disk fails, but doesn't stop it.
 pub unique type Download {
   pub readonly name: Text,
   pub readonly edition: Edition,
@@ -122,6 +124,11 @@ spec fn Download.is_complete(self) -> Bool {
 }
 
 internal spec fn Download.staged_handle(self) -> Handle? { (try @files).staged.handle }
+
+// Whether it's running, and the disk that's provided has said that it's another one.
+spec fn Download.has_met_other_disk(self) -> Bool {
+  @files is not none and Held.check_disk failed _
+}
 
 // Starts a download, or resumes it from whatever an earlier run left. Progress on another edition
 // is thrown away, and `recovery` says so.
@@ -286,7 +293,7 @@ pub fn Download.reuse_from(edit self, name: Str) -> Reuse fails DiskError uses S
   }
 
   claim if (old self).has_stopped() { fails }
-  claim @has_stopped() == fails
+  claim @has_stopped() == (fails and not (old self).has_met_other_disk())
 
   if @is_published { return Reuse {} }
 
@@ -423,7 +430,9 @@ pub fn Download.bytes_at_risk(self) -> Size {
 fn Download.has_stopped(self) -> Bool { @files is none and not @is_published }
 
 // A call takes the files while it works, and puts them back when it's done. So a disk error
-// anywhere in between closes them, and nothing more is written.
+// anywhere in between closes them, and nothing more is written. While another disk is provided,
+// they stay where they are.
 fn Download.take_files(edit self) -> Files fails DiskError {
+  if @files is some(files) { files.lock.check_disk() }
   @files.take() else fail DiskError { reason: "an earlier call failed, so open the download again" }
 }

@@ -9,7 +9,7 @@ pub module
 
 import random
 import ./range_set { RangeSet }
-import ./storage { BootId, DiskError, Handle, Role, Storage }
+import ./storage { BootId, DiskError, DiskId, Handle, Role, Storage }
 
 pub type Range = range_set.Range
 
@@ -44,7 +44,9 @@ type Opened = file(Int) | lock(Text)
 // writing it again, until the power is cut. That happens to a file's new blocks on ext4.
 pub type Fault = crash | error | lasting_error
 
+// A copy has the same id as its original, so downloads and readers can't tell the two apart.
 pub shared type SimulatedDisk {
+  id: DiskId,
   sector_size: Size where it > 0,
   files: Map<Int, File> = Map(),
   names: Map<Name, Int> = Map(),
@@ -62,10 +64,10 @@ pub shared type SimulatedDisk {
   pub readonly bytes_read: Int = 0,
 }
 
-pub fn SimulatedDisk.new(sector_size: Size = 512) -> SimulatedDisk {
+pub fn SimulatedDisk.new(sector_size: Size = 512) -> SimulatedDisk uses Random {
   require sector_size > 0
 
-  SimulatedDisk { sector_size }
+  SimulatedDisk { id: DiskId.random(), sector_size }
 }
 
 // Lets `changes` more creations, writes, flushes, renames and removals succeed, and has the next
@@ -248,6 +250,8 @@ pub SimulatedDisk is Storage {
   }
 
   fn boot_id(self) -> BootId? { BootId { number: @power_cut_count } }
+
+  fn disk_id(self) -> DiskId { @id }
 }
 
 fn SimulatedDisk.fail_if_crashed(self) {

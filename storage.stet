@@ -2,6 +2,8 @@
 
 pub module
 
+import clock
+
 // A download keeps up to six files under its name.
 // - `published`: the complete file that readers get.
 // - `staged`: the next edition, which pieces are written into.
@@ -15,6 +17,12 @@ pub data Handle { number: Int }
 
 // A provider's number for the time from one power cut to the next.
 pub data BootId { number: u64 }
+
+// What tells one provider from another, since their handles may have the same numbers.
+pub data DiskId { number: Int }
+
+// `Random.below` wouldn't do, since a test with generated inputs has it repeat small numbers.
+pub fn DiskId.random() -> DiskId uses Random { DiskId { number: clock.random_id(Int.max_value()) } }
 
 pub data DiskError { reason: Text }
 
@@ -63,9 +71,25 @@ pub port Storage {
   // Returns the same id to every run of the program until the power is cut, and then another. It
   // mustn't change while the disk's cache lives on, so return none if you can't be sure.
   boot_id() -> BootId?
+
+  // Returns an id that stays the same for as long as this provider's handles are open, and that no
+  // provider with other handles has. One that passes its handles on to another forwards this too.
+  disk_id() -> DiskId
 }
 
-// An open file or a lock, which is closed when it's dropped.
-internal unique type Held { pub readonly handle: Handle } cleanup Storage.close(handle)
+// An open file or a lock, which is closed if it's dropped while its own disk is provided.
+internal unique type Held { pub readonly handle: Handle, pub readonly disk: DiskId }
+  cleanup close_on(disk, handle)
 
-internal fn Held.new(handle: Handle) -> Held { Held { handle } }
+internal fn Held.new(handle: Handle) -> Held { Held { handle, disk: Storage.disk_id() } }
+
+// A call has to begin with this if it uses a handle that an earlier call opened.
+internal fn Held.check_disk(self) fails DiskError {
+  if Storage.disk_id() != @disk {
+    fail DiskError { reason: "the file is open on another disk" }
+  }
+}
+
+fn close_on(disk: DiskId, handle: Handle) {
+  if Storage.disk_id() == disk { Storage.close(handle) }
+}

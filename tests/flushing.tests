@@ -52,7 +52,7 @@ test "a power cut during a flush, or a kill before it, costs only a read of the 
 type MayKnowBoot { does_know: Bool }
 
 MayKnowBoot is Storage {
-  forward lock, open, create, close, size, read, write, flush, rename, remove, flush_names
+  forward lock, open, create, close, size, read, write, flush, rename, remove, flush_names, disk_id
 
   fn boot_id(self) -> BootId? {
     if @does_know { Storage.boot_id() } else { none }
@@ -86,7 +86,8 @@ test "a crash costs a copy only in the staged file's flush, and if no power cut 
 type FlakyFlushes { rng: random.Rng }
 
 FlakyFlushes is Storage {
-  forward lock, open, create, close, size, read, write, rename, remove, flush_names, boot_id
+  forward lock, open, create, close, size, read, write, rename, remove, flush_names
+  forward boot_id, disk_id
 
   fn flush(edit self, file: Handle) fails DiskError {
     if @rng.chance(0.8) { return Storage.flush(file) }

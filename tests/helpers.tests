@@ -72,7 +72,8 @@ pub fn published_text(under: Str = name) -> Text? {
 pub data FailingFlush { fault: Fault?, changes_until_kill: Size? = none }
 
 pub FailingFlush is Storage {
-  forward lock, open, create, close, size, read, write, rename, remove, flush_names, boot_id
+  forward lock, open, create, close, size, read, write, rename, remove, flush_names
+  forward boot_id, disk_id
 
   fn flush(edit self, file: Handle) fails DiskError {
     if @fault.take() is some(fault) { Storage.plan(fault, 0) }

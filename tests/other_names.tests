@@ -145,7 +145,8 @@ test "a fault at any point stops the download, and changes nothing of the other 
 type PublishesMidway { reads_left: Int }
 
 PublishesMidway is Storage {
-  forward lock, open, create, close, size, write, flush, rename, remove, flush_names, boot_id
+  forward lock, open, create, close, size, write, flush, rename, remove, flush_names
+  forward boot_id, disk_id
 
   fn read(edit self, file: Handle, at: Size, edit into: [u8]) fails DiskError {
     if @reads_left == 0 {

@@ -27,7 +27,7 @@ fn Outage.meet(edit self, call: Call) fails DiskError {
 }
 
 Outage is Storage {
-  forward lock, close, boot_id
+  forward lock, close, boot_id, disk_id
 
   fn open(edit self, file_name: Str, role: Role) -> Handle? fails DiskError {
     @meet(:open)

@@ -157,7 +157,8 @@ test "a download that has no all-clear is moved once, and keeps its progress" {
 type FullDisk { writes_left: Size }
 
 FullDisk is Storage {
-  forward lock, open, create, close, size, read, flush, rename, remove, flush_names, boot_id
+  forward lock, open, create, close, size, read, flush, rename, remove, flush_names
+  forward boot_id, disk_id
 
   fn write(edit self, file: Handle, at: Size, bytes: [u8]) fails DiskError {
     if @writes_left == 0 { fail DiskError { reason: "no space" } }

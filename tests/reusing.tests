@@ -119,7 +119,8 @@ test "a stopped download refuses reuse, even if nothing is needed" {
 type NoSizes {}
 
 NoSizes is Storage {
-  forward lock, open, create, close, read, write, flush, rename, remove, flush_names, boot_id
+  forward lock, open, create, close, read, write, flush, rename, remove, flush_names
+  forward boot_id, disk_id
 
   fn size(self, _file: Handle) -> Size fails DiskError { fail DiskError { reason: "no size" } }
 }
@@ -217,7 +218,8 @@ test "reuse does just what supplying each readable block in its places would" (s
 type NotedReads { ranges: List<Range> = [] }
 
 NotedReads is Storage {
-  forward lock, open, create, close, size, write, flush, rename, remove, flush_names, boot_id
+  forward lock, open, create, close, size, write, flush, rename, remove, flush_names
+  forward boot_id, disk_id
 
   fn read(edit self, file: Handle, at: Size, edit into: [u8]) fails DiskError {
     @ranges.push(range(at, at + into.size))

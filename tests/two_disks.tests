@@ -48,7 +48,10 @@ fn make_call(edit download: Download, reader: Reader, call: Call) {
     :reuse_other => _ = download.reuse_from("v1")
     :flush => download.flush()
     :publish => download.publish() catch NotReady(_) {}
-    :read => expect reader.read(0, 18) == copy changed.bytes
+    :read => {
+      bytes = reader.read(0, 18)
+      expect bytes == copy changed.bytes
+    }
   }
 }
 

@@ -4,12 +4,17 @@
 // It uses the system's blocking calls, since the port's operations don't let other tasks run.
 import io
 import system { Disk, Fs, FsError, OpenMode }
-import ../../storage { BootId, DiskError, Handle, Role, Storage }
+import ../../storage { BootId, DiskError, DiskId, Handle, Role, Storage }
 
-pub shared type Folder { path: Path, files: Map<Handle, io.File> = Map(), last_number: Int = 0 }
+pub shared type Folder {
+  id: DiskId,
+  path: Path,
+  files: Map<Handle, io.File> = Map(),
+  last_number: Int = 0,
+}
 
 // The folder has to exist.
-pub fn Folder.new(path: Path) -> Folder { Folder { path } }
+pub fn Folder.new(path: Path) -> Folder { Folder { id: DiskId.random(), path } }
 
 pub Folder is Storage {
   fn lock(edit self, name: Str) -> Handle? fails DiskError {
@@ -72,6 +77,9 @@ pub Folder is Storage {
   // This machine's boot id would only do for a disk of its own. The folder may be a file server's
   // or a host's, whose cache outlives a restart here.
   fn boot_id(self) -> BootId? { none }
+
+  // The path wouldn't do, since two providers of one folder each have their own handles.
+  fn disk_id(self) -> DiskId { @id }
 }
 
 fn Folder.path_of(self, name: Str, role: Role) -> Path fails DiskError {
