@@ -68,6 +68,14 @@ pub fn published_text(under: Str = name) -> Text? {
   reader.read(0, reader.size).utf8_lossy()
 }
 
+// Returns whether a power cut would leave the right bytes in every range that's present.
+pub fn is_present_durable(download: Download, contents: Str) -> Bool {
+  durable = Storage.durable_contents(name, if download.is_published { :published } else { :staged })
+  download.present().all(run => {
+    durable is some(bytes) and bytes.slice(run.start, run.end) == contents[run.start..run.end].bytes
+  })
+}
+
 // Has the next flush of a file meet a fault, and may kill the program a few changes later.
 pub data FailingFlush { fault: Fault?, changes_until_kill: Size? = none }
 

@@ -1,0 +1,57 @@
+// A journal that's been damaged or removed.
+import resumable { Download }
+import ../simulated_disk { SimulatedDisk }
+import ../storage { DiskError, Storage }
+import ./helpers {
+  FailingFlush, finish, first, is_present_durable, name, open, publish, published_text, second,
+  send,
+}
+
+with Storage = SimulatedDisk.new(sector_size: 2)
+
+// Has the flush meet a lasting error, and may kill the program before it can leave a warning.
+fn fail_flush(edit download: Download) {
+  with Storage = FailingFlush { fault: :lasting_error, changes_until_kill: each(some(0), none) } {
+    expect download.flush() fails DiskError { .. }
+  }
+
+  Storage.restart_program()
+}
+
+fn expect_it_finishes() {
+  var download = open(first, 100)
+  expect is_present_durable(download, first)
+  finish(edit download, first)
+  Storage.cut_power(0)
+  expect published_text() == first
+}
+
+test "damage that hides a failed flush doesn't put zeros in the published file" {
+  publish(second)
+  var download = open(first, 100)
+  send(edit download, first, 0, 4)
+  send(edit download, first, 4, 8)
+  Storage.plan(:lasting_error, 1)
+  expect download.flush() fails DiskError { .. }
+  Storage.damage(name, :journal, 88)
+  Storage.restart_program()
+  expect_it_finishes()
+}
+
+test "after a failed flush, any byte of the journal may be damaged, or all of it removed" {
+  publish(second)
+  var download = open(first, 100)
+  send(edit download, first, 0, 4)
+  download.flush()
+  send(edit download, first, 4, 8)
+  send(edit download, first, 8, 12)
+  fail_flush(edit download)
+  journal = Storage.durable_contents(name, :journal) else panic("it was saved")
+  if each(true, false) {
+    Storage.damage(name, :journal, each(0..journal.size))
+  } else {
+    Storage.remove(name, :journal)
+  }
+
+  expect_it_finishes()
+}
