@@ -1,9 +1,11 @@
 // A run that ends during a flush of the staged file, and what the next one makes of that.
 import random
 import resumable { Range }
-import ../simulated_disk { Fault, SimulatedDisk }
-import ../storage { BootId, DiskError, Handle, Storage }
-import ./helpers { FailingFlush, first, name, open, publish, published_text, range, second, send }
+import ../simulated_disk { SimulatedDisk }
+import ../storage { BootId, DiskError, Storage }
+import ./helpers {
+  FailingFlush, FlakyFlushes, first, name, open, publish, published_text, range, second, send,
+}
 
 with Storage = SimulatedDisk.new(sector_size: 2)
 
@@ -80,21 +82,6 @@ test "a crash costs a copy only in the staged file's flush, and if no power cut 
 
   is_cut_known = was_cut and knew_boot and knows_boot
   expect copy_count() == if change is 3 | 4 and not is_cut_known { 1 } else { 0 }
-}
-
-// Any file's flush may meet any fault, even during recovery, and a kill may follow at once.
-type FlakyFlushes { rng: random.Rng }
-
-FlakyFlushes is Storage {
-  forward lock, open, create, close, size, read, write, rename, remove, flush_names
-  forward boot_id, disk_id
-
-  fn flush(edit self, file: Handle) fails DiskError {
-    if @rng.chance(0.8) { return Storage.flush(file) }
-
-    fault = Fault.all[@rng.below(Fault.all.size)]
-    with Storage = FailingFlush { fault, changes_until_kill: @rng.below(4) } { Storage.flush(file) }
-  }
 }
 
 // Runs until the file is published or the disk fails, and keeps the last report of what's present.

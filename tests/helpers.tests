@@ -91,3 +91,18 @@ pub FailingFlush is Storage {
     }
   }
 }
+
+// Any file's flush may meet any fault, even during recovery, and a kill may follow at once.
+pub data FlakyFlushes { rng: random.Rng }
+
+pub FlakyFlushes is Storage {
+  forward lock, open, create, close, size, read, write, rename, remove, flush_names
+  forward boot_id, disk_id
+
+  fn flush(edit self, file: Handle) fails DiskError {
+    if @rng.chance(0.8) { return Storage.flush(file) }
+
+    fault = Fault.all[@rng.below(Fault.all.size)]
+    with Storage = FailingFlush { fault, changes_until_kill: @rng.below(4) } { Storage.flush(file) }
+  }
+}
