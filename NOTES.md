@@ -10,7 +10,7 @@
 4. A crash never makes me fetch more again than I said I'd tolerate, and the disk isn't flushed more often than that takes.
 5. After a power cut, only the unsettled blocks are checksummed.
 6. Once the ranges that I'm told are needed have been accepted, the file is complete.
-7. A range that's reported as present, and a file that's been published, survive the next power cut, however a flush failed and whenever the program was killed.
+7. A range that's reported as present, and a file that's been published, survive the next power cut, however a flush failed and whenever the program was killed, even if the journal was then damaged or removed.
 8. Unreadable bytes that were never settled cost no more than the refetch limit, and never keep a download from finishing.
 9. After a reuse that reports no unreadable block, I'm told to fetch no block that the published file has, whatever crashes came before. That's the file under the name that I gave, or else the download's own. There are three limits: content that has moved by part of a block isn't found, a file that's published by hand after a remembered reuse isn't noticed, and nor is another name's file that's published or replaced after one.
 10. Reuse stores only whole blocks that have this edition's digests.

@@ -144,8 +144,11 @@ A finished reuse journals the blocks that it couldn't fill, and the next one fro
 After a flush has failed, some file systems go on serving bytes that they'll never save, even if those are written again. So `open` copies what's been received to a new file in these cases:
 - A run ended during a flush of the staged file, nothing in the journal shows that the flush succeeded, and the power may have stayed on since. To tell that, each such flush is preceded by a record with the disk's `boot_id`, which costs a small write and no flush.
 - A run left a warning that such a flush had failed, in the journal or by removing the `all_clear` file.
+- The journal has a damaged or partly written record, which may hide such a flush, and the power may have stayed on since. To tell that, each journal begins with the `boot_id` of the run that wrote it.
 
-A kill at any other time costs no copy. Nor does a power cut, even during a flush, if `boot_id` shows that there was one. The simulated disk's does. A provider that returns none, as examples/real_folder does, gets the copy. For a machine's own disk on Linux, yours can return 64 bits of the kernel's `boot_id`.
+A kill at any other time costs no copy. Nor does a power cut, even one that interrupts a flush or garbles a record, if `boot_id` shows that there was one. The simulated disk's does. A provider that returns none, as examples/real_folder does, gets the copy. For a machine's own disk on Linux, yours can return 64 bits of the kernel's `boot_id`.
+
+A journal that's cut short exactly between two records, or replaced by an older one, looks intact. That can hide a failed flush if the run was killed before it left a warning, so remove such a journal.
 
 The copy reads and writes each received byte once, takes two more flushes and fetches nothing. It needs room for those bytes twice, and `open` fails until there is. If that `open` is interrupted, the next may copy them again. With 7 GiB received, it took 15 s and 20 MB of memory.
 

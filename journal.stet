@@ -1,18 +1,24 @@
 // The file that a download's records are saved in.
 //
-// It begins with `magic` and the edition's id. Each record then takes 24 bytes, in little-endian
-// order: a range's start and end (8 bytes each), a kind (4) and a CRC-32C (4). Each checksum
-// continues from the one before, so a record only counts if all that precedes it is intact.
+// It begins with a header of 40 bytes: `magic`, the id of the boot in which it was written (8
+// bytes), and the first 24 bytes of the SHA-256 digest of the edition's id and that boot id. If the
+// boot isn't known, the header is `magic_without_boot` and the edition's id.
+//
+// Numbers are little-endian. Each record takes 24 bytes: a range's start and end (8 bytes each), a
+// kind (4) and a CRC-32C (4). Each checksum continues from the one before, so a record only counts
+// if all that precedes it is intact.
 // A `flushing` record has its boot id in place of the start. A record about another name's file is
 // 32 bytes longer, since it has that name's SHA-256 digest before its checksum.
 
 import crc
+import sha256
 import ./edition { Digest, Edition }
 import ./progress { Record }
 import ./range_set { Range }
 import ./storage { BootId, DiskError, Handle, Held, Storage }
 
-const magic = "resume/1"
+const magic = "resume/2"
+const magic_without_boot = "resume/1"
 const fields_size = 20
 const digest_size = 32
 const checksum_size = 4
@@ -33,15 +39,17 @@ pub fn Journal.save(name: Str, edition: Edition, records: [Record]) -> Journal f
   // Only a new file, which holds these records and has been flushed, takes the journal's place.
   claim before Storage.rename(renamed, from, to) {
     (renamed, from, to) == (name, :next_journal, :journal)
+      and last Storage.boot_id() returned boot
       and any Storage.create(created, role) returned file {
-        (created, role) == (name, :next_journal) and is_saved(file, encode(edition, records).0)
+        (created, role) == (name, :next_journal)
+          and is_saved(file, encode(edition, boot, records).0)
       }
   }
 
   claim before Storage.flush_names(_) { Storage.rename returned _ }
   claim if succeeds { Storage.flush_names(name) returned _ }
 
-  (bytes, checksum) = encode(edition, records)
+  (bytes, checksum) = encode(edition, Storage.boot_id(), records)
   file = Held(Storage.create(name, :next_journal, 0))
   Storage.write(file.handle, 0, bytes)
   Storage.flush(file.handle)
@@ -94,11 +102,20 @@ pub fn load(name: Str, edition: Edition) -> Found fails DiskError {
   :records(decode(edition, bytes) else return :foreign)
 }
 
-fn header(edition: Edition) -> List<u8> { concat([magic, edition.id.digest]) }
+fn header(edition: Edition, boot: BootId?) -> List<u8> {
+  known = boot else return concat([magic_without_boot, edition.id.digest])
+  number = known.number.le_bytes()
+  digest = sha256.sha256(concat([edition.id.digest, number]))
+  concat([magic, number, digest[..24]])
+}
+
+fn boot_in_header(bytes: [u8]) -> BootId? {
+  BootId { number: try (try bytes.strip_prefix(magic)).le64(0) }
+}
 
 // Returns a whole journal, and its last checksum.
-fn encode(edition: Edition, records: [Record]) -> (List<u8>, u32) {
-  var bytes = header(edition)
+fn encode(edition: Edition, boot: BootId?, records: [Record]) -> (List<u8>, u32) {
+  var bytes = header(edition, boot)
   var checksum = crc.crc32c(0, bytes)
   for record in records {
     (encoded, next_checksum) = encode_record(record, checksum)
@@ -110,8 +127,10 @@ fn encode(edition: Edition, records: [Record]) -> (List<u8>, u32) {
 }
 
 // Returns the records before the first that's torn, or none if this isn't the edition's journal.
+// The rest may have told of a flush that failed, so one `flushing` record stands in for it.
 fn decode(edition: Edition, bytes: [u8]) -> List<Record>? {
-  expected = header(edition)
+  boot = boot_in_header(bytes)
+  expected = header(edition, boot)
   var rest = try bytes.strip_prefix(expected)
   var records = List<Record>(), checksum = crc.crc32c(0, expected)
   while rest.le32(16) is some(kind) {
@@ -122,6 +141,7 @@ fn decode(edition: Edition, bytes: [u8]) -> List<Record>? {
     rest = rest[checked.size + checksum_size..]
   }
 
+  if not rest.is_empty() { records.push(:flushing(boot)) }
   records
 }
 

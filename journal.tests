@@ -34,7 +34,7 @@ test "records read back, whether they were saved together or added" {
 
 // These bytes were worked out in Python, from the description in journal.stet.
 test "the format doesn't change" {
-  (bytes, _) = encode(letters(), sample())
+  (bytes, _) = encode(letters(), none, sample())
   expect codec.hex(bytes)
     == [
       "726573756d652f313515c128d1da65277732b205ae5f3cf9d2b2c7d263124f21c04ae947e188423c",
@@ -47,7 +47,7 @@ test "the format doesn't change" {
 
 // So were these.
 test "the format of records about another name doesn't change" {
-  (bytes, _) = encode(letters(), long_records())
+  (bytes, _) = encode(letters(), none, long_records())
   expect codec.hex(bytes[40..])
     == [
       "000000000000000000000000000000000b000000",
@@ -55,6 +55,12 @@ test "the format of records about another name doesn't change" {
       "040000000000000008000000000000000a000000",
       "3bfc269594ef649228e9a74bab00f042efc91d5acc6fbee31a382e80d42388fed384cd45",
     ].join("")
+}
+
+// And these.
+test "the format of a header with a boot id doesn't change" {
+  expect codec.hex(header(letters(), BootId { number: 258 }))
+    == "726573756d652f320201000000000000147c3421bdfd04c6ab768a177a93d2144c62efdeb6205533"
 }
 
 test "the largest offsets read back" {
@@ -83,32 +89,42 @@ test "any boot id reads back, and a record that's been written over leaves no tr
 
   journal.rewind(position)
   journal.add(:settled)
-  expect Storage.contents("a", :journal) == encode(letters(), sample() + [:settled]).0
+  expect Storage.contents("a", :journal)
+    == encode(letters(), Storage.boot_id(), sample() + [:settled]).0
 }
 
-test "a damaged byte ends the journal at its record" {
+test "a damaged byte ends the journal at its record, as if a flush had begun in that boot" {
+  boot = Storage.boot_id()
   _ = Journal.save("a", letters(), sample())
   at = each(0..40 + 4 * 24)
   Storage.damage("a", :journal, at)
-  intact = if at < 40 { Found.foreign } else { :records(copy sample()[..(at - 40) / 24]) }
+  Storage.cut_power(0)
+  intact = if at < 40 {
+    Found.foreign
+  } else {
+    :records(sample()[..(at - 40) / 24] + [:flushing(boot)])
+  }
+
   expect load("a", letters()) == intact
 }
 
 test "a journal of long and short records ends at one that's damaged or cut short" {
   records = long_records() + [:settled] + long_records()
-  var bytes = encode(letters(), records).0
+  var bytes = encode(letters(), none, records).0
   expect decode(letters(), bytes) == records
 
   at = each(40..bytes.size)
   intact = copy records[..[96, 152, 176, 232].count(end => end <= at)]
-  expect decode(letters(), bytes[..at]) == intact
+  torn = intact + [:flushing(none)]
+  expect decode(letters(), bytes[..at])
+    == if at is 40 | 96 | 152 | 176 | 232 { intact } else { torn }
   bytes[at] = ~bytes[at]
-  expect decode(letters(), bytes) == intact
+  expect decode(letters(), bytes) == torn
 }
 
 test "a record with a good checksum but a range outside the file ends the journal" {
   _ = Journal.save("a", letters(), [:settled, :changing(Range { start: 0, end: 11 }), :settled])
-  expect load("a", letters()) == :records([:settled])
+  expect load("a", letters()) == :records([:settled, :flushing(Storage.boot_id())])
 }
 
 test "a power cut leaves the flushed records, and then some of the rest in order" (seed: u16) {
@@ -117,8 +133,11 @@ test "a power cut leaves the flushed records, and then some of the rest in order
   journal.add(records[0])
   journal.flush()
   for record in records[1..] { journal.add(record) }
+  torn = Record.flushing(Storage.boot_id())
   Storage.cut_power(seed)
-  expect load("a", letters()) is :records(left) and left.size >= 1 and left == records[..left.size]
+  :records(found) = load("a", letters()) else panic("it was saved")
+  left = if found.last() == torn { found[..found.size - 1] } else { found[..] }
+  expect left.size >= 1 and left == records[..left.size]
 }
 
 test "a power cut during a save leaves the old journal or the new one" {

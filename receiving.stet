@@ -210,15 +210,15 @@ fn Download.shorten_journal_if_long(self, edit files: Files) fails DiskError {
 
 // After a failed flush, the lost bytes still read back, and some file systems never save them even
 // if they're written again. A disk that's failing may lose the unflushed `flushing` record too, so
-// the next run is told again. If that can't be written, as on a full disk, it's told by removing a
+// the next run is told again. That record may be lost or not fit, so it's also told by removing a
 // file, which takes no room. The caller already has a failure to report.
 fn Download.warn_next_run(self, edit files: Files) {
   {
     files.journal.add(:flush_failed)
     files.journal.flush()
-  } catch _ {
-    Storage.remove(@name, :all_clear) catch _ {}
-  }
+  } catch _ {}
+
+  Storage.remove(@name, :all_clear) catch _ {}
 }
 
 // Settled bytes are believed after a crash, so they mustn't be overwritten until the journal has

@@ -2,9 +2,10 @@
 import random
 import resumable { Range }
 import ../simulated_disk { SimulatedDisk }
-import ../storage { BootId, DiskError, Storage }
+import ../storage { DiskError, Storage }
 import ./helpers {
-  FailingFlush, FlakyFlushes, first, name, open, publish, published_text, range, second, send,
+  FailingFlush, FlakyFlushes, MayKnowBoot, first, name, open, publish, published_text, range,
+  second, send,
 }
 
 with Storage = SimulatedDisk.new(sector_size: 2)
@@ -51,23 +52,29 @@ test "a power cut during a flush, or a kill before it, costs only a read of the 
   expect Storage.bytes_read == journal.size + 4 and Storage.read(at: 8) called
 }
 
-type MayKnowBoot { does_know: Bool }
+test "a damaged journal costs one copy, unless the power has been cut since it was written" {
+  // An earlier cut doesn't count.
+  var download = open(first, 0)
+  send(edit download, first, 0, 4)
+  Storage.cut_power(0)
+  download = open(first, 0)
+  send(edit download, first, 4, 8)
 
-MayKnowBoot is Storage {
-  forward lock, open, create, close, size, read, write, flush, rename, remove, flush_names, disk_id
-
-  fn boot_id(self) -> BootId? {
-    if @does_know { Storage.boot_id() } else { none }
-  }
+  was_cut = each(true, false)
+  if was_cut { Storage.cut_power(0) } else { Storage.restart_program() }
+  Storage.damage(name, :journal, each(64..136))
+  for _ in 0..2 { expect open(first, 0).is_present(range(0, 4)) }
+  expect copy_count() == if was_cut { 0 } else { 1 }
 }
 
-test "a crash costs a copy only in the staged file's flush, and if no power cut is known of" {
+test "a crash costs a copy only in a record or the staged file's flush, with no power cut known" {
   (knew_boot, knows_boot) = (each(true, false), each(true, false))
-  var download = open(first, 0)
+  var download = with Storage = MayKnowBoot { does_know: knew_boot } { open(first, 0) }
   send(edit download, first, 0, 8)
 
   // The changes are a record, the bytes, a record, that flush, a record and the journal's flush.
-  // Until that last record has been written, nothing shows that the flush succeeded.
+  // Until that last record has been written, nothing shows that the flush succeeded. A crash in a
+  // record leaves half of it, so the journal isn't intact.
   change = each(0..6)
   Storage.plan(:crash, change)
   with Storage = MayKnowBoot { does_know: knew_boot } {
@@ -81,7 +88,7 @@ test "a crash costs a copy only in the staged file's flush, and if no power cut 
   }
 
   is_cut_known = was_cut and knew_boot and knows_boot
-  expect copy_count() == if change is 3 | 4 and not is_cut_known { 1 } else { 0 }
+  expect copy_count() == if change is 0 | 2 | 3 | 4 and not is_cut_known { 1 } else { 0 }
 }
 
 // Runs until the file is published or the disk fails, and keeps the last report of what's present.

@@ -2,7 +2,7 @@
 import random
 import resumable { Download, Edition, Range, Reader, Reuse }
 import ../simulated_disk { Fault, SimulatedDisk }
-import ../storage { DiskError, Handle, Storage }
+import ../storage { BootId, DiskError, Handle, Storage }
 
 with Storage = SimulatedDisk.new()
 
@@ -104,5 +104,15 @@ pub FlakyFlushes is Storage {
 
     fault = Fault.all[@rng.below(Fault.all.size)]
     with Storage = FailingFlush { fault, changes_until_kill: @rng.below(4) } { Storage.flush(file) }
+  }
+}
+
+pub data MayKnowBoot { does_know: Bool }
+
+pub MayKnowBoot is Storage {
+  forward lock, open, create, close, size, read, write, flush, rename, remove, flush_names, disk_id
+
+  fn boot_id(self) -> BootId? {
+    if @does_know { Storage.boot_id() } else { none }
   }
 }

@@ -55,3 +55,13 @@ test "after a failed flush, any byte of the journal may be damaged, or all of it
 
   expect_it_finishes()
 }
+
+test "a warning of a failed flush outlasts a journal that's cut short between two records" {
+  var download = open(first, 100)
+  send(edit download, first, 0, 8)
+  journal = Storage.contents(name, :journal) else panic("it was saved")
+  Storage.plan(:lasting_error, 1)
+  expect download.flush() fails DiskError { .. }
+  Storage.write(Storage.create(name, :journal, 0), 0, journal)
+  expect_it_finishes()
+}

@@ -4,7 +4,7 @@ import resumable { NotReady, Refusal }
 import ../simulated_disk { Fault, SimulatedDisk }
 import ../storage { DiskError, Role, Storage }
 import ./helpers {
-  FailingFlush, changed, filled, finish, first, name, open, publish, publish_by_hand,
+  FailingFlush, MayKnowBoot, changed, filled, finish, first, name, open, publish, publish_by_hand,
   published_text, range, reuse_reads_nothing, second, send,
 }
 
@@ -159,14 +159,15 @@ test "a later search replaces what an earlier one remembered" {
   }
 }
 
-// These bytes were written by the version whose reuse took no name.
+// These bytes were written by the version whose reuse took no name, and whose header had no boot
+// id.
 test "a reuse with no name is journaled as it always was, and is remembered from that" {
   publish(first)
   var download = open(changed, 100)
   expect download.reuse() == filled(4)
   Storage.cut_power(1)
   Storage.tear(name, :staged, range(0, 1))
-  download = open(changed, 100)
+  download = with Storage = MayKnowBoot { does_know: false } { open(changed, 100) }
   expect download.reuse() == filled(1)
   download.flush()
   expect Storage.durable_contents(name, :journal).map(bytes => codec.hex(bytes))
