@@ -2,7 +2,7 @@
 import random
 import resumable { Download, Edition, Range, Reader, Reuse }
 import ../simulated_disk { Fault, SimulatedDisk }
-import ../storage { BootId, DiskError, Handle, Storage }
+import ../storage { BootId, DiskError, Handle, Role, Storage }
 
 with Storage = SimulatedDisk.new()
 
@@ -48,6 +48,12 @@ pub fn publish_by_hand(contents: [u8], under: Str = name) {
   Storage.flush(file)
   Storage.close(file)
   Storage.flush_names(under)
+}
+
+// Puts an unflushed copy in a file's place, if there is one, as restoring a backup would.
+pub fn replace_with_copy(role: Role) {
+  bytes = Storage.contents(name, role) else return
+  Storage.write(Storage.create(name, role, 0), 0, bytes)
 }
 
 pub fn filled(count: Size, unreadable: Size = 0) -> Reuse { Reuse { filled: count, unreadable } }
