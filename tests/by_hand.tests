@@ -1,9 +1,9 @@
 // Files that someone else has written and not flushed.
-import ../simulated_disk { SimulatedDisk }
-import ../storage { DiskError, Storage }
+import ../simulated_disk { Fault, SimulatedDisk }
+import ../storage { DiskError, Role, Storage }
 import ./helpers {
-  first, is_present_durable, name, open, publish, published_text, range, replace_with_copy, second,
-  send,
+  finish, first, is_present_durable, name, open, publish, published_text, range, replace_with_copy,
+  second, send,
 }
 
 with Storage = SimulatedDisk.new(sector_size: 2)
@@ -42,4 +42,67 @@ test "an unflushed copy of the staged file is durable once it's present or publi
   download.publish()
   Storage.cut_power(0)
   expect published_text() == first
+}
+
+// Leaves a file that reads as it did, though none of it would be readable after a power cut.
+fn rewrite(role: Role) {
+  if each(true, false) { return replace_with_copy(role) }
+
+  bytes = Storage.contents(name, role) else panic("it's there")
+  file = Storage.open(name, role) else panic("it's there")
+  for at in 0..bytes.size { Storage.damage(name, role, at) }
+  Storage.tear(name, role, range(0, bytes.size))
+  Storage.write(file, 0, bytes)
+}
+
+fn expect_it_survives(end: Size) {
+  Storage.restart_program()
+  var download = open(first, 100)
+  expect download.is_present(range(0, end)) and is_present_durable(download, first)
+  finish(edit download, first)
+  Storage.cut_power(0)
+  expect published_text() == first
+}
+
+test "opening makes a rewritten staged file durable, whatever fault an earlier try met" {
+  var download = open(first, 100)
+  (settled, accepted) = each((8, 8), (8, 10), (10, 16), (18, 18))
+  send(edit download, first, 0, settled)
+  download.flush()
+  send(edit download, first, settled, accepted)
+  _ = take download
+  rewrite(:staged)
+
+  // Opening makes fewer than 14 changes.
+  Storage.plan(each(Fault.all), each(0..14))
+  _ = open(first, 100) catch DiskError(_) {}
+  expect_it_survives(8)
+}
+
+test "publishing makes a rewritten staged file durable, whatever fault it meets" {
+  publish(second)
+  var download = open(first, each(0, 100))
+  send(edit download, first, 0, 18)
+  rewrite(:staged)
+
+  // Publishing makes fewer than 16 changes.
+  Storage.plan(each(Fault.all), each(0..16))
+  download.publish() catch DiskError(_) {}
+  durable = Storage.durable_contents(name, :published)
+  expect durable == copy first.bytes or (durable == copy second.bytes and not download.is_published)
+  expect_it_survives(18)
+}
+
+test "opening makes a rewritten published file durable before it reports that as present" {
+  var download = open(first, 0)
+  send(edit download, first, 0, 18)
+  if each(true, false) {
+    download.publish()
+  } else {
+    Storage.rename(name, :staged, :published)
+    Storage.flush_names(name)
+  }
+
+  rewrite(:published)
+  expect_it_survives(18)
 }
