@@ -65,3 +65,21 @@ test "a warning of a failed flush outlasts a journal that's cut short between tw
   Storage.write(Storage.create(name, :journal, 0), 0, journal)
   expect_it_finishes()
 }
+
+test "damage that passes doesn't bring back records of bytes that a copy left behind" {
+  var download = open(first, 0)
+  send(edit download, first, 0, 4)
+  send(edit download, first, 4, 12)
+  _ = take download
+  Storage.damage(name, :journal, 88)
+  Storage.plan(:crash, each(0..20))
+  _ = open(first, 100) catch DiskError(_) {}
+  Storage.restart_program()
+
+  // Inverting the byte again mends it, if that journal is still there.
+  if Storage.contents(name, :journal) is some(journal) and journal.get(88) == ~u8(4) {
+    Storage.damage(name, :journal, 88)
+  }
+
+  expect_it_finishes()
+}
