@@ -89,17 +89,17 @@ pub fn Journal.flush(self) fails DiskError {
 }
 
 // What an earlier run left. A journal is `foreign` if it doesn't begin as this edition's would.
-pub type Found = nothing | foreign | records(List<Record>)
+pub type Found = nothing | foreign | records(records: List<Record>, is_intact: Bool)
 
 pub fn load(name: Str, edition: Edition) -> Found fails DiskError {
-  claim if succeeds and result is :records(records) {
+  claim if succeeds and result is :records(records, _) {
     every record in records { record.fits(edition.size) }
   }
 
   file = Held(Storage.open(name, :journal) else return :nothing)
   var bytes = List.filled(Storage.size(file.handle), u8(0))
   Storage.read(file.handle, 0, edit bytes)
-  :records(decode(edition, bytes) else return :foreign)
+  decode(edition, bytes)
 }
 
 fn header(edition: Edition, boot: BootId?) -> List<u8> {
@@ -126,12 +126,12 @@ fn encode(edition: Edition, boot: BootId?, records: [Record]) -> (List<u8>, u32)
   (bytes, checksum)
 }
 
-// Returns the records before the first that's torn, or none if this isn't the edition's journal.
-// The rest may have told of a flush that failed, so one `flushing` record stands in for it.
-fn decode(edition: Edition, bytes: [u8]) -> List<Record>? {
+// Returns the records before the first that's torn. The rest may have told of a flush that failed,
+// so one `flushing` record stands in for it.
+fn decode(edition: Edition, bytes: [u8]) -> Found {
   boot = boot_in_header(bytes)
   expected = header(edition, boot)
-  var rest = try bytes.strip_prefix(expected)
+  var rest = bytes.strip_prefix(expected) else return :foreign
   var records = List<Record>(), checksum = crc.crc32c(0, expected)
   while rest.le32(16) is some(kind) {
     checked = rest.slice(0, checked_size(kind)) else break
@@ -142,7 +142,7 @@ fn decode(edition: Edition, bytes: [u8]) -> List<Record>? {
   }
 
   if not rest.is_empty() { records.push(:flushing(boot)) }
-  records
+  :records(records, rest.is_empty())
 }
 
 // How many of a record's bytes come before its checksum.

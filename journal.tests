@@ -27,7 +27,7 @@ test "records read back, whether they were saved together or added" {
   split = each(0..=4)
   var journal = Journal.save("a", letters(), records[..split])
   for record in records[split..] { journal.add(record) }
-  expect load("a", letters()) == :records(records)
+  expect load("a", letters()) == :records(records, true)
   expect load("a", Edition.of("abcdefghiJ", 4)) == :foreign
   expect load("b", letters()) == :nothing
 }
@@ -76,7 +76,7 @@ test "the largest offsets read back" {
     :published,
   ]
   _journal = Journal.save("a", edition, records)
-  expect load("a", edition) == :records(records)
+  expect load("a", edition) == :records(records, true)
 }
 
 test "any boot id reads back, and a record that's been written over leaves no trace" (
@@ -85,7 +85,7 @@ test "any boot id reads back, and a record that's been written over leaves no tr
   var journal = Journal.save("a", letters(), sample())
   position = journal.end
   journal.add(:flushing(boot))
-  expect load("a", letters()) == :records(sample() + [:flushing(boot)])
+  expect load("a", letters()) == :records(sample() + [:flushing(boot)], true)
 
   journal.rewind(position)
   journal.add(:settled)
@@ -102,7 +102,7 @@ test "a damaged byte ends the journal at its record, as if a flush had begun in 
   intact = if at < 40 {
     Found.foreign
   } else {
-    :records(sample()[..(at - 40) / 24] + [:flushing(boot)])
+    :records(sample()[..(at - 40) / 24] + [:flushing(boot)], false)
   }
 
   expect load("a", letters()) == intact
@@ -111,20 +111,20 @@ test "a damaged byte ends the journal at its record, as if a flush had begun in 
 test "a journal of long and short records ends at one that's damaged or cut short" {
   records = long_records() + [:settled] + long_records()
   var bytes = encode(letters(), none, records).0
-  expect decode(letters(), bytes) == records
+  expect decode(letters(), bytes) == :records(records, true)
 
   at = each(40..bytes.size)
   intact = copy records[..[96, 152, 176, 232].count(end => end <= at)]
-  torn = intact + [:flushing(none)]
+  torn = Found.records(intact + [:flushing(none)], false)
   expect decode(letters(), bytes[..at])
-    == if at is 40 | 96 | 152 | 176 | 232 { intact } else { torn }
+    == if at is 40 | 96 | 152 | 176 | 232 { :records(intact, true) } else { torn }
   bytes[at] = ~bytes[at]
   expect decode(letters(), bytes) == torn
 }
 
 test "a record with a good checksum but a range outside the file ends the journal" {
   _ = Journal.save("a", letters(), [:settled, :changing(Range { start: 0, end: 11 }), :settled])
-  expect load("a", letters()) == :records([:settled, :flushing(Storage.boot_id())])
+  expect load("a", letters()) == :records([:settled, :flushing(Storage.boot_id())], false)
 }
 
 test "a power cut leaves the flushed records, and then some of the rest in order" (seed: u16) {
@@ -135,8 +135,9 @@ test "a power cut leaves the flushed records, and then some of the rest in order
   for record in records[1..] { journal.add(record) }
   torn = Record.flushing(Storage.boot_id())
   Storage.cut_power(seed)
-  :records(found) = load("a", letters()) else panic("it was saved")
-  left = if found.last() == torn { found[..found.size - 1] } else { found[..] }
+  :records(found, is_intact) = load("a", letters()) else panic("it was saved")
+  expect is_intact or found.last() == torn
+  left = if is_intact { found[..] } else { found[..found.size - 1] }
   expect left.size >= 1 and left == records[..left.size]
 }
 
@@ -145,5 +146,5 @@ test "a power cut during a save leaves the old journal or the new one" {
   Storage.plan(:crash, each(0..5))
   expect Journal.save("a", letters(), sample()) fails DiskError { .. }
   Storage.cut_power(each(0..20))
-  expect load("a", letters()) is :records(left) and (left == [:settled] or left == sample())
+  expect load("a", letters()) is :records(left, true) and (left == [:settled] or left == sample())
 }

@@ -27,7 +27,7 @@ fn Download.recover(edit self, take lock: Held, repair: Bool) fails DiskError {
   claim before Journal.save(_, _, saved) {
     Journal.add(_, :settled) returned _ or every offset: Int {
       if says_settled(saved, offset) {
-        last journals.load(old @name, _) returned :records(found) and says_settled(found, offset)
+        last journals.load(old @name, _) returned :records(found, _) and says_settled(found, offset)
       }
     }
   }
@@ -37,16 +37,15 @@ fn Download.recover(edit self, take lock: Held, repair: Bool) fails DiskError {
     saved.is_empty()
       or saved.has(:published)
       or Storage.rename(old @name, :next_staged, :staged) returned _
-      or (last journals.load(old @name, _) returned :records(found)
-        and not found.has(:flush_failed)
-        and not is_flush_unaccounted_for(found))
+      or (last journals.load(old @name, _) returned :records(found, _)
+        and (saved == found or not (found.has(:flush_failed) or is_flush_unaccounted_for(found))))
   }
 
   // Nothing else costs a copy.
   claim before Storage.create(name, role, _) {
     role != :next_staged
       or Storage.open(name, :all_clear) returned none
-      or (last journals.load(name, _) returned :records(found)
+      or (last journals.load(name, _) returned :records(found, _)
         and (found.has(:flush_failed) or is_flush_unaccounted_for(found)))
   }
 
@@ -55,10 +54,10 @@ fn Download.recover(edit self, take lock: Held, repair: Bool) fails DiskError {
     is_staged(@name, file)
   }
 
-  records = match journals.load(@name, @edition) {
+  (records, is_intact) = match journals.load(@name, @edition) {
     :nothing => return @start_over(lock, :fresh)
     :foreign => return @start_over(lock, :other_edition)
-    :records(found) => found
+    :records(found, is_whole) => (found, is_whole)
   }
 
   @progress = Progress.replay(records)
@@ -84,6 +83,8 @@ fn Download.recover(edit self, take lock: Held, repair: Bool) fails DiskError {
   var staged = @open_whole(:staged) else return @start_over(lock, :file_lost)
   var unreadable = RangeSet.new()
   if is_flush_in_doubt(records) or not @has_all_clear() {
+    // If the damage passed, the records after it would tell of bytes that the copy doesn't have.
+    if not is_intact { _ = Journal.save(@name, @edition, records) }
     staged = @move_to_new_file(staged, edit unreadable)
     @give_all_clear()
   }

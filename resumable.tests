@@ -58,7 +58,7 @@ test "the file's size limits the journal's, whatever pieces arrive" (seed: u32) 
     download.accept(download.edition.id, at, piece) catch Refusal(_) {}
 
     // It may hold twice a summary and the spare records, and then gain two for each byte.
-    :records(records) = journals.load("a", download.edition) else panic("it was saved")
+    :records(records, _) = journals.load("a", download.edition) else panic("it was saved")
     expect records.size <= 4 * file.size + 4
   }
 }
@@ -143,7 +143,7 @@ test "the journal says that a byte is changing before it's written" {
   expect download.accept(download.edition.id, 2, contents[2..13]) fails DiskError { .. }
   Storage.restart_program()
 
-  :records(records) = journals.load("a", download.edition) else panic("it was saved")
+  :records(records, _) = journals.load("a", download.edition) else panic("it was saved")
   staged = Storage.contents("a", :staged) else panic("it was created")
   for at, byte in staged {
     if byte == 0 { continue }
