@@ -2,6 +2,7 @@
 
 ## Open questions about the spec
 - Does a remembered reuse stop one from a different name? The ticket says that "another reuse reads nothing and fills nothing", but then a reuse from an empty `v0` followed by one from `v1` would have me fetch blocks that `v1` has, against rule 9. So each name is remembered separately.
+- What should `open` do once its flush of a *published* file has failed, if that file was restored by hand and never flushed? It fails with a `DiskError`, but the next `open` can't tell that the disk has forgotten those writes, and reports them as present, against rules 7 and 14. Mending that would have `open` replace the readers' file or stop counting it as published, after any failed or killed flush. So for now README.md says to open it for repair.
 
 ## Rules that must always hold
 1. A range is never reported as present unless its bytes are durable.
@@ -17,6 +18,7 @@
 11. Neither reuse nor repair changes what readers get, until I publish.
 12. Reuse changes nothing that belongs to the other name, and never takes bytes from its unfinished download.
 13. A download or a reader never reads or changes another disk's files.
+14. What opening reports as present, and what publishing switches in, is durable, whoever wrote it before that call.
 
 ## Other rules
 - An edition has a SHA-256 digest for each block, and those digests are what make it that edition. A published block that has one of them counts as that edition's, wherever it came from.
@@ -35,7 +37,7 @@
 - Part of a block can't be checked until the rest arrives. If the digest then doesn't match, all of that block is needed again, whatever the refetch limit is.
 - Only `open` gives up on unsettled bytes that it can't read, and it does so at the first failure. If `accept` can't read stored bytes, it fails with a `DiskError`.
 - No failed call to the disk costs a range that was present. Damage to the journal costs whatever was recorded after it.
-- Opening an edition that's been published checks only the file's size. To fetch it again, open it for repair.
+- Opening an edition that's been published checks only the file's size, and flushes the file and its name. To fetch it again, open it for repair.
 - Opening for repair first finishes a switch that was interrupted, and like any `open` fails if it can't then read the published file. Removing the journal gets past that. Once a repair has begun, the edition doesn't count as published until it's published again.
 - Reuse stops reading once nothing is needed, and doesn't read a published block that's longer than the whole edition. A block that it didn't try to read isn't counted as unreadable.
 - If the published file can't be opened, or its size can't be found, reuse fails with a `DiskError` and the download stops.

@@ -136,6 +136,8 @@ Disks are told apart by `Storage.disk_id`. A provider of your own can draw `Disk
 ## How it works
 Before a range is written, the journal gets a record that it's changing. Once more than `refetch_limit` bytes are changing, the data is flushed, a record that they're settled is added, and the journal is flushed. So a 100 GB file with a limit of 1 GB takes about 200 flushes, however scattered its pieces are. A source that sends wrong bytes adds one when settled bytes have to be dropped, and a journal that has 50,000 records to spare is shortened with two. After a crash, settled blocks aren't read, except for the copy below. Each unsettled block is kept if its digest matches, and is needed again if it doesn't.
 
+Someone may have mended or restored a file by hand without flushing it, so resuming and publishing each flush the staged file and the journal, even if nothing is at risk. Opening a published edition flushes that file and its name. Until that call has succeeded, such bytes are as unsafe as any unflushed write. If you've restored a *published* file, and the next `open` fails or is killed, open it for repair, since a failed flush of that file isn't remembered.
+
 On four cores, 4 GiB in shuffled 1 MiB pieces took 10 s to receive and publish, in 18 MB of memory, where a plain copy in order took 5 s. A killed download of 24 GiB reopened in under 0.1 s and finished in 96 s.
 
 A finished reuse journals the blocks that it couldn't fill, and the next one from that name only looks if some other block is needed. Another name is journaled as its SHA-256 digest. Reusing 8 GiB in 1 MiB blocks took 20 s and 19 MB. It holds one block at a time, and under 200 bytes for each that's needed.

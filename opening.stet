@@ -62,15 +62,20 @@ fn Download.recover(edit self, take lock: Held, repair: Bool) fails DiskError {
 
   @progress = Progress.replay(records)
   if records.has(:published) {
-    if @open_whole(:published) is none { return @start_over(lock, :file_lost) }
+    published = @open_whole(:published) else return @start_over(lock, :file_lost)
     if repair { return @start_over(lock, :fresh) }
+
+    // It may have been restored by hand since.
+    Storage.flush(published.handle)
+    Storage.flush_names(@name)
     @is_published = true
     @recovery = :published
     return
   }
 
-  if @was_switch_interrupted() {
+  if @interrupted_switch() is some(published) {
     // Even a repair finishes it first, or a power cut could take the file back from its readers.
+    Storage.flush(published.handle)
     @finish_switch()
     if repair { return @start_over(lock, :fresh) }
     @recovery = :published
@@ -279,8 +284,9 @@ fn Download.recheck(edit self, edit files: Files, unreadable: RangeSet) -> Recov
 
   @drop(edit files, lost)
 
-  // Either way the journal is flushed, so that the next crash doesn't have these blocks read again.
-  if kept > 0 { @settle(edit files) } else if not lost.is_empty() { files.journal.flush() }
+  // Either way both files are flushed. Someone may have written settled bytes again by hand, and
+  // the next crash shouldn't have these blocks read again.
+  if kept > 0 { @settle(edit files) } else { @flush_staged(edit files.journal, files.staged) }
 
   :resumed(checked, kept)
 }

@@ -82,13 +82,11 @@ fn Download.finish_switch(edit self) fails DiskError {
   @is_published = true
 }
 
-// Returns whether an earlier run stopped between the rename and its record. Someone could also have
-// deleted the staged file, so only the published file's contents can tell.
-fn Download.was_switch_interrupted(self) -> Bool fails DiskError {
-  if @bytes_needed() > 0 or @bytes_at_risk() > 0 or @open_whole(:staged) is not none {
-    return false
-  }
+// Returns the published file if an earlier run stopped between the rename and its record. Someone
+// could also have deleted the staged file, so only the published file's contents can tell.
+fn Download.interrupted_switch(self) -> Held? fails DiskError {
+  if @bytes_needed() > 0 or @bytes_at_risk() > 0 or @open_whole(:staged) is not none { return none }
 
-  published = @open_whole(:published) else return false
-  damaged_blocks(published, @edition).is_empty()
+  published = try @open_whole(:published)
+  if damaged_blocks(published, @edition).is_empty() { published } else { none }
 }

@@ -178,21 +178,26 @@ fn Download.settle(edit self, edit files: Files) fails DiskError {
     }
   }
 
+  @flush_staged(edit files.journal, files.staged)
+  @progress.apply(:settled)
+  @shorten_journal_if_long(edit files)
+}
+
+// Flushes the staged file, and durably records that it succeeded.
+fn Download.flush_staged(self, edit journal: Journal, staged: Held) fails DiskError {
   // This tells the next run that the flush may have failed, even if this one gets no chance to. It
   // only matters while the power stays on, so it needn't be flushed.
-  before_flush = files.journal.end
-  files.journal.add(:flushing(Storage.boot_id()))
-  Storage.flush(files.staged.handle) catch e {
-    @warn_next_run(edit files)
+  before_flush = journal.end
+  journal.add(:flushing(Storage.boot_id()))
+  Storage.flush(staged.handle) catch e {
+    @warn_next_run(edit journal)
     fail e
   }
 
   // Keeping both records would have the journal shortened sooner, which costs flushes.
-  files.journal.rewind(before_flush)
-  files.journal.add(:settled)
-  files.journal.flush()
-  @progress.apply(:settled)
-  @shorten_journal_if_long(edit files)
+  journal.rewind(before_flush)
+  journal.add(:settled)
+  journal.flush()
 }
 
 // Waiting until a summary would halve the journal keeps this to a constant cost for each record.
@@ -212,10 +217,10 @@ fn Download.shorten_journal_if_long(self, edit files: Files) fails DiskError {
 // if they're written again. A disk that's failing may lose the unflushed `flushing` record too, so
 // the next run is told again. That record may be lost or not fit, so it's also told by removing a
 // file, which takes no room. The caller already has a failure to report.
-fn Download.warn_next_run(self, edit files: Files) {
+fn Download.warn_next_run(self, edit journal: Journal) {
   {
-    files.journal.add(:flush_failed)
-    files.journal.flush()
+    journal.add(:flush_failed)
+    journal.flush()
   } catch _ {}
 
   Storage.remove(@name, :all_clear) catch _ {}

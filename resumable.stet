@@ -368,6 +368,8 @@ pub fn Download.publish(edit self) fails NotReady | DiskError uses Storage {
     fail NotReady.damaged(damaged.size)
   }
 
+  // What's been read back may have been written by hand, and not flushed.
+  @flush_staged(edit files.journal, candidate)
   Storage.rename(@name, :staged, :published)
   @finish_switch()
 }

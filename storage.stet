@@ -58,6 +58,7 @@ pub port Storage {
 
   write(file: Handle, at: Size, bytes: [u8]) keeps fails DiskError
 
+  // Covers every write to the file, whoever made it. It's also given handles of `published`.
   flush(file: Handle) keeps fails DiskError
 
   // Replaces any file that has the role `to`.

@@ -106,3 +106,20 @@ test "opening makes a rewritten published file durable before it reports that as
   rewrite(:published)
   expect_it_survives(18)
 }
+
+test "resuming takes four flushes, and publishing takes five" {
+  var download = open(first, 100)
+  send(edit download, first, 0, 8)
+  download.flush()
+  send(edit download, first, 8, each(8, 10, 18))
+  Storage.restart_program()
+  flushes = Storage.flush_count
+  download = open(first, 100)
+  expect Storage.flush_count == flushes + 4
+
+  send(edit download, first, 8, 18)
+  download.flush()
+  flushes_so_far = Storage.flush_count
+  download.publish()
+  expect Storage.flush_count == flushes_so_far + 5
+}

@@ -129,7 +129,7 @@ test "no one kind of call costs a resumed download its progress, whenever it beg
 test "the name stays locked while an interrupted switch is finished" {
   var download = open(first, 0)
   send(edit download, first, 0, 18)
-  Storage.plan(:error, 1)
+  Storage.plan(:error, 5)
   expect download.publish() fails DiskError { .. }
   with Storage = Outage { failing: [], calls_left: 0 } {
     expect open(first, 0).recovery == :published

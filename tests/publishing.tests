@@ -60,13 +60,14 @@ test "a published edition isn't fetched, read or written again" {
   publish(contents)
   Storage.cut_power(0)
   journal = Storage.contents(name, :journal) else panic("it was saved")
-  (changes, bytes_read) = (Storage.change_count, Storage.bytes_read)
+  (changes, flushes, bytes_read) = (Storage.change_count, Storage.flush_count, Storage.bytes_read)
 
   var download = open(contents, 0)
   expect download.recovery == :published and download.needed() == []
   send(edit download, contents, 0, contents.size)
   download.publish()
-  expect Storage.change_count == changes and Storage.bytes_read == bytes_read + journal.size
+  expect (Storage.change_count, Storage.flush_count) == (changes + 2, flushes + 2)
+  expect Storage.bytes_read == bytes_read + journal.size
   expect published_text() == contents
 }
 
@@ -74,7 +75,7 @@ test "a crash during the switch leaves one whole edition, and costs no refetchin
   publish(first)
   var download = open(second, 0)
   send(edit download, second, 0, 18)
-  Storage.plan(:crash, each(0..8))
+  Storage.plan(:crash, each(0..12))
   expect download.publish() fails DiskError { .. }
   if each(true, false) { Storage.cut_power(each(0..8)) } else { Storage.restart_program() }
   expect published_text() == first or published_text() == second

@@ -49,7 +49,7 @@ fn interrupt_switch() {
   var download = open(changed, 0)
   expect download.reuse() == filled(4)
   send(edit download, changed, 4, 8)
-  Storage.plan(:crash, 1)
+  Storage.plan(:crash, 5)
   expect download.publish() fails DiskError { .. }
   Storage.restart_program()
   expect published_text() == changed
@@ -68,8 +68,8 @@ test "a fault while a repair begins leaves readers their file, and the repair ca
   was_interrupted = each(false, true)
   if was_interrupted { interrupt_switch() } else { publish(changed) }
 
-  // Finishing the switch takes seven changes, and the first makes the rename durable.
-  Storage.plan(each(Fault.all), if was_interrupted { each(1..17) } else { each(0..10) })
+  // Finishing the switch takes eight changes, and the second makes the rename durable.
+  Storage.plan(each(Fault.all), if was_interrupted { each(2..18) } else { each(0..10) })
   expect open(changed, 100, repair: true) fails DiskError { .. }
   if each(true, false) { Storage.cut_power(each(0..6)) } else { Storage.restart_program() }
   expect published_text() == changed

@@ -25,7 +25,7 @@ fn contents() -> List<u8> {
 // What a run had been told when it ended.
 type Told { present: List<Range> = [], accepted: Int = 0 }
 
-// Runs until the file is published or the disk fails. That takes fewer than 50 changes.
+// Runs until the file is published or the disk fails. That takes fewer than 60 changes.
 fn run(edit told: Told) {
   bytes = contents()
   with Storage = Folder.new("mirror") {
@@ -58,7 +58,7 @@ fn expect_it_finishes(edit told: Told) {
 test "the power is cut at each change" {
   set_time_limit(120s)
   var told = Told {}
-  Disk.power_loss_after = each(0..50)
+  Disk.power_loss_after = each(0..60)
   run(edit told) catch DiskError(_) {}
   Disk.restart(each(0..4))
   expect_honest(told)
@@ -68,7 +68,7 @@ test "the power is cut at each change" {
 test "each change fails, and the program carries on without a reboot" {
   set_time_limit(120s)
   var told = Told {}
-  Disk.failing_changes = [each(0..50)]
+  Disk.failing_changes = [each(0..60)]
   run(edit told) catch DiskError(_) {}
   Disk.failing_changes = []
   if each(true, false) { Disk.drop_cache() }
@@ -79,14 +79,14 @@ test "each change fails, and the program carries on without a reboot" {
 test "each change fails, and no later one reaches the disk, as if the program was killed" {
   set_time_limit(120s)
   var told = Told {}
-  Disk.failing_changes = [each(0..50)]
-  Disk.failing_changes.grow_by(50, 0)
+  Disk.failing_changes = [each(0..60)]
+  Disk.failing_changes.grow_by(60, 0)
   run(edit told) catch DiskError(_) {}
   Disk.failing_changes = []
   expect_it_finishes(edit told)
 }
 
-// Repairs a file whose second block is damaged. That takes fewer than 50 changes.
+// Repairs a file whose second block is damaged. That takes fewer than 60 changes.
 fn repair() {
   bytes = contents()
   with Storage = Folder.new("mirror") {
@@ -114,7 +114,7 @@ test "the power is cut at each change of a repair" {
   io.save("mirror/iso", damaged)
   Disk.restart(0)
 
-  Disk.power_loss_after = each(0..50)
+  Disk.power_loss_after = each(0..60)
   repair() catch DiskError(_) {}
   Disk.restart(each(0..4))
   expect Fs.files.get("mirror/iso") is some(bytes) and (bytes == damaged or bytes == contents())
