@@ -1,7 +1,6 @@
 # Notes
 
 ## Open questions about the spec
-- Does a remembered reuse stop one from a different name? The ticket says that "another reuse reads nothing and fills nothing", but then a reuse from an empty `v0` followed by one from `v1` would have me fetch blocks that `v1` has, against rule 9. So each name is remembered separately.
 - What should `open` do once its flush of a *published* file has failed, if that file was restored by hand and never flushed? It fails with a `DiskError`, but the next `open` can't tell that the disk has forgotten those writes, and reports them as present, against rules 7 and 14. Mending that would have `open` replace the readers' file or stop counting it as published, after any failed or killed flush. So for now README.md says to open it for repair.
 
 ## Rules that must always hold
@@ -41,6 +40,7 @@
 - Opening for repair first finishes a switch that was interrupted, and like any `open` fails if it can't then read the published file. Removing the journal gets past that. Once a repair has begun, the edition doesn't count as published until it's published again.
 - Reuse stops reading once nothing is needed, and doesn't read a published block that's longer than the whole edition. A block that it didn't try to read isn't counted as unreadable.
 - If the published file can't be opened, or its size can't be found, reuse fails with a `DiskError` and the download stops.
+- Each name's reuse is remembered separately, so one never stops a reuse from another name.
 - A reuse is remembered even if it filled nothing or found nothing published, and even if the next open reports `fresh` because nothing has been received.
 - Once a reuse has begun to look again, the earlier one from that name is forgotten. Those from other names aren't.
 - `flush` does nothing when no byte is at risk, so it doesn't then make the memory of a reuse durable.
