@@ -3,8 +3,8 @@ import resumable { Download }
 import ../simulated_disk { SimulatedDisk }
 import ../storage { DiskError, Storage }
 import ./helpers {
-  FailingFlush, finish, first, is_present_durable, name, open, publish, published_text, second,
-  send,
+  FailingFlush, finish, first, is_present_durable, name, open, publish, published_text, range,
+  second, send,
 }
 
 with Storage = SimulatedDisk.new(sector_size: 2)
@@ -81,5 +81,48 @@ test "damage that passes doesn't bring back records of bytes that a copy left be
     Storage.damage(name, :journal, 88)
   }
 
+  expect_it_finishes()
+}
+
+test "removing a torn journal costs nothing" {
+  var download = open(first, 100)
+  send(edit download, first, 0, 16)
+  download.flush()
+  send(edit download, first, 16, 18)
+  Storage.cut_power(1)
+  journal = Storage.contents(name, :journal) else panic("it was saved")
+  Storage.tear(name, :journal, range(journal.size - 1, journal.size))
+  expect open(first, 100) fails DiskError { .. }
+
+  Storage.remove(name, :journal)
+  for checked in [5, 0] {
+    download = open(first, 100)
+    expect download.recovery == :resumed(checked, checked) and download.present() == [range(0, 18)]
+    Storage.cut_power(0)
+  }
+
+  expect Storage.create.calls.count(call => call.args.role == :next_staged) == 1
+}
+
+test "with no journal, just the torn and damaged blocks are needed, even if opening is killed" {
+  publish(second)
+  var earlier = open(first, 100)
+  send(edit earlier, first, 0, 18)
+  earlier.flush()
+  _ = take earlier
+  Storage.tear(name, :staged, range(5, 6))
+  Storage.damage(name, :staged, 13)
+  Storage.remove(name, :journal)
+  is_killed = each(false, true)
+  if is_killed {
+    Storage.plan(:crash, each(0..14))
+    expect open(first, 100) fails DiskError { .. }
+    Storage.restart_program()
+  }
+
+  download = open(first, 100)
+  expect is_killed or download.recovery == :resumed(5, 3)
+  expect download.needed() == [range(4, 8), range(12, 16)] and published_text() == second
+  _ = take download
   expect_it_finishes()
 }
