@@ -1,10 +1,11 @@
 // A journal that's been damaged or removed.
-import resumable { Download }
-import ../simulated_disk { SimulatedDisk }
+import random
+import resumable { Download, Range }
+import ../simulated_disk { Fault, SimulatedDisk }
 import ../storage { DiskError, Storage }
 import ./helpers {
-  FailingFlush, finish, first, is_present_durable, name, open, publish, published_text, range,
-  second, send,
+  FailingFlush, changed, finish, first, is_present_durable, name, open, publish, published_text,
+  range, second, send,
 }
 
 with Storage = SimulatedDisk.new(sector_size: 2)
@@ -125,4 +126,57 @@ test "with no journal, just the torn and damaged blocks are needed, even if open
   expect download.needed() == [range(4, 8), range(12, 16)] and published_text() == second
   _ = take download
   expect_it_finishes()
+}
+
+type BlockState = right | missing | partial | damaged | torn
+
+fn block_at(index: Size) -> Range { range(index * 4, min(index * 4 + 4, 18)) }
+
+test "removing the journal costs no block that's right and readable, whatever faults follow" (
+  states: [BlockState; 5],
+  seed: u32,
+) {
+  var rng = random.new(seed), download = open(first, 0)
+  for index, state in states {
+    if state == :missing { continue }
+    block = block_at(index)
+    send(edit download, first, block.start, block.end - if state == :partial { 1 } else { 0 })
+    if state == :damaged { Storage.damage(name, :staged, block.end - 1) }
+    if state == :torn {
+      Storage.tear(name, :staged, range(block.start, block.start + 1))
+    }
+  }
+
+  Storage.restart_program()
+  Storage.remove(name, :journal)
+  while rng.chance(0.7) {
+    // A power cut before the first change could undo the removal itself.
+    Storage.plan(Fault.all[rng.below(Fault.all.size)], 1 + rng.below(16))
+    _ = open(first, 100) catch DiskError(_) {}
+    if rng.chance(0.5) { Storage.cut_power(rng.below(20)) } else { Storage.restart_program() }
+  }
+
+  reopened = open(first, 100)
+  for index, state in states {
+    block = block_at(index)
+    expect reopened.is_present(block) == (state == :right)
+    expect reopened.needed().any(gap => gap.overlap(block) == block) == (state != :right)
+  }
+
+  _ = take reopened
+  expect_it_finishes()
+}
+
+test "with no journal, only this edition's blocks are kept, and only in a file of its size" {
+  var download = open(first, 0)
+  send(edit download, first, 0, 18)
+  _ = take download
+  Storage.remove(name, :journal)
+  if each(true, false) {
+    other = open(changed, 0)
+    expect other.recovery == :resumed(5, 4) and other.needed() == [range(4, 8)]
+  } else {
+    shorter = open(first[..16], 0)
+    expect shorter.recovery == :fresh and shorter.needed() == [range(0, 16)]
+  }
 }
