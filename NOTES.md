@@ -8,7 +8,7 @@
 2. Pieces from different editions of a file are never combined.
 3. Readers get the previous complete file until the new one has been fully verified and switched in.
 4. A crash never makes me fetch more again than I said I'd tolerate, and the disk isn't flushed more often than that takes.
-5. After a power cut, only the unsettled blocks are checksummed.
+5. After a power cut, only the unsettled blocks are checksummed, unless there's no journal.
 6. Once the ranges that I'm told are needed have been accepted, the file is complete.
 7. A range that's reported as present, and a file that's been published, survive the next power cut, however a flush failed and whenever the program was killed, even if the journal was then damaged or removed.
 8. Unreadable bytes that were never settled cost no more than the refetch limit, and never keep a download from finishing.
@@ -18,6 +18,7 @@
 12. Reuse changes nothing that belongs to the other name, and never takes bytes from its unfinished download.
 13. A download or a reader never reads or changes another disk's files.
 14. What opening reports as present, and what publishing switches in, is durable, whoever wrote it before that call.
+15. Removing the journal costs no whole block that's right and readable in the staged file.
 
 ## Other rules
 - An edition has a SHA-256 digest for each block, and those digests are what make it that edition. A published block that has one of them counts as that edition's, wherever it came from.
@@ -29,13 +30,13 @@
 - A name has one download at a time, and opening a second fails with `InUse`. Publishing, a disk error that stops the download, or dropping it on its own disk frees the name.
 - A download that a disk error has stopped reports nothing as present. The next open says what is.
 - Dropping a download doesn't flush it.
-- Opening another edition throws away the progress on the one before. The same bytes with another block size count as another edition.
+- Opening another edition throws away the progress on the one before, though with no journal any block that has the new edition's digest is kept. The same bytes with another block size count as another edition.
 - If the staged file is missing or has the wrong size, the download starts again from nothing.
 - If the staged file is removed, resized or replaced by other bytes while the download is open, `publish` fails with a `DiskError`, and readers keep the previous file.
 - A piece that doesn't fit in the file is refused, and no part of a refused piece is stored.
 - Part of a block can't be checked until the rest arrives. If the digest then doesn't match, all of that block is needed again, whatever the refetch limit is.
 - Only `open` gives up on unsettled bytes that it can't read, and it does so at the first failure. If `accept` can't read stored bytes, it fails with a `DiskError`.
-- No failed call to the disk costs a range that was present. Damage to the journal costs whatever was recorded after it.
+- No failed call to the disk costs a range that was present, except for a block that `open` can't read when there's no journal. Damage to the journal costs whatever was recorded after it.
 - Opening an edition that's been published checks only the file's size, and flushes the file and its name. To fetch it again, open it for repair.
 - Opening for repair first finishes a switch that was interrupted, and like any `open` fails if it can't then read the published file. Removing the journal gets past that. Once a repair has begun, the edition doesn't count as published until it's published again.
 - Reuse stops reading once nothing is needed, and doesn't read a published block that's longer than the whole edition. A block that it didn't try to read isn't counted as unreadable.

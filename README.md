@@ -91,7 +91,7 @@ fn main() {
 
 `reuse` cuts the published file into blocks of the download's block size, and reads each at most once. Each block that lacks a byte is filled from one that has its digest, wherever that lies, just as if you'd supplied it whole. A published block that can't be read is skipped. Readers get the existing file until you publish, so the disk needs room for both.
 
-You can call it after every `open`. Once it has finished with no unreadable block, it reads nothing more, in this run or a later one, unless a block that was whole by then is needed again or the download starts from nothing. Remembering that costs no flush, so a crash before the next flush may forget it.
+You can call it after every `open`. Once it has finished with no unreadable block, it reads nothing more, in this run or a later one, unless a block that was whole by then is needed again, the journal is removed or the download starts from nothing. Remembering that costs no flush, so a crash before the next flush may forget it.
 
 It has three limits:
 - Content that has moved by part of a block isn't found.
@@ -147,19 +147,20 @@ After a flush has failed, some file systems go on serving bytes that they'll nev
 - A run ended during a flush of the staged file, nothing in the journal shows that the flush succeeded, and the power may have stayed on since. To tell that, each such flush is preceded by a record with the disk's `boot_id`, which costs a small write and no flush.
 - A run left a warning that such a flush had failed, in the journal or by removing the `all_clear` file.
 - The journal has a damaged or partly written record, which may hide such a flush, and the power may have stayed on since. To tell that, each journal begins with the `boot_id` of the run that wrote it.
+- There's no journal. Only the blocks that match their digests are then copied.
 
 A kill at any other time costs no copy. Nor does a power cut, even one that interrupts a flush or garbles a record, if `boot_id` shows that there was one. The simulated disk's does. A provider that returns none, as examples/real_folder does, gets the copy. For a machine's own disk on Linux, yours can return 64 bits of the kernel's `boot_id`.
 
 A journal that's cut short exactly between two records, or replaced by an older one, looks intact. That can hide a failed flush if the run was killed before it left a warning, so remove such a journal.
 
-The copy reads and writes each received byte once, takes two more flushes and fetches nothing. It needs room for those bytes twice, and `open` fails until there is. If that `open` is interrupted, the next may copy them again. With 7 GiB received, it took 15 s and 20 MB of memory.
+The copy reads and writes each received byte once, takes two more flushes, or four if the journal isn't intact, and fetches nothing. It needs room for those bytes twice, and `open` fails until there is. If that `open` is interrupted, the next may copy them again. With 7 GiB received, it took 15 s and 20 MB of memory.
 
 ### Bytes that can't be read
 A power cut can leave a sector that was being written unreadable until it's written again. Bytes that weren't settled and can't be read are just needed again. Their block counts as checked and not kept, and its settled bytes and all other blocks are unaffected.
 
-That doesn't extend to the journal or to settled bytes, even if they share a torn sector with newer ones. A failed read of those is a `DiskError` that costs nothing, since it may pass, so try again. If it lasts, stop the download, and:
-- For settled bytes, write anything over them in the staged file, keeping its size. `publish` then finds their blocks damaged, and only those are needed again. Until then they're still reported as present. Or remove the staged file, to start from nothing.
-- For the journal, remove it. The download starts from nothing, and readers keep the previous file.
+That doesn't extend to the journal or to settled bytes, even if they share a torn sector with newer ones. A failed read of those is a `DiskError` that costs nothing, since it may pass, so try again. If it lasts, stop the download, remove the journal, and open it again. Until then, unreadable settled bytes are still reported as present.
+
+When there's no journal and the staged file has the edition's size, `open` checks every block against its digest, and reports `resumed`. Blocks that match are copied to a new file, and are present. Those that don't, or can't be read, are needed whole. Readers keep the previous file, and any reuse is forgotten. If that `open` is interrupted, the next keeps as much.
 
 ## What's proved
 The rules are those in NOTES.md, and this section says which part of each is proved. A proof covers one call, whatever the disk answers. That the calls add up to the rules when the power fails is only tested.

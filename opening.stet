@@ -55,7 +55,7 @@ fn Download.recover(edit self, take lock: Held, repair: Bool) fails DiskError {
   }
 
   (records, is_intact) = match journals.load(@name, @edition) {
-    :nothing => return @start_over(lock, :fresh)
+    :nothing => return @rebuild(lock)
     :foreign => return @start_over(lock, :other_edition)
     :records(found, is_whole) => (found, is_whole)
   }
@@ -125,6 +125,42 @@ fn Download.start_over(edit self, take lock: Held, why: Recovery) fails DiskErro
   @is_published = false
   @recovery = why
   @files = Files { lock, staged, journal }
+}
+
+// With no journal, only a digest can vouch for a block. The staged file's last flush may have
+// failed too, so the blocks that match are moved to a new one.
+fn Download.rebuild(edit self, take lock: Held) fails DiskError {
+  found = @open_whole(:staged) else return @start_over(lock, :fresh)
+
+  // Otherwise a power cut could bring the journal back, to describe the new file wrongly.
+  Storage.flush_names(@name)
+
+  staged = Held(Storage.create(@name, :next_staged, @edition.size))
+  kept = copy_matching_blocks(found, staged, @edition)
+  @replace_staged(staged)
+  @give_all_clear()
+
+  @progress = Progress.new()
+  for block in kept { @progress.apply(:changing(block)) }
+  @progress.apply(:settled)
+  @recovery = :resumed(@edition.digests.size, kept.size)
+  @files = Files { lock, staged, journal: Journal.save(@name, @edition, @progress.summary()) }
+}
+
+// Copies each block that can be read and matches its digest, and returns those.
+fn copy_matching_blocks(from: Held, to: Held, edition: Edition) -> List<Range> fails DiskError {
+  var copied = List<Range>()
+  for index in 0..edition.digests.size {
+    // Each block has a read of its own, so that a torn one doesn't cost its neighbors.
+    block = edition.block_at(index * edition.block_size)
+    bytes = read_range(from, block) catch DiskError(_) { continue }
+    if sha256.sha256(bytes) != edition.digests[index] { continue }
+
+    Storage.write(to.handle, block.start, bytes)
+    copied.push(block)
+  }
+
+  copied
 }
 
 // Returns whether the staged file's last flush failed, or may have with the power on ever since. A
@@ -225,10 +261,14 @@ fn Download.move_to_new_file(self, staged: Held, edit unreadable: RangeSet) -> H
     Storage.write(next.handle, part.start, bytes)
   }
 
+  @replace_staged(next)
+  next
+}
+
+fn Download.replace_staged(self, next: Held) fails DiskError {
   Storage.flush(next.handle)
   Storage.rename(@name, :next_staged, :staged)
   Storage.flush_names(@name)
-  next
 }
 
 spec fn was_salvaged(offset: Int) -> Bool {

@@ -64,7 +64,7 @@ NotReady is Shown {
 // What `Download.open` found.
 // - `fresh`: nothing had been received, or a repair has just begun.
 // - `resumed`: it checksummed `checked` unsettled blocks, and `kept` of them had survived. One that
-//   couldn't be read counts as checked and not kept.
+//   couldn't be read counts as checked and not kept. If there was no journal, it checked them all.
 // - `published`: this edition had already been switched in, so there's nothing to do.
 // - `other_edition`: the journal was another edition's, or its start was damaged.
 // - `file_lost`: the file that the journal describes was missing or had the wrong size.

@@ -1,6 +1,6 @@
 #!/bin/sh
 # Kills a real download partway, and checks that it resumes and that readers never see a part.
-# The file's size in MiB may be given as an argument. It needs twice that much free space.
+# The file's size in MiB may be given as an argument. It needs four times that much free space.
 set -e
 mib=${1:-256}
 mkdir -p tmp
@@ -25,6 +25,15 @@ kill -9 "$pid"
 wait "$pid" 2>/dev/null || true
 pid=
 [ "$(cat "$work/mirror/iso")" = previous ]
+
+# With no journal, every block is checked, and only the damaged one is needed.
+mkdir "$work/lost"
+cp "$work/source" "$work/lost/.iso.staged"
+printf 'other bytes' | dd of="$work/lost/.iso.staged" conv=notrunc 2>/dev/null
+"$work/copy" "$work/source" "$work/lost" iso > "$work/output"
+grep -F "resumed($mib, $((mib - 1))), and 1048576 bytes are needed" "$work/output"
+cmp "$work/source" "$work/lost/iso"
+rm -r "$work/lost"
 
 "$work/copy" "$work/source" "$work/mirror" iso > "$work/output"
 cat "$work/output"

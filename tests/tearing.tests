@@ -178,7 +178,7 @@ test "unsettled bytes that a piece can't be checked against are needed again at 
   expect published_text() == first
 }
 
-test "the operator can get past a read that keeps failing, as README.md says" {
+test "the operator can get past a read that keeps failing" {
   var download = open(first, 0)
   send(edit download, first, 0, 18)
   _ = take download
@@ -193,7 +193,8 @@ test "the operator can get past a read that keeps failing, as README.md says" {
 
   var reopened = open(first, 0)
   if is_overwritten { expect reopened.publish() fails NotReady.damaged(1) }
-  expect reopened.needed() == [if is_overwritten { range(4, 8) } else { range(0, 18) }]
+  lost = if is_overwritten { range(4, 8) } else { range(0, 18) }
+  expect reopened.needed() == if role == :journal { [] } else { [lost] }
   finish(edit reopened, first)
   expect published_text() == first
 }
