@@ -84,6 +84,7 @@ pub fn Journal.rewind(edit self, to: Position) {
 
 pub fn Journal.flush(self) fails DiskError {
   claim if succeeds { Storage.flush(@file.handle) returned _ }
+  claim before Storage.flush(file) { file == @handle() }
 
   Storage.flush(@file.handle)
 }

@@ -10,10 +10,12 @@ spec fn is_staged(name: Str, file: Handle) -> Bool {
       and Storage.rename(name, :next_staged, :staged) returned _)
 }
 
-// Whether the journal ends in a flush, and the disk hasn't shown a power cut since.
+// Whether the journal ends in a flush, and the disk, when first asked, showed no power cut since.
 spec fn is_flush_unaccounted_for(records: [Record]) -> Bool {
   records.last() is some(:flushing(boot))
-    and every Storage.boot_id() returned now { boot is none or now is none or now == boot }
+    and if Storage.boot_id.calls.first() is some(call) and call.result is some(now) {
+      boot is none or now is none or now == boot
+    }
 }
 
 fn Download.recover(edit self, take lock: Held, repair: Bool) fails DiskError {
@@ -23,11 +25,14 @@ fn Download.recover(edit self, take lock: Held, repair: Bool) fails DiskError {
     }
   }
 
-  // Until that record has been added, a new journal settles only what the old one did.
+  // Until that record has been added, a new journal settles only what the old one did, or if there
+  // was none, what's been durably moved to a new file.
   claim before Journal.save(_, _, saved) {
     Journal.add(_, :settled) returned _ or every offset: Int {
       if says_settled(saved, offset) {
-        last journals.load(old @name, _) returned :records(found, _) and says_settled(found, offset)
+        (last journals.load(old @name, _) returned :records(found, _)
+            and says_settled(found, offset))
+          or (last journals.load(old @name, _) returned :nothing and was_moved(old @name, offset))
       }
     }
   }
@@ -45,6 +50,7 @@ fn Download.recover(edit self, take lock: Held, repair: Bool) fails DiskError {
   claim before Storage.create(name, role, _) {
     role != :next_staged
       or Storage.open(name, :all_clear) returned none
+      or last journals.load(name, _) returned :nothing
       or (last journals.load(name, _) returned :records(found, _)
         and (found.has(:flush_failed) or is_flush_unaccounted_for(found)))
   }
@@ -89,7 +95,7 @@ fn Download.recover(edit self, take lock: Held, repair: Bool) fails DiskError {
   var unreadable = RangeSet.new()
   if is_flush_in_doubt(records) or not @has_all_clear() {
     // If the damage passed, the records after it would tell of bytes that the copy doesn't have.
-    if not is_intact { _ = Journal.save(@name, @edition, records) }
+    if not is_intact { _replacement = Journal.save(@name, @edition, records) }
     staged = @move_to_new_file(staged, edit unreadable)
     @give_all_clear()
   }
@@ -127,9 +133,32 @@ fn Download.start_over(edit self, take lock: Held, why: Recovery) fails DiskErro
   @files = Files { lock, staged, journal }
 }
 
+// Whether the byte's block has been verified, and is durable in a new staged file.
+spec fn was_moved(name: Str, offset: Int) -> Bool {
+  Storage.rename(name, :next_staged, :staged) returned _
+    and any copy_matching_blocks(_, to, _) returned blocks {
+      covers(blocks, offset)
+        and Storage.create(name, :next_staged) returned to.handle
+        and Storage.flush(to.handle) returned _
+    }
+}
+
 // With no journal, only a digest can vouch for a block. The staged file's last flush may have
 // failed too, so the blocks that match are moved to a new one.
 fn Download.rebuild(edit self, take lock: Held) fails DiskError {
+  claim before Journal.save(_, _, saved) {
+    every offset: Int {
+      if says_settled(saved, offset) { was_moved(old @name, offset) }
+    }
+  }
+
+  claim before Storage.rename(_, _, to) {
+    if to == :staged {
+      Storage.flush_names(old @name) returned _
+        and after Storage.write(file, _, _) returned _ { Storage.flush(file) returned _ }
+    }
+  }
+
   found = @open_whole(:staged) else return @start_over(lock, :fresh)
 
   // Otherwise a power cut could bring the journal back, to describe the new file wrongly.
@@ -141,7 +170,12 @@ fn Download.rebuild(edit self, take lock: Held) fails DiskError {
   @give_all_clear()
 
   @progress = Progress.new()
-  for block in kept { @progress.apply(:changing(block)) }
+  for done, block in kept {
+    invariant every offset: Int { @has_received(offset) == covers(kept[..done], offset) }
+
+    @progress.apply(:changing(block))
+  }
+
   @progress.apply(:settled)
   @recovery = :resumed(@edition.digests.size, kept.size)
   @files = Files { lock, staged, journal: Journal.save(@name, @edition, @progress.summary()) }
@@ -149,6 +183,10 @@ fn Download.rebuild(edit self, take lock: Held) fails DiskError {
 
 // Copies each block that can be read and matches its digest, and returns those.
 fn copy_matching_blocks(from: Held, to: Held, edition: Edition) -> List<Range> fails DiskError {
+  claim if succeeds {
+    every block in result { block.end <= edition.size }
+  }
+
   var copied = List<Range>()
   for index in 0..edition.digests.size {
     // Each block has a read of its own, so that a torn one doesn't cost its neighbors.

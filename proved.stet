@@ -18,6 +18,13 @@ spec fn was_flushed(download: Download) -> Bool {
   download.staged_handle() is some(staged) and Storage.flush(staged) returned _
 }
 
+// Whether nothing was at risk, and the file that's now the staged one has been flushed.
+spec fn was_flushed_by_name(download: Download) -> Bool {
+  download.bytes_at_risk() == 0
+    and last Storage.open(download.name, :staged) returned some(staged)
+    and Storage.flush(staged) returned _
+}
+
 // Makes any one of the package's calls.
 pub fn make_call(edit download: Download, call: Call) {
   // No call removes the published file, and only `publish` replaces it.
@@ -40,7 +47,9 @@ pub fn make_call(edit download: Download, call: Call) {
   // Whichever way a record reaches the disk, it settles no byte until the staged file has been
   // flushed. `Download.recover` claims that of `open`, which has no staged file to begin with.
   claim before Journal.add(_, record) {
-    if record == :settled and call is not :open(_, _, _) { was_flushed(old download) }
+    if record == :settled and call is not :open(_, _, _) {
+      was_flushed(old download) or (call is :publish and was_flushed_by_name(old download))
+    }
   }
 
   claim before Journal.save(_, _, records) {

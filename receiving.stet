@@ -148,7 +148,7 @@ fn Download.would_spoil(self, files: Files, piece: Piece, block: Range) -> Bool 
 }
 
 spec fn was_flush_announced() -> Bool {
-  last Storage.boot_id() returned boot and Journal.add(_, :flushing(boot)) returned _
+  any Storage.boot_id() returned boot { Journal.add(_, :flushing(boot)) returned _ }
 }
 
 // The data has to be durable before the journal says so, and the journal before anyone is told.

@@ -56,6 +56,11 @@ spec fn Download.owns(self, file: Handle) -> Bool {
     or Storage.create(@name) returned file
 }
 
+// The same, for a call that has taken the download's files.
+spec fn Files.include(self, name: Str, file: Handle) -> Bool {
+  file == @staged.handle or file == @journal.handle() or Storage.create(name) returned file
+}
+
 // Whether nothing has been flushed, except to settle bytes or to drop settled ones.
 spec fn Download.has_flushed_sparingly(self, earlier: Download) -> Bool {
   Download.settle called
@@ -108,6 +113,8 @@ spec fn nth_block(contents: [u8], block_size: Int, index: Int) -> [u8] {
 
 // Fills each block that lacks a byte from a published block that has its digest.
 fn Download.fill_from(edit self, edit files: Files, published: Reader) -> Reuse fails DiskError {
+  claim before Storage.flush(file) { (old files).include(old @name, file) }
+  claim if succeeds { (old files).include(@name, files.journal.handle()) }
   claim @has_flushed_sparingly(old self)
   claim @has_settled_durably(old self, (old files).staged.handle)
   claim if succeeds and result.filled > 0 { @bytes_at_risk() <= @refetch_limit }
@@ -125,6 +132,7 @@ fn Download.fill_from(edit self, edit files: Files, published: Reader) -> Reuse 
   var filled: Size = 0, unreadable: Size = 0
   for index in 0..published.size.ceil_div(block_size) {
     invariant @is_indexed_by(wanted)
+    invariant (old files).include(@name, files.journal.handle())
     invariant @has_settled_durably(old self, files.staged.handle)
     invariant if filled > 0 { @bytes_at_risk() <= @refetch_limit }
     invariant if unreadable == 0 { read_range never failed }
@@ -152,6 +160,8 @@ fn Download.fill_from(edit self, edit files: Files, published: Reader) -> Reuse 
 fn Download.fill_with(edit self, edit files: Files, edit wanted: BlocksByKey, bytes: [u8]) -> Size
     fails DiskError {
   proved require @is_indexed_by(wanted)
+  claim before Storage.flush(file) { (old files).include(old @name, file) }
+  claim if succeeds { (old files).include(@name, files.journal.handle()) }
   claim before Download.receive(_, _, piece) { (old @edition).is_block(piece.at, piece.bytes) }
   claim @has_flushed_sparingly(old self)
   claim @has_settled_durably(old self, (old files).staged.handle)
@@ -170,6 +180,7 @@ fn Download.fill_with(edit self, edit files: Files, edit wanted: BlocksByKey, by
 
     invariant @has_settled_durably(old self, files.staged.handle)
     invariant @keeps_received(old self)
+    invariant (old files).include(@name, files.journal.handle())
 
     if @receive(edit files, Piece { at: block.start, bytes }) is not none {
       panic("a whole block with the right digest was refused")
