@@ -18,6 +18,20 @@ spec fn is_flush_unaccounted_for(records: [Record]) -> Bool {
     }
 }
 
+// Whether the file that has the settled bytes has been flushed, and so have the names.
+spec fn Download.was_made_durable(self) -> Bool {
+  every offset: Int {
+    if @is_settled(offset) {
+      Storage.flush_names(@name) returned _
+        and if @is_published {
+          last Storage.open(@name, :published) returned file and was_flushed(file)
+        } else {
+          was_flushed(@staged_handle())
+        }
+    }
+  }
+}
+
 fn Download.recover(edit self, take lock: Held, repair: Bool) fails DiskError {
   claim before Journal.add(_, record) {
     if record == :settled {
@@ -55,6 +69,7 @@ fn Download.recover(edit self, take lock: Held, repair: Bool) fails DiskError {
         and (found.has(:flush_failed) or is_flush_unaccounted_for(found)))
   }
 
+  claim if succeeds and not old @is_published { @was_made_durable() }
   claim if succeeds and repair and not old @is_published { not @is_published }
   claim if succeeds and (old @staged_handle()) is none and @staged_handle() is some(file) {
     is_staged(@name, file)
@@ -181,14 +196,43 @@ fn Download.rebuild(edit self, take lock: Held) fails DiskError {
   @files = Files { lock, staged, journal: Journal.save(@name, @edition, @progress.summary()) }
 }
 
+// Whether `blocks` has each of the file's first `count` that matches and could be read.
+spec fn has_every_match(blocks: [Range], file: Handle, edition: Edition, count: Int) -> Bool {
+  every contents: List<u8> {
+    if contents.size == edition.size and reads_as(file, contents) {
+      every index in 0..count {
+        start = index * edition.block_size
+        if edition.matches_block(contents, index) and not was_unreadable(start) {
+          any block in blocks {
+            block.start == start and block.end == min(start + edition.block_size, edition.size)
+          }
+        }
+      }
+    }
+  }
+}
+
 // Copies each block that can be read and matches its digest, and returns those.
 fn copy_matching_blocks(from: Held, to: Held, edition: Edition) -> List<Range> fails DiskError {
   claim if succeeds {
     every block in result { block.end <= edition.size }
   }
 
+  // Only this edition's blocks are written, and each that's returned has been.
+  claim before Storage.write(file, at, bytes) { file == to.handle and edition.is_block(at, bytes) }
+  claim every offset: Int {
+    if succeeds and covers(result, offset) { was_written(offset) }
+  }
+
+  // None that's right and readable is left out.
+  claim if succeeds {
+    has_every_match(result, from.handle, edition, edition.digests.size)
+  }
+
   var copied = List<Range>()
   for index in 0..edition.digests.size {
+    invariant has_every_match(copied, from.handle, edition, index)
+
     // Each block has a read of its own, so that a torn one doesn't cost its neighbors.
     block = edition.block_at(index * edition.block_size)
     bytes = read_range(from, block) catch DiskError(_) { continue }

@@ -20,6 +20,10 @@ pub fn Reader.open(name: Str) -> Reader? fails DiskError uses Storage {
 
 // Returns `count` bytes from offset `at`, or fewer if the file ends first.
 pub fn Reader.read(self, at: Size, count: Size) -> List<u8> fails DiskError uses Storage {
+  claim never uses Storage except [Storage.read, Storage.disk_id]
+  claim before Storage.read(_, _, _) { not is_away_from(@file.disk) }
+  claim if at < @size and is_away_from(@file.disk) { fails }
+
   if at >= @size { return [] }
 
   @file.check_disk()

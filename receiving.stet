@@ -178,6 +178,10 @@ fn Download.settle(edit self, edit files: Files) fails DiskError {
     }
   }
 
+  claim before Journal.save(saved, edition, _) {
+    saved == old @name and edition.id == old @edition.id
+  }
+
   @flush_staged(edit files.journal, files.staged)
   @progress.apply(:settled)
   @shorten_journal_if_long(edit files)

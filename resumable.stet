@@ -9,7 +9,7 @@ import ./edition as editions { BlockKey, BlocksByKey }
 import ./journal as journals { Journal }
 import ./progress { Origin, Progress, Record, says_settled }
 import ./range_set { RangeSet, covers }
-import ./storage { DiskError, Handle, Held, Role, Storage }
+import ./storage { DiskError, Handle, Held, Role, Storage, is_away_from, was_disk_left_alone }
 
 // About how much of a file is read at a time. It's enough to keep several cores hashing.
 const chunk_bytes = 16 << 20
@@ -108,6 +108,13 @@ pub unique type Download {
       and (@files is none or @staged_handle() == old @staged_handle())
   }
 
+  // On another disk, a running download's calls reach no file and leave it as it was.
+  claim every pub method {
+    if old @files is some(files) and is_away_from(files.lock.disk) {
+      was_disk_left_alone() and identical(self, old self)
+    }
+  }
+
 unique type Files { lock: Held, staged: Held, journal: Journal }
 
 internal spec fn Download.has_received(self, offset: Int) -> Bool { @progress.received.has(offset) }
@@ -152,6 +159,7 @@ pub fn Download.open(
 
   claim if succeeds and result.staged_handle() is some(file) { is_staged(name, file) }
   claim if succeeds and repair { not result.is_published }
+  claim if succeeds { result.was_made_durable() }
 
   lock = Held(Storage.lock(name) else fail InUse {})
   var download = Download { name, edition, refetch_limit, progress: Progress.new() }
@@ -238,12 +246,12 @@ pub fn Download.reuse_from(edit self, name: Str) -> Reuse fails DiskError uses S
   // It changes nothing but the download's own files.
   claim before Storage.write(file, _, _) { (old self).owns(file) }
   claim before Storage.flush(file) { (old self).owns(file) }
-  claim before Storage.create(changed, _, _) { changed == old @name }
+  claim before Storage.create(changed, role, _) { changed == old @name and role == :next_journal }
   claim before Storage.rename(changed, from, to) {
     changed == old @name and from == :next_journal and to == :journal
   }
 
-  claim before Storage.remove(changed, _) { changed == old @name }
+  claim before Storage.remove(changed, role) { changed == old @name and role == :all_clear }
   claim before Storage.flush_names(changed) { changed == old @name }
 
   // Only whole blocks of this edition are stored.
@@ -271,11 +279,7 @@ pub fn Download.reuse_from(edit self, name: Str) -> Reuse fails DiskError uses S
       and not old @is_published
       and (old self).may_gain_from(name)
       and result.unreadable == 0 {
-    last Storage.open(name, :published) returned found
-      and if found is some(file) {
-        last Storage.size(file) returned size
-          and @has_exhausted(file, size, size.ceil_div(@edition.block_size))
-      }
+    @has_exhausted_published(name)
   }
 
   // It's only remembered if no read of a published block failed.
@@ -341,6 +345,13 @@ pub fn Download.publish(edit self) fails NotReady | DiskError uses Storage {
         and every contents: List<u8> {
           if contents.size == size and reads_as(file, contents) { (old @edition).matches(contents) }
         }
+    }
+  }
+
+  // Nor one that hasn't been flushed in this call, since anyone may have written to it.
+  claim before Storage.rename(name, from, to) {
+    if to == :published {
+      last Storage.open(name, from) returned some(file) and Storage.flush(file) returned _
     }
   }
 

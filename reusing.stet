@@ -27,6 +27,8 @@ fn Download.is_worth_searching(self, name: Str) -> Bool {
 
 // Fills what it can, and if every published block could be read, records what's left.
 fn Download.search(edit self, edit files: Files, name: Str) -> Reuse fails DiskError {
+  claim if succeeds and result.unreadable == 0 { @has_exhausted_published(name) }
+
   origin = @origin_of(name)
 
   // The file may have been replaced, so this could fill a block that was unmatched.
@@ -42,6 +44,7 @@ fn Download.search(edit self, edit files: Files, name: Str) -> Reuse fails DiskE
   // These records aren't flushed. If a power cut loses any, the file is just searched again.
   for run in @progress.incomplete_runs(@edition) {
     invariant if outcome.filled > 0 { @bytes_at_risk() <= @refetch_limit }
+    invariant @has_exhausted_published(name)
 
     files.journal.add(:unmatched(origin, run))
     @progress.apply(:unmatched(origin, run))
@@ -107,6 +110,15 @@ spec fn Download.has_exhausted(self, file: Handle, size: Int, count: Int) -> Boo
   }
 }
 
+// Whether that's so of all of the name's published file, if there is one.
+spec fn Download.has_exhausted_published(self, name: Str) -> Bool {
+  last Storage.open(name, :published) returned found
+    and if found is some(file) {
+      last Storage.size(file) returned size
+        and @has_exhausted(file, size, size.ceil_div(@edition.block_size))
+    }
+}
+
 spec fn nth_block(contents: [u8], block_size: Int, index: Int) -> [u8] {
   contents.slice(index * block_size, min((index + 1) * block_size, contents.size)) else []
 }
@@ -125,6 +137,10 @@ fn Download.fill_from(edit self, edit files: Files, published: Reader) -> Reuse 
       published.size,
       published.size.ceil_div(@edition.block_size),
     )
+  }
+
+  claim before Journal.save(saved, edition, _) {
+    saved == old @name and edition.id == old @edition.id
   }
 
   block_size = @edition.block_size

@@ -84,13 +84,36 @@ internal unique type Held { pub readonly handle: Handle, pub readonly disk: Disk
 
 internal fn Held.new(handle: Handle) -> Held { Held { handle, disk: Storage.disk_id() } }
 
+// Whether the provider hasn't said that it's this disk.
+internal spec fn is_away_from(disk: DiskId) -> Bool {
+  every Storage.disk_id() returned provided { provided != disk }
+}
+
+internal spec fn was_disk_left_alone() -> Bool {
+  Storage.lock never called
+    and Storage.open never called
+    and Storage.create never called
+    and Storage.close never called
+    and Storage.size never called
+    and Storage.read never called
+    and Storage.write never called
+    and Storage.flush never called
+    and Storage.rename never called
+    and Storage.remove never called
+    and Storage.flush_names never called
+}
+
 // A call has to begin with this if it uses a handle that an earlier call opened.
 internal fn Held.check_disk(self) fails DiskError {
+  claim fails == is_away_from(@disk)
+
   if Storage.disk_id() != @disk {
     fail DiskError { reason: "the file is open on another disk" }
   }
 }
 
 fn close_on(disk: DiskId, handle: Handle) {
+  claim before Storage.close(_) { not is_away_from(disk) }
+
   if Storage.disk_id() == disk { Storage.close(handle) }
 }
