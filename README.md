@@ -51,7 +51,7 @@ fn main() {
 | `publish()` | Reads the file back, checks every block and switches it in. After `NotReady`, fetch what's needed and call it again. |
 | `Reader.open(name)` | Opens the published file, and keeps that edition even if another is switched in. |
 
-After a `DiskError`, open the download again. The package reaches the disk only through the `Storage` port, and storage.stet says what it relies on a disk to do.
+After a `DiskError` from its own disk, open the download again. The package reaches the disk only through the `Storage` port, and storage.stet says what it relies on a disk to do.
 
 - `SimulatedDisk` is for testing your own programs. It can `plan` a crash or an error, `restart_program`, `cut_power` and `damage` a byte. After `tear(name, role, range)`, a read that touches those bytes fails, until they're written again or you `heal` them.
 - demo/main.stet has four sources fetching at once, two of them stale, through two power cuts. Build it with `stet build demo/main.stet -o tmp/demo`, and run `tmp/demo`.
@@ -130,7 +130,7 @@ A download or a reader belongs to the disk that it was opened on. While another 
 
 Disks are told apart by `Storage.disk_id`. A provider of your own can draw `DiskId.random()` when it's made, and one that wraps another forwards the call. There are three limits:
 - Dropping a download or a reader while another disk is provided closes nothing on either disk. So the download's name stays in use until its own provider is dropped or the program restarts.
-- A copy of a `SimulatedDisk` has its original's id, so nothing stops a download from writing to the wrong one of the two. Make each disk with `new`.
+- A copy of a `SimulatedDisk` has its original's id, so nothing stops a download from writing to the wrong one of the two. Make each disk with `new`, and not from a fake `Random` that repeats itself.
 - Two providers of the same folder count as two disks.
 
 ## How it works
@@ -182,7 +182,7 @@ Three gaps apply throughout, and tests cover them:
 
 **Failed flushes (rule 7)**
 - Before it flushes, the settling routine records that a flush is starting, with the disk's boot id.
-- `open` replaces the staged file with a copy before it resumes if the journal warns of a failed flush, or if it ends as a flush was starting and the disk shows no power cut since. The only other possible cause of a copy is a missing `all_clear` file.
+- `open` replaces the staged file with a copy before it resumes if the journal warns of a failed flush, or if it ends as a flush was starting and the disk shows no power cut since. The only other possible cause of a copy is a missing `all_clear` file or journal. That a journal which isn't intact reads as if a flush was starting is only tested.
 - The copy has every received byte at the same offset, except for unsettled ones that couldn't be read. It's flushed before it replaces the staged file.
 
 **Unreadable bytes (rule 8)**
@@ -201,7 +201,7 @@ Three gaps apply throughout, and tests cover them:
 - After `flush` succeeds, nothing is unsettled. It flushes nothing if that was already so.
 
 **Rechecking (rule 5)**
-- Recovery's check of the staged file reads nothing that's more than a block's length from an unsettled byte. That it reads just the unsettled blocks is only tested.
+- Where there's a journal, recovery's check of the staged file reads nothing that's more than a block's length from an unsettled byte. That it reads just the unsettled blocks is only tested.
 - It loses no settled byte, and keeps an unsettled one only if its block matches its digest.
 
 **What's needed (rule 6)**
@@ -217,8 +217,21 @@ Three gaps apply throughout, and tests cover them:
 - A search that couldn't read a block isn't remembered, and a search's records change nothing that's remembered of another name.
 - Reuse stores only whole blocks that have this edition's digests. If it succeeds, it has added nothing to what's needed.
 - After a reuse that fills a block, at most `refetch_limit` bytes are at risk. It flushes nothing unless that limit is passed or it drops a settled byte. That it keeps to the limit partway through is only tested.
-- Reuse fails on a stopped download, and leaves a download stopped exactly when it fails.
+- Reuse fails on a stopped download, and on its own disk leaves a download stopped exactly when it fails.
 - Opening for repair never gives a download that counts as published.
+
+**Other disks (rule 13)**
+- While the provider gives another disk id, a running download's calls reach no file, and leave the download as it was. That they then fail is only tested.
+- A `Reader` then reads nothing, and fails unless it's asked for bytes past the file's end.
+- Dropping either closes a handle only if the provider gives the id that was noted with it. That the right id is noted, and that two disks have different ones, is only tested.
+
+**Files written by hand (rule 14)**
+- If `open` succeeds with any byte settled, it has flushed the file that holds that byte, and the names.
+- `publish` flushes the file that it has verified before it switches that in.
+
+**A missing journal (rule 15)**
+- The copy has only whole blocks with this edition's digests, and has every such block that could be read. It's flushed before it replaces the staged file, and the journal's removal is made durable before that too.
+- The new journal settles only blocks of that copy. That `open` makes the copy, and reports all of its blocks as present, is only tested.
 
 ## What's only tested
 - That readers get the new file once `publish` succeeds, and that a disk error in `accept`, `flush` or `publish` stops the download.
@@ -227,6 +240,8 @@ Three gaps apply throughout, and tests cover them:
 - That reuse's counts and flushes are those of supplying each block by hand, that it reads no published byte twice, and that half a million identical blocks take little time. That a repair starts from nothing, and that the option changes nothing else.
 - That the steps above add up to the rules when the power fails, so that a crash costs no more than the limit. Random histories of pieces, lies, crashes, disk errors, torn bytes and changes of edition are compared with the simulated disk's durable bytes, and with a count of the flushes that each piece should cost. The real-folder example also meets a fault at each change of Stet's own fake disk, and a `kill -9` on a real one.
 - That what's present or published is durable however flushes fail and whenever runs are killed, and that a kill at any other time leaves no `flushing` record behind.
+- That this still holds if the journal is damaged or removed, or the staged file is rewritten by hand, and that an interrupted `open` with no journal loses no good block.
+- That the simulated disk's time grows in step with its names.
 - That torn bytes which weren't settled cost only their blocks' unsettled bytes, and never keep a download from finishing, and that unreadable settled bytes or an unreadable journal cost nothing.
 - That nothing present is lost while any kinds of disk call keep failing, that the next run learns of a failed flush, and that a download only reaches the disk while its name is locked.
 - That an honest piece is accepted, that a block is compared with its digest when a piece completes it, and that every settled block is reported as present. So "present" is proved to mean settled, but is only tested to mean verified.
