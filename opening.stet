@@ -231,6 +231,7 @@ fn copy_matching_blocks(from: Held, to: Held, edition: Edition) -> List<Range> f
 
   var copied = List<Range>()
   for index in 0..edition.digests.size {
+    // None has been left out so far.
     invariant has_every_match(copied, from.handle, edition, index)
 
     // Each block has a read of its own, so that a torn one doesn't cost its neighbors.
