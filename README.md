@@ -182,7 +182,7 @@ Three gaps apply throughout, and tests cover them:
 
 **Failed flushes (rule 7)**
 - Before it flushes, the settling routine records that a flush is starting, with the disk's boot id.
-- `open` replaces the staged file with a copy before it resumes if the journal warns of a failed flush, or if it ends as a flush was starting and the disk shows no power cut since. The only other possible cause of a copy is a missing `all_clear` file or journal. That a journal which isn't intact reads as if a flush was starting is only tested.
+- If the journal warns of a failed flush, or ends as a flush was starting and the disk shows no power cut since, a resuming `open` replaces the staged file with a copy before it saves a journal that forgets that. The only other possible cause of a copy is a missing `all_clear` file or journal. That a journal which isn't intact reads as if a flush was starting is only tested.
 - The copy has every received byte at the same offset, except for unsettled ones that couldn't be read. It's flushed before it replaces the staged file.
 
 **Unreadable bytes (rule 8)**
