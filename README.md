@@ -180,12 +180,12 @@ Three gaps apply throughout, and tests cover them:
 - A piece's new bytes are written at their own offsets, after the record that they're changing, and start out unsettled. A piece overwrites a settled byte only after the journal has durably dropped it.
 - Starting over saves an empty journal before it replaces the staged file.
 
-**Failed flushes (rule 7)**
+**Failed flushes (rule 1)**
 - Before it flushes, the settling routine records that a flush is starting, with the disk's boot id.
 - If the journal warns of a failed flush, or ends as a flush was starting and the disk shows no power cut since, a resuming `open` replaces the staged file with a copy before it saves a journal that forgets that. The only other possible cause of a copy is a missing `all_clear` file or journal. That a journal which isn't intact reads as if a flush was starting is only tested.
 - The copy has every received byte at the same offset, except for unsettled ones that couldn't be read. It's flushed before it replaces the staged file.
 
-**Unreadable bytes (rule 8)**
+**Unreadable bytes (rules 4 and 6)**
 - `accept` never reads a byte that's still needed.
 - An unsettled block passes recovery's check exactly if it can be read and its digest matches. The check only carries on from a failed read if those bytes were unsettled.
 
@@ -209,7 +209,7 @@ Three gaps apply throughout, and tests cover them:
 - Once all of those ranges have been accepted, with no other piece in between, no byte is needed.
 - `publish` fails with `incomplete` exactly when an unpublished download lacks a byte.
 
-**Reuse and repair (rules 9 to 12)**
+**Reuse and repair (rules 2, 3, 7 and 8)**
 - `reuse()` is `reuse_from` with the download's own name.
 - Reuse opens no existing file but the one that's published under the given name, and takes no lock. It changes only the download's own files, and neither removes nor replaces a published one.
 - A running download searches that file exactly if it needs a byte that it doesn't remember the file to lack. Otherwise reuse reads, writes and fills nothing. That it remembers rightly is only tested.
@@ -220,16 +220,16 @@ Three gaps apply throughout, and tests cover them:
 - Reuse fails on a stopped download, and on its own disk leaves a download stopped exactly when it fails.
 - Opening for repair never gives a download that counts as published.
 
-**Other disks (rule 13)**
+**Other disks (rule 9)**
 - While the provider gives another disk id, a running download's calls reach no file, and leave the download as it was. That they then fail is only tested.
 - A `Reader` then reads nothing, and fails unless it's asked for bytes past the file's end.
 - Dropping either closes a handle only if the provider gives the id that was noted with it. That the right id is noted, and that two disks have different ones, is only tested.
 
-**Files written by hand (rule 14)**
+**Files written by hand (rule 1)**
 - If `open` succeeds with any byte settled, it has flushed the file that holds that byte, and the names.
 - `publish` flushes the file that it has verified before it switches that in.
 
-**A missing journal (rule 15)**
+**A missing journal (rule 5)**
 - The copy has only whole blocks with this edition's digests, and has every such block that could be read. It's flushed before it replaces the staged file, and the journal's removal is made durable before that too.
 - The new journal settles only blocks of that copy. That `open` makes the copy, and reports all of its blocks as present, is only tested.
 
