@@ -2,8 +2,8 @@
 import ../simulated_disk { Fault, SimulatedDisk }
 import ../storage { DiskError, Role, Storage }
 import ./helpers {
-  finish, first, is_present_durable, name, open, publish, published_text, range, replace_with_copy,
-  second, send,
+  FailingFlush, filled, finish, first, is_present_durable, name, open, publish, published_text,
+  range, replace_with_copy, second, send,
 }
 
 with Storage = SimulatedDisk.new(sector_size: 2)
@@ -105,6 +105,20 @@ test "opening makes a rewritten published file durable before it reports that as
 
   rewrite(:published)
   expect_it_survives(18)
+}
+
+test "a repair makes up for a failed flush of a published file that was restored by hand" {
+  publish(first)
+  replace_with_copy(:published)
+  with Storage = FailingFlush { fault: :lasting_error } {
+    expect open(first, 100) fails DiskError { .. }
+  }
+
+  var download = open(first, 100, repair: true)
+  expect download.recovery == :fresh and download.reuse() == filled(5)
+  download.publish()
+  Storage.cut_power(0)
+  expect published_text() == first
 }
 
 test "resuming takes four flushes, and publishing takes five" {

@@ -82,6 +82,23 @@ pub fn is_present_durable(download: Download, contents: Str) -> Bool {
   })
 }
 
+// Publishes a complete download, which meets the fault just after it has renamed the staged file.
+pub fn fail_after_rename(edit download: Download, fault: Fault) {
+  with Storage = FaultAfterRename { fault } { expect download.publish() fails DiskError { .. } }
+}
+
+type FaultAfterRename { fault: Fault }
+
+FaultAfterRename is Storage {
+  forward lock, open, create, close, size, read, write, flush, remove, flush_names
+  forward boot_id, disk_id
+
+  fn rename(self, file_name: Str, from: Role, to: Role) fails DiskError {
+    Storage.rename(file_name, from, to)
+    if to == :published { Storage.plan(@fault, 0) }
+  }
+}
+
 // Has the next flush of a file meet a fault, and may kill the program a few changes later.
 pub data FailingFlush { fault: Fault?, changes_until_kill: Size? = none }
 

@@ -2,10 +2,10 @@
 import random
 import resumable { Download, Range }
 import ../simulated_disk { Fault, SimulatedDisk }
-import ../storage { DiskError, Storage }
+import ../storage { DiskError, Handle, Role, Storage }
 import ./helpers {
-  FailingFlush, changed, finish, first, is_present_durable, name, open, publish, published_text,
-  range, second, send,
+  FailingFlush, changed, fail_after_rename, filled, finish, first, is_present_durable, name, open,
+  publish, published_text, range, second, send,
 }
 
 with Storage = SimulatedDisk.new(sector_size: 2)
@@ -179,4 +179,73 @@ test "with no journal, only this edition's blocks are kept, and only in a file o
     shorter = open(first[..16], 0)
     expect shorter.recovery == :fresh and shorter.needed() == [range(0, 16)]
   }
+}
+
+test "a published edition whose journal is removed starts again, and can reuse all of its file" {
+  publish(first)
+  Storage.remove(name, :journal)
+  var download = open(first, 100)
+  expect download.recovery == :fresh and download.needed() == [range(0, 18)]
+  expect published_text() == first
+  expect download.reuse() == filled(5) and download.needed() == []
+  download.publish()
+  expect open(first, 100).recovery == :published
+}
+
+test "with no journal, a block of zeros is kept though it was never received" {
+  contents = "abcd\0\0\0\0ijklmnopqr"
+  _ = open(contents, 100)
+  Storage.remove(name, :journal)
+  for (checked, kept) in [(5, 1), (0, 0)] {
+    download = open(contents, 100)
+    expect download.recovery == :resumed(checked, kept)
+    expect download.present() == [range(4, 8)] and download.needed() == [range(0, 4), range(8, 18)]
+    Storage.cut_power(0)
+  }
+}
+
+// Has the change that follows the creation of a copy fail. That's the first write to it.
+type FailingCopy {}
+
+FailingCopy is Storage {
+  forward lock, open, close, size, read, write, flush, rename, remove, flush_names
+  forward boot_id, disk_id
+
+  fn create(self, file_name: Str, role: Role, size: Size) -> Handle fails DiskError {
+    file = Storage.create(file_name, role, size)
+    if role == :next_staged { Storage.plan(:error, 0) }
+    file
+  }
+}
+
+test "a copy that fails stays on the disk until the next open" {
+  var download = open(first, 100)
+  send(edit download, first, 0, 8)
+  download.flush()
+  _ = take download
+  Storage.remove(name, :journal)
+  with Storage = FailingCopy {} { expect open(first, 100) fails DiskError { .. } }
+  expect Storage.contents(name, :next_staged) is some(partial) and partial.starts_with("ab\0\0")
+
+  reopened = open(first, 100)
+  expect reopened.recovery == :resumed(5, 2) and reopened.present() == [range(0, 8)]
+  expect Storage.contents(name, :next_staged) is none
+}
+
+test "removing the journal gets past an interrupted switch whose file can't be read" {
+  var download = open(first, 100)
+  send(edit download, first, 0, 18)
+  download.flush()
+  fail_after_rename(edit download, :crash)
+  Storage.restart_program()
+  Storage.tear(name, :published, range(9, 10))
+  for repair in [false, true] { expect open(first, 100, repair) fails DiskError { .. } }
+
+  Storage.remove(name, :journal)
+  download = open(first, 100)
+  expect download.recovery == :fresh
+  expect download.reuse() == filled(4, unreadable: 1) and download.needed() == [range(8, 12)]
+  finish(edit download, first)
+  Storage.cut_power(0)
+  expect published_text() == first
 }

@@ -2,7 +2,7 @@ import resumable { Download, Edition, NotReady, Reader }
 import ../simulated_disk { SimulatedDisk }
 import ../storage { DiskError, Storage }
 import ./helpers {
-  finish, first, long_contents, name, open, publish, published_text, range, second, send,
+  filled, finish, first, long_contents, name, open, publish, published_text, range, second, send,
 }
 
 with Storage = SimulatedDisk.new(sector_size: 2)
@@ -69,6 +69,18 @@ test "a published edition isn't fetched, read or written again" {
   expect (Storage.change_count, Storage.flush_count) == (changes + 2, flushes + 2)
   expect Storage.bytes_read == bytes_read + journal.size
   expect published_text() == contents
+}
+
+test "a published download still describes its own edition, and can't undo a later one" {
+  var download = open(first, 100)
+  finish(edit download, first)
+  publish(second)
+  expect download.present() == [range(0, 18)] and download.needed() == []
+
+  send(edit download, first, 0, 18)
+  expect download.reuse() == filled(0)
+  download.publish()
+  expect published_text() == second
 }
 
 test "a crash during the switch leaves one whole edition, and costs no refetching" {

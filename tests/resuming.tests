@@ -1,4 +1,4 @@
-import resumable { Download, Edition }
+import resumable { Download, Edition, Refusal }
 import ../simulated_disk { Fault, SimulatedDisk }
 import ../storage { DiskError, Handle, Storage }
 import ./helpers {
@@ -187,6 +187,17 @@ test "another edition starts from nothing" {
   expect download.recovery == :other_edition and download.needed() == [range(0, 18)]
   _ = take download
   expect open(first, 100).needed() == [range(0, 18)]
+}
+
+test "the same bytes with another block size are another edition" {
+  var earlier = open(first, 100)
+  send(edit earlier, first, 0, 16)
+  earlier.flush()
+  _ = take earlier
+
+  var download = Download.open(name, Edition.of(first, 5), 100)
+  expect download.recovery == :other_edition and download.needed() == [range(0, 18)]
+  expect send(edit download, first, 0, 5) fails Refusal.other_edition
 }
 
 test "a fault while another edition is opened leaves this one's progress whole, or none of it" {

@@ -37,6 +37,18 @@ test "a reader neither reads nor closes another disk's file" {
   }
 }
 
+test "a download that's dropped on another disk keeps its name in use until a restart" {
+  var download = open(first, 100)
+  send(edit download, first, 0, 8)
+  download.flush()
+  with Storage = SimulatedDisk.new() { _ = take download }
+  expect open(first, 100) fails InUse {}
+
+  Storage.restart_program()
+  reopened = open(first, 100)
+  expect reopened.recovery == :resumed(0, 0) and reopened.present() == [range(0, 8)]
+}
+
 type Offset = Int where 0 <= it <= 18
 type Call = accept(Offset) | reuse | reuse_other | flush | publish | read
 type Step { call: Call, is_elsewhere: Bool }
