@@ -2,8 +2,8 @@
 import ../simulated_disk { Fault, SimulatedDisk }
 import ../storage { DiskError, Role, Storage }
 import ./helpers {
-  FailingFlush, filled, finish, first, is_present_durable, name, open, publish, published_text,
-  range, replace_with_copy, second, send,
+  FailingFlush, expect_it_finishes, filled, first, is_present_durable, name, open, publish,
+  published_text, range, replace_with_copy, second, send,
 }
 
 with Storage = SimulatedDisk.new(sector_size: 2)
@@ -55,15 +55,6 @@ fn rewrite(role: Role) {
   Storage.write(file, 0, bytes)
 }
 
-fn expect_it_survives(end: Size) {
-  Storage.restart_program()
-  var download = open(first, 100)
-  expect download.is_present(range(0, end)) and is_present_durable(download, first)
-  finish(edit download, first)
-  Storage.cut_power(0)
-  expect published_text() == first
-}
-
 test "opening makes a rewritten staged file durable, whatever fault an earlier try met" {
   var download = open(first, 100)
   (settled, accepted) = each((8, 8), (8, 10), (10, 16), (18, 18))
@@ -76,7 +67,8 @@ test "opening makes a rewritten staged file durable, whatever fault an earlier t
   // Opening makes fewer than 14 changes.
   Storage.plan(each(Fault.all), each(0..14))
   _ = open(first, 100) catch DiskError(_) {}
-  expect_it_survives(8)
+  Storage.restart_program()
+  expect_it_finishes(kept: range(0, 8))
 }
 
 test "publishing makes a rewritten staged file durable, whatever fault it meets" {
@@ -90,7 +82,8 @@ test "publishing makes a rewritten staged file durable, whatever fault it meets"
   download.publish() catch DiskError(_) {}
   durable = Storage.durable_contents(name, :published)
   expect durable == copy first.bytes or (durable == copy second.bytes and not download.is_published)
-  expect_it_survives(18)
+  Storage.restart_program()
+  expect_it_finishes(kept: range(0, 18))
 }
 
 test "opening makes a rewritten published file durable before it reports that as present" {
@@ -104,7 +97,8 @@ test "opening makes a rewritten published file durable before it reports that as
   }
 
   rewrite(:published)
-  expect_it_survives(18)
+  Storage.restart_program()
+  expect_it_finishes(kept: range(0, 18))
 }
 
 test "a repair makes up for a failed flush of a published file that was restored by hand" {

@@ -4,7 +4,9 @@ import random
 import resumable { Download, Range, Refusal }
 import ../simulated_disk { Fault, SimulatedDisk }
 import ../storage { DiskError, Storage }
-import ./helpers { edition_of, finish, first, name, open, published_text, second }
+import ./helpers {
+  edition_of, finish, first, is_present_durable, name, open, published_text, second,
+}
 
 with Storage = SimulatedDisk.new(sector_size: 3)
 
@@ -38,9 +40,7 @@ fn History.check_present(edit self, download: Download) {
   present = offsets(download.present())
   expect @reported_present.all(at => present.has(at))
   @reported_present.extend(present)
-
-  durable = Storage.durable_contents(name, :staged) else Storage.durable_contents(name, :published)
-  expect present.all(at => durable is some(bytes) and bytes.get(at) == @contents[at])
+  expect is_present_durable(download, @contents)
 }
 
 fn History.check_recovery(edit self, download: Download) {

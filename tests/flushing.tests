@@ -4,8 +4,8 @@ import resumable { Range }
 import ../simulated_disk { SimulatedDisk }
 import ../storage { DiskError, Storage }
 import ./helpers {
-  FailingFlush, FlakyFlushes, MayKnowBoot, first, name, open, publish, published_text, range,
-  second, send,
+  FailingFlush, FlakyFlushes, MayKnowBoot, are_durable, fetch_in_pieces, first, is_present_durable,
+  name, open, publish, published_text, range, second, send,
 }
 
 with Storage = SimulatedDisk.new(sector_size: 2)
@@ -21,7 +21,7 @@ test "a flush that fails just before a kill doesn't put zeros in the published f
   Storage.restart_program()
   var reopened = open(first, 100)
   expect reopened.present() == [range(0, 8)] and published_text() == second
-  expect Storage.durable_contents(name, :staged) is some(bytes) and bytes.starts_with("abcdefgh")
+  expect is_present_durable(reopened, first)
 
   send(edit reopened, first, 8, 18)
   reopened.publish()
@@ -91,19 +91,6 @@ test "a crash costs a copy only in a record or the staged file's flush, with no 
   expect copy_count() == if change is 0 | 2 | 3 | 4 and not is_cut_known { 1 } else { 0 }
 }
 
-// Runs until the file is published or the disk fails, and keeps the last report of what's present.
-fn run(limit: Size, edit present: List<Range>) {
-  var download = open(first, limit)
-  expect present.all(reported => download.is_present(reported))
-  present = download.present()
-  for start in [9, 0, 15, 3, 12, 6] {
-    send(edit download, first, start, start + 3)
-    present = download.present()
-  }
-
-  download.publish()
-}
-
 test "what's present or published is durable, however flushes fail and whenever runs are killed" (
   seed: u32,
 ) {
@@ -112,18 +99,18 @@ test "what's present or published is durable, however flushes fail and whenever 
   for _ in 0..12 {
     Storage.plan(:crash, rng.below(50))
     with Storage = FlakyFlushes { rng: random.new(rng.below(1 << 32)) } {
-      run(rng.below(20), edit present) catch DiskError(_) {}
+      fetch_in_pieces(rng.below(20), edit present) catch DiskError(_) {}
     }
 
     if rng.chance(0.25) { Storage.cut_power(rng.below(20)) } else { Storage.restart_program() }
 
     published = Storage.durable_contents(name, :published) else panic("readers lost their file")
     expect published == copy first.bytes or published == copy second.bytes
-    held = Storage.durable_contents(name, :staged) else published
-    expect present.all(part => held[part.start..part.end] == first[part.start..part.end].bytes)
+    is_switched_in = Storage.durable_contents(name, :staged) is none
+    expect are_durable(present, first, if is_switched_in { :published } else { :staged })
   }
 
-  run(100, edit present)
+  fetch_in_pieces(100, edit present)
   Storage.cut_power(0)
   expect published_text() == first
 }

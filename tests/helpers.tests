@@ -74,12 +74,41 @@ pub fn published_text(under: Str = name) -> Text? {
   reader.read(0, reader.size).utf8_lossy()
 }
 
-// Returns whether a power cut would leave the right bytes in every range that's present.
-pub fn is_present_durable(download: Download, contents: Str) -> Bool {
-  durable = Storage.durable_contents(name, if download.is_published { :published } else { :staged })
-  download.present().all(run => {
-    durable is some(bytes) and bytes.slice(run.start, run.end) == contents[run.start..run.end].bytes
+// Returns whether a power cut would leave the right bytes in these ranges of a file.
+pub fn are_durable(ranges: [Range], contents: [u8], role: Role) -> Bool {
+  durable = Storage.durable_contents(name, role)
+  ranges.all(run => {
+    durable is some(bytes) and bytes.slice(run.start, run.end) == contents[run.start..run.end]
   })
+}
+
+pub fn is_present_durable(download: Download, contents: Str) -> Bool {
+  role: Role = if download.is_published { :published } else { :staged }
+  are_durable(download.present(), contents, role)
+}
+
+// Opens the first edition, expects at least `kept` to be present, and publishes it. What's present
+// and what's published both have to be durable.
+pub fn expect_it_finishes(kept: Range = range(0, 0)) {
+  var download = open(first, 100)
+  expect download.is_present(kept) and is_present_durable(download, first)
+  finish(edit download, first)
+  Storage.cut_power(0)
+  expect published_text() == first
+}
+
+// Fetches the first edition until it's published or the disk fails. `present` keeps the last report
+// of what's present, none of which the next run may have lost.
+pub fn fetch_in_pieces(refetch_limit: Size, edit present: List<Range>) {
+  var download = open(first, refetch_limit)
+  expect present.all(reported => download.is_present(reported))
+  present = download.present()
+  for start in [9, 0, 15, 3, 12, 6] {
+    send(edit download, first, start, start + 3)
+    present = download.present()
+  }
+
+  download.publish()
 }
 
 // Publishes a complete download, which meets the fault just after it has renamed the staged file.

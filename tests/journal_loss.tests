@@ -4,7 +4,7 @@ import resumable { Download, Range }
 import ../simulated_disk { Fault, SimulatedDisk }
 import ../storage { DiskError, Handle, Role, Storage }
 import ./helpers {
-  FailingFlush, changed, fail_after_rename, filled, finish, first, is_present_durable, name, open,
+  FailingFlush, changed, expect_it_finishes, fail_after_rename, filled, finish, first, name, open,
   publish, published_text, range, second, send,
 }
 
@@ -17,14 +17,6 @@ fn fail_flush(edit download: Download) {
   }
 
   Storage.restart_program()
-}
-
-fn expect_it_finishes() {
-  var download = open(first, 100)
-  expect is_present_durable(download, first)
-  finish(edit download, first)
-  Storage.cut_power(0)
-  expect published_text() == first
 }
 
 test "damage that hides a failed flush doesn't put zeros in the published file" {

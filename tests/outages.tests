@@ -5,7 +5,8 @@ import resumable { Range }
 import ../simulated_disk { SimulatedDisk }
 import ../storage { DiskError, Handle, Role, Storage }
 import ./helpers {
-  FailingFlush, finish, first, name, open, publish, published_text, range, second, send,
+  FailingFlush, fetch_in_pieces, finish, first, name, open, publish, published_text, range, second,
+  send,
 }
 
 with Storage = SimulatedDisk.new(sector_size: 3)
@@ -75,18 +76,6 @@ Outage is Storage {
   }
 }
 
-// Runs until the file is published or the disk fails, and keeps the last report of what's present.
-fn run(edit present: List<Range>) {
-  var download = open(first, 4)
-  expect present.all(reported => download.is_present(reported))
-  for start in [9, 0, 15, 3, 12, 6] {
-    send(edit download, first, start, start + 3)
-    present = download.present()
-  }
-
-  download.publish()
-}
-
 test "no outage costs a range that was present, or readers their file" (seed: u32) {
   publish(second)
   var rng = random.new(seed), present = List<Range>()
@@ -97,14 +86,14 @@ test "no outage costs a range that was present, or readers their file" (seed: u3
     }
 
     with Storage = edit outage {
-      run(edit present) catch DiskError(_) {}
+      fetch_in_pieces(4, edit present) catch DiskError(_) {}
     }
 
     if rng.chance(0.3) { Storage.cut_power(rng.below(20)) }
     expect published_text() == first or published_text() == second
   }
 
-  run(edit present)
+  fetch_in_pieces(4, edit present)
   Storage.cut_power(0)
   expect published_text() == first
 }
@@ -119,10 +108,10 @@ test "no one kind of call costs a resumed download its progress, whenever it beg
   // A run makes fewer than 80 calls.
   var outage = Outage { failing: [each(Call.all)], calls_left: each(0..80) }
   with Storage = edit outage {
-    run(edit present) catch DiskError(_) {}
+    fetch_in_pieces(4, edit present) catch DiskError(_) {}
   }
 
-  run(edit present)
+  fetch_in_pieces(4, edit present)
   expect published_text() == first
 }
 

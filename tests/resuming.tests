@@ -2,8 +2,8 @@ import resumable { Download, Edition, Refusal }
 import ../simulated_disk { Fault, SimulatedDisk }
 import ../storage { DiskError, Handle, Storage }
 import ./helpers {
-  FailingFlush, finish, first, long_contents, name, open, publish, published_text, range, second,
-  send,
+  FailingFlush, are_durable, finish, first, is_present_durable, long_contents, name, open, publish,
+  published_text, range, second, send,
 }
 
 with Storage = SimulatedDisk.new(sector_size: 2)
@@ -120,9 +120,7 @@ test "the move after a failed flush copies every run, however long it is" {
   }
 
   expect Download.open(name, edition, 0).present() == runs
-
-  durable = Storage.durable_contents(name, :staged) else panic("it was moved")
-  expect runs.all(run => durable[run.start..run.end] == contents[run.start..run.end])
+  expect are_durable(runs, contents, :staged)
 }
 
 test "a failed flush that can't be noted in the journal costs no progress" {
@@ -135,8 +133,8 @@ test "a failed flush that can't be noted in the journal costs no progress" {
   }
 
   expect Storage.contents(name, :all_clear) is none
-  expect open(first, 100).present() == [range(0, 12)]
-  expect Storage.durable_contents(name, :staged) is some(bytes) and bytes.starts_with(first[..12])
+  reopened = open(first, 100)
+  expect reopened.present() == [range(0, 12)] and is_present_durable(reopened, first)
 }
 
 test "a download that has no all-clear is moved once, and keeps its progress" {
@@ -209,10 +207,8 @@ test "a fault while another edition is opened leaves this one's progress whole, 
   contents = each(first, second)
   var download = open(contents, 100)
   if download.recovery is :resumed(_, _) {
-    durable = Storage.durable_contents(name, :staged) else panic("it was resumed")
     expect contents == first and download.is_present(range(0, 4))
-    expect download.present()
-      .all(run => durable[run.start..run.end] == first[run.start..run.end].bytes)
+    expect is_present_durable(download, first)
   } else {
     expect download.needed() == [range(0, 18)]
   }

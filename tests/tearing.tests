@@ -3,7 +3,9 @@ import random
 import resumable { NotReady }
 import ../simulated_disk { Fault, SimulatedDisk }
 import ../storage { DiskError, Role, Storage }
-import ./helpers { FailingFlush, finish, first, name, open, published_text, range, send }
+import ./helpers {
+  FailingFlush, finish, first, is_present_durable, name, open, published_text, range, send,
+}
 
 with Storage = SimulatedDisk.new(sector_size: 2)
 
@@ -55,8 +57,7 @@ test "a torn block is left out of the copy after a failed flush" {
   expect reopened.recovery == :resumed(2, 1)
   expect reopened.present() == [range(0, 8), range(12, 16)]
   expect reopened.needed() == [range(8, 12), range(16, 18)]
-  durable = Storage.durable_contents(name, :staged) else panic("it was moved")
-  expect durable[..8] == "abcdefgh".bytes and durable[12..16] == "mnop".bytes
+  expect is_present_durable(reopened, contents)
 }
 
 test "settled bytes that can't be read fail the switch, and cost nothing" {

@@ -4,7 +4,9 @@ import random
 import resumable { Download, NotReady, Range, Refusal }
 import ../simulated_disk { Fault, SimulatedDisk }
 import ../storage { DiskError, Storage }
-import ./helpers { changed, finish, first, name, open, publish, published_text, range, second }
+import ./helpers {
+  changed, finish, first, is_present_durable, name, open, publish, published_text, range, second,
+}
 
 with Storage = SimulatedDisk.new(sector_size: 3)
 
@@ -103,9 +105,7 @@ fn History.run(edit self, edit rng: random.Rng, names: [Text]) {
       @publish(edit download, edit rng)
     }
 
-    durable = Storage.durable_contents(name, :staged) else published_bytes()
-    expect download.present()
-      .all(run => durable[run.start..run.end] == @contents[run.start..run.end].bytes)
+    expect is_present_durable(download, @contents)
   }
 }
 
