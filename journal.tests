@@ -5,6 +5,11 @@ import ./simulated_disk { SimulatedDisk }
 
 with Storage = SimulatedDisk.new(sector_size: 16)
 
+// These are from the description in journal.stet, and not from its constants.
+const header_size = 40
+const short_record_size = 24
+const long_record_size = 56
+
 fn letters() -> Edition { Edition.of("abcdefghij", 4) }
 
 fn sample() -> List<Record> {
@@ -48,7 +53,7 @@ test "the format doesn't change" {
 // So were these.
 test "the format of records about another name doesn't change" {
   (bytes, _) = encode(letters(), none, long_records())
-  expect codec.hex(bytes[40..])
+  expect codec.hex(bytes[header_size..])
     == [
       "000000000000000000000000000000000b000000",
       "3bfc269594ef649228e9a74bab00f042efc91d5acc6fbee31a382e80d42388fe332c2352",
@@ -96,13 +101,13 @@ test "any boot id reads back, and a record that's been written over leaves no tr
 test "a damaged byte ends the journal at its record, as if a flush had begun in that boot" {
   boot = Storage.boot_id()
   _ = Journal.save("a", letters(), sample())
-  at = each(0..40 + 4 * 24)
+  at = each(0..header_size + sample().size * short_record_size)
   Storage.damage("a", :journal, at)
   Storage.cut_power(0)
-  intact = if at < 40 {
+  intact = if at < header_size {
     Found.foreign
   } else {
-    :records(sample()[..(at - 40) / 24] + [:flushing(boot)], false)
+    :records(sample()[..(at - header_size) / short_record_size] + [:flushing(boot)], false)
   }
 
   expect load("a", letters()) == intact
@@ -113,11 +118,14 @@ test "a journal of long and short records ends at one that's damaged or cut shor
   var bytes = encode(letters(), none, records).0
   expect decode(letters(), bytes) == :records(records, true)
 
-  at = each(40..bytes.size)
-  intact = copy records[..[96, 152, 176, 232].count(end => end <= at)]
+  sizes =
+    records.map(record => if record == :settled { short_record_size } else { long_record_size })
+  index = each(0..records.size)
+  start = header_size + sizes[..index].sum()
+  at = each(start..start + sizes[index])
+  intact = copy records[..index]
   torn = Found.records(intact + [:flushing(none)], false)
-  expect decode(letters(), bytes[..at])
-    == if at is 40 | 96 | 152 | 176 | 232 { :records(intact, true) } else { torn }
+  expect decode(letters(), bytes[..at]) == if at == start { :records(intact, true) } else { torn }
   bytes[at] = ~bytes[at]
   expect decode(letters(), bytes) == torn
 }

@@ -12,11 +12,16 @@ fn open_with_short_journal() -> Download {
   download
 }
 
+// The header has 40 bytes, and each of these records has 24.
+fn has_at_most(records: Size) -> Bool {
+  Storage.contents("a", :journal) is some(journal) and journal.size <= 40 + records * 24
+}
+
 test "the journal doesn't grow with the number of pieces" {
   var download = open_with_short_journal()
   for at in 0..contents.size {
     download.accept(download.edition.id, at, contents[at..at + 1])
-    expect Storage.contents("a", :journal) is some(journal) and journal.size <= 40 + 6 * 24
+    expect has_at_most(records: 6)
   }
 }
 
@@ -31,7 +36,7 @@ test "the journal doesn't grow while a source keeps spoiling a block" {
   for _ in 0..100 {
     download.accept(id, 0, "AB")
     expect download.accept(id, 2, "CD") fails Refusal.spoiled_block(_)
-    expect Storage.contents("a", :journal) is some(journal) and journal.size <= 40 + 10 * 24
+    expect has_at_most(records: 10)
   }
 
   // A summary has three records, and every fourth spoiled block takes the journal past ten.
@@ -89,8 +94,9 @@ test "records go to the new journal once it's been shortened" {
     download.accept(download.edition.id, at, contents[at..at + 4])
   }
 
-  // The next block's record and bytes are written, but not flushed.
-  Storage.plan(:crash, 2)
+  // The next block is written, but not flushed.
+  record_and_bytes = 2
+  Storage.plan(:crash, record_and_bytes)
   expect download.accept(download.edition.id, 32, contents[32..]) fails DiskError { .. }
   Storage.restart_program()
   expect open_with_short_journal().recovery == :resumed(1, 1)

@@ -4,8 +4,8 @@ import resumable { Range }
 import ../simulated_disk { SimulatedDisk }
 import ../storage { DiskError, Storage }
 import ./helpers {
-  FailingFlush, FlakyFlushes, MayKnowBoot, are_durable, fetch_in_pieces, first, is_present_durable,
-  name, open, publish, published_text, range, second, send,
+  FlakyFlushes, MayKnowBoot, are_durable, fail_flush, fetch_in_pieces, first, is_present_durable,
+  name, open, publish, published_text, range, record_start, second, send,
 }
 
 with Storage = SimulatedDisk.new(sector_size: 2)
@@ -14,9 +14,7 @@ test "a flush that fails just before a kill doesn't put zeros in the published f
   publish(second)
   var download = open(first, 100)
   send(edit download, first, 0, 8)
-  with Storage = FailingFlush { fault: :lasting_error, changes_until_kill: 0 } {
-    expect download.flush() fails DiskError { .. }
-  }
+  fail_flush(edit download, :lasting_error, changes_until_kill: 0)
 
   Storage.restart_program()
   var reopened = open(first, 100)
@@ -39,7 +37,7 @@ test "a power cut during a flush, or a kill before it, costs only a read of the 
   download.flush()
   send(edit download, first, 8, 12)
   if each(true, false) {
-    with Storage = FailingFlush { fault: :crash } { expect download.flush() fails DiskError { .. } }
+    fail_flush(edit download, :crash)
     Storage.cut_power(1)
   } else {
     Storage.restart_program()
@@ -62,21 +60,29 @@ test "a damaged journal costs one copy, unless the power has been cut since it w
 
   was_cut = each(true, false)
   if was_cut { Storage.cut_power(0) } else { Storage.restart_program() }
-  Storage.damage(name, :journal, each(64..136))
+
+  // The damage is in one of the three records after the one that says 0..4 is changing.
+  Storage.damage(name, :journal, each(record_start(1)..record_start(4)))
   for _ in 0..2 { expect open(first, 0).is_present(range(0, 4)) }
   expect copy_count() == if was_cut { 0 } else { 1 }
 }
+
+// The changes that storing and settling a piece makes, in order.
+type Change =
+  | changing_record
+  | piece_write
+  | flushing_record
+  | staged_flush
+  | settled_record
+  | journal_flush
 
 test "a crash costs a copy only in a record or the staged file's flush, with no power cut known" {
   (knew_boot, knows_boot) = (each(true, false), each(true, false))
   var download = with Storage = MayKnowBoot { does_know: knew_boot } { open(first, 0) }
   send(edit download, first, 0, 8)
 
-  // The changes are a record, the bytes, a record, that flush, a record and the journal's flush.
-  // Until that last record has been written, nothing shows that the flush succeeded. A crash in a
-  // record leaves half of it, so the journal isn't intact.
-  change = each(0..6)
-  Storage.plan(:crash, change)
+  change = each(Change.all)
+  Storage.plan(:crash, Int(change))
   with Storage = MayKnowBoot { does_know: knew_boot } {
     expect send(edit download, first, 8, 12) fails DiskError { .. }
   }
@@ -87,8 +93,11 @@ test "a crash costs a copy only in a record or the staged file's flush, with no 
     for _ in 0..2 { expect open(first, 0).is_present(range(0, 8)) }
   }
 
+  // Until the `settled` record has been written, nothing shows that the flush succeeded. A crash in
+  // a record leaves half of it, so the journal is torn.
+  leaves_doubt = change is :changing_record | :flushing_record | :staged_flush | :settled_record
   is_cut_known = was_cut and knew_boot and knows_boot
-  expect copy_count() == if change is 0 | 2 | 3 | 4 and not is_cut_known { 1 } else { 0 }
+  expect copy_count() == if leaves_doubt and not is_cut_known { 1 } else { 0 }
 }
 
 test "what's present or published is durable, however flushes fail and whenever runs are killed" (

@@ -56,6 +56,10 @@ pub fn replace_with_copy(role: Role) {
   Storage.write(Storage.create(name, role, 0), 0, bytes)
 }
 
+// Returns where a journal's record begins, counting from 0. The header has 40 bytes, and a record
+// has 24 unless it's about another name.
+pub fn record_start(index: Size) -> Size { 40 + 24 * index }
+
 pub fn filled(count: Size, unreadable: Size = 0) -> Reuse { Reuse { filled: count, unreadable } }
 
 pub fn reuse(edit download: Download, from: Str?) -> Reuse {
@@ -109,6 +113,13 @@ pub fn fetch_in_pieces(refetch_limit: Size, edit present: List<Range>) {
   }
 
   download.publish()
+}
+
+// Flushes a download, which meets the fault in its flush of the staged file.
+pub fn fail_flush(edit download: Download, fault: Fault, changes_until_kill: Size? = none) {
+  with Storage = FailingFlush { fault, changes_until_kill } {
+    expect download.flush() fails DiskError { .. }
+  }
 }
 
 // Publishes a complete download, which meets the fault just after it has renamed the staged file.

@@ -4,29 +4,22 @@ import resumable { Download, Range }
 import ../simulated_disk { Fault, SimulatedDisk }
 import ../storage { DiskError, Handle, Role, Storage }
 import ./helpers {
-  FailingFlush, changed, expect_it_finishes, fail_after_rename, filled, finish, first, name, open,
-  publish, published_text, range, second, send,
+  changed, expect_it_finishes, fail_after_rename, fail_flush, filled, finish, first, name, open,
+  publish, published_text, range, record_start, second, send,
 }
 
 with Storage = SimulatedDisk.new(sector_size: 2)
-
-// Has the flush meet a lasting error, and may kill the program before it can leave a warning.
-fn fail_flush(edit download: Download) {
-  with Storage = FailingFlush { fault: :lasting_error, changes_until_kill: each(some(0), none) } {
-    expect download.flush() fails DiskError { .. }
-  }
-
-  Storage.restart_program()
-}
 
 test "damage that hides a failed flush doesn't put zeros in the published file" {
   publish(second)
   var download = open(first, 100)
   send(edit download, first, 0, 4)
   send(edit download, first, 4, 8)
-  Storage.plan(:lasting_error, 1)
-  expect download.flush() fails DiskError { .. }
-  Storage.damage(name, :journal, 88)
+  fail_flush(edit download, :lasting_error)
+
+  // It follows the two pieces' records.
+  flushing_record = record_start(2)
+  Storage.damage(name, :journal, flushing_record)
   Storage.restart_program()
   expect_it_finishes()
 }
@@ -38,7 +31,10 @@ test "after a failed flush, any byte of the journal may be damaged, or all of it
   download.flush()
   send(edit download, first, 4, 8)
   send(edit download, first, 8, 12)
-  fail_flush(edit download)
+
+  // The program may be killed before it can leave a warning.
+  fail_flush(edit download, :lasting_error, changes_until_kill: each(some(0), none))
+  Storage.restart_program()
   journal = Storage.durable_contents(name, :journal) else panic("it was saved")
   if each(true, false) {
     Storage.damage(name, :journal, each(0..journal.size))
@@ -53,8 +49,7 @@ test "a warning of a failed flush outlasts a journal that's cut short between tw
   var download = open(first, 100)
   send(edit download, first, 0, 8)
   journal = Storage.contents(name, :journal) else panic("it was saved")
-  Storage.plan(:lasting_error, 1)
-  expect download.flush() fails DiskError { .. }
+  fail_flush(edit download, :lasting_error)
   Storage.write(Storage.create(name, :journal, 0), 0, journal)
   expect_it_finishes()
 }
@@ -64,14 +59,17 @@ test "damage that passes doesn't bring back records of bytes that a copy left be
   send(edit download, first, 0, 4)
   send(edit download, first, 4, 12)
   _ = take download
-  Storage.damage(name, :journal, 88)
+
+  // This record says that 4..12 is changing, so its first byte is 4.
+  second_piece = record_start(2)
+  Storage.damage(name, :journal, second_piece)
   Storage.plan(:crash, each(0..20))
   _ = open(first, 100) catch DiskError(_) {}
   Storage.restart_program()
 
   // Inverting the byte again mends it, if that journal is still there.
-  if Storage.contents(name, :journal) is some(journal) and journal.get(88) == ~u8(4) {
-    Storage.damage(name, :journal, 88)
+  if Storage.contents(name, :journal) is some(journal) and journal.get(second_piece) == ~u8(4) {
+    Storage.damage(name, :journal, second_piece)
   }
 
   expect_it_finishes()

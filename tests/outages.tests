@@ -5,8 +5,8 @@ import resumable { Range }
 import ../simulated_disk { SimulatedDisk }
 import ../storage { DiskError, Handle, Role, Storage }
 import ./helpers {
-  FailingFlush, fetch_in_pieces, finish, first, name, open, publish, published_text, range, second,
-  send,
+  FailingFlush, fail_after_rename, fetch_in_pieces, finish, first, name, open, publish,
+  published_text, range, second, send,
 }
 
 with Storage = SimulatedDisk.new(sector_size: 3)
@@ -118,8 +118,7 @@ test "no one kind of call costs a resumed download its progress, whenever it beg
 test "the name stays locked while an interrupted switch is finished" {
   var download = open(first, 0)
   send(edit download, first, 0, 18)
-  Storage.plan(:error, 5)
-  expect download.publish() fails DiskError { .. }
+  fail_after_rename(edit download, :error)
   with Storage = Outage { failing: [], calls_left: 0 } {
     expect open(first, 0).recovery == :published
   }
@@ -128,6 +127,8 @@ test "the name stays locked while an interrupted switch is finished" {
 test "a failed flush is made up for, even if it can't be noted and no file can be removed" {
   var download = open(first, 100)
   send(edit download, first, 0, 8)
+
+  // The outage begins after the `flushing` record and the staged file's flush.
   spared = each([Call.write, Call.flush][..], [Call.remove][..], [])
   var outage = Outage { failing: Call.all.filter(call => not spared.has(call)), calls_left: 2 }
   with Storage = FailingFlush { fault: :lasting_error } {

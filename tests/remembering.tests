@@ -4,7 +4,7 @@ import resumable { NotReady, Refusal }
 import ../simulated_disk { Fault, SimulatedDisk }
 import ../storage { DiskError, Role, Storage }
 import ./helpers {
-  FailingFlush, MayKnowBoot, changed, filled, finish, first, name, open, publish, publish_by_hand,
+  MayKnowBoot, changed, fail_flush, filled, finish, first, name, open, publish, publish_by_hand,
   published_text, range, reuse_reads_nothing, second, send,
 }
 
@@ -114,9 +114,7 @@ test "a reuse is remembered through a failed flush, and a fault in the copy that
   publish(first)
   var download = open(changed, 100)
   expect download.reuse() == filled(4)
-  with Storage = FailingFlush { fault: :lasting_error } {
-    expect download.flush() fails DiskError { .. }
-  }
+  fail_flush(edit download, :lasting_error)
 
   Storage.plan(each(Fault.all), each(0..22))
   expect open(changed, 100) fails DiskError { .. }

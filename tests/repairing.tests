@@ -3,7 +3,8 @@ import resumable { InUse }
 import ../simulated_disk { Fault, SimulatedDisk }
 import ../storage { DiskError, Storage }
 import ./helpers {
-  changed, filled, finish, first, name, open, publish, published_text, range, second, send,
+  changed, fail_after_rename, filled, finish, first, name, open, publish, published_text, range,
+  second, send,
 }
 
 with Storage = SimulatedDisk.new(sector_size: 2)
@@ -49,8 +50,7 @@ fn interrupt_switch() {
   var download = open(changed, 0)
   expect download.reuse() == filled(4)
   send(edit download, changed, 4, 8)
-  Storage.plan(:crash, 5)
-  expect download.publish() fails DiskError { .. }
+  fail_after_rename(edit download, :crash)
   Storage.restart_program()
   expect published_text() == changed
 }

@@ -2,8 +2,8 @@ import resumable { Download, Edition, Refusal }
 import ../simulated_disk { Fault, SimulatedDisk }
 import ../storage { DiskError, Handle, Storage }
 import ./helpers {
-  FailingFlush, are_durable, finish, first, is_present_durable, long_contents, name, open, publish,
-  published_text, range, second, send,
+  FailingFlush, are_durable, fail_flush, finish, first, is_present_durable, long_contents, name,
+  open, publish, published_text, range, record_start, second, send,
 }
 
 with Storage = SimulatedDisk.new(sector_size: 2)
@@ -73,11 +73,12 @@ test "a block that only reads back from the cache is made durable before it's pr
   var download = open(first, 100)
   send(edit download, first, 0, 8)
   fault = each(Fault.all)
-  with Storage = FailingFlush { fault } { expect download.flush() fails DiskError { .. } }
+  fail_flush(edit download, fault)
   Storage.restart_program()
 
   // The journal may lose all that it said of the flush.
-  if fault == :error and each(true, false) { Storage.damage(name, :journal, 40 + 24) }
+  flushing_record = record_start(1)
+  if fault == :error and each(true, false) { Storage.damage(name, :journal, flushing_record) }
 
   expect open(first, 100).present() == [range(0, 8)]
   Storage.cut_power(0)
@@ -90,9 +91,7 @@ test "a crash while the file is moved after a failed flush loses nothing that wa
   send(edit download, first, 0, 6)
   download.flush()
   send(edit download, first, 6, 12)
-  with Storage = FailingFlush { fault: :lasting_error } {
-    expect download.flush() fails DiskError { .. }
-  }
+  fail_flush(edit download, :lasting_error)
 
   Storage.plan(:crash, each(0..17))
   expect open(first, 100) fails DiskError { .. }
@@ -115,9 +114,7 @@ test "the move after a failed flush copies every run, however long it is" {
     download.accept(edition.id, run.start, contents[run.start..run.end])
   }
 
-  with Storage = FailingFlush { fault: :lasting_error } {
-    expect download.flush() fails DiskError { .. }
-  }
+  fail_flush(edit download, :lasting_error)
 
   expect Download.open(name, edition, 0).present() == runs
   expect are_durable(runs, contents, :staged)

@@ -4,7 +4,8 @@ import resumable { NotReady }
 import ../simulated_disk { Fault, SimulatedDisk }
 import ../storage { DiskError, Role, Storage }
 import ./helpers {
-  FailingFlush, finish, first, is_present_durable, name, open, published_text, range, send,
+  FailingFlush, fail_flush, finish, first, is_present_durable, name, open, published_text, range,
+  send,
 }
 
 with Storage = SimulatedDisk.new(sector_size: 2)
@@ -46,9 +47,7 @@ test "a torn block is left out of the copy after a failed flush" {
   send(edit download, contents, 0, 8)
   download.flush()
   send(edit download, contents, 8, 16)
-  with Storage = FailingFlush { fault: :lasting_error, changes_until_kill: 0 } {
-    expect download.flush() fails DiskError { .. }
-  }
+  fail_flush(edit download, :lasting_error, changes_until_kill: 0)
 
   Storage.restart_program()
   Storage.tear(name, :staged, range(8, 12))
@@ -151,9 +150,7 @@ test "a settled byte or a journal that can't be read for a while costs no byte" 
   download.flush()
   send(edit download, first, 10, 16)
   needs_copy = each(true, false)
-  if needs_copy {
-    with Storage = FailingFlush { fault: :crash } { expect download.flush() fails DiskError { .. } }
-  }
+  if needs_copy { fail_flush(edit download, :crash) }
 
   Storage.restart_program()
 

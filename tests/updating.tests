@@ -83,7 +83,8 @@ fn History.publish(edit self, edit download: Download, edit rng: random.Rng) {
     Storage.damage(name, :staged, rng.below(18))
 
     // A fault before the drop is saved would leave a damaged block present, so it comes later.
-    Storage.plan(:crash, 2 + rng.below(20))
+    changes_to_save_drop = 2
+    Storage.plan(:crash, changes_to_save_drop + rng.below(20))
     expect download.publish() fails NotReady.damaged(1)
   } else {
     @has_tried_to_publish = true
