@@ -125,23 +125,31 @@ test "a reuse is remembered through a failed flush, and a fault in the copy that
   expect Storage.durable_contents(name, :published) == copy changed.bytes
 }
 
-test "starting from nothing forgets a reuse, and so notices a file that was published by hand" {
+// Leaves a remembered reuse, which hasn't noticed that 4..8 has since been published by hand.
+fn leave_outdated_reuse() {
   if each(true, false) { publish(first) }
   var download = open(changed, 0)
   _ = download.reuse()
   publish_by_hand("XXXX")
   expect reuse_reads_nothing(edit download)
+}
 
-  _ = take download
-  if each(true, false) {
-    Storage.remove(name, each(Role.staged, Role.journal))
-  } else {
-    _ = open(second, 0)
-  }
+fn expect_reuse_looks_again() {
+  var download = open(changed, 0)
+  for start in [0, 8, 12, 16] { send(edit download, changed, start, min(start + 4, 18)) }
+  expect download.reuse() == filled(1) and download.needed() == []
+}
 
-  var reopened = open(changed, 0)
-  for start in [0, 8, 12, 16] { send(edit reopened, changed, start, min(start + 4, 18)) }
-  expect reopened.reuse() == filled(1) and reopened.needed() == []
+test "starting from nothing forgets a reuse, and so notices a file that was published by hand" {
+  leave_outdated_reuse()
+  if each(true, false) { Storage.remove(name, :staged) } else { _ = open(second, 0) }
+  expect_reuse_looks_again()
+}
+
+test "removing the journal forgets a reuse too" {
+  leave_outdated_reuse()
+  Storage.remove(name, :journal)
+  expect_reuse_looks_again()
 }
 
 test "a later search replaces what an earlier one remembered" {

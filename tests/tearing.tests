@@ -176,23 +176,42 @@ test "unsettled bytes that a piece can't be checked against are needed again at 
   expect published_text() == first
 }
 
-test "the operator can get past a read that keeps failing" {
+// Leaves a complete, settled download, with 4..8 of one of its files torn.
+fn tear_complete_download(role: Role) {
   var download = open(first, 0)
   send(edit download, first, 0, 18)
   _ = take download
-  role = each(Role.staged, Role.journal)
   Storage.tear(name, role, range(4, 8))
-  is_overwritten = role == :staged and each(true, false)
-  if is_overwritten {
-    Storage.write(Storage.open(name, role) else panic("it's there"), 4, "????")
-  } else {
-    Storage.remove(name, role)
-  }
+}
 
-  var reopened = open(first, 0)
-  if is_overwritten { expect reopened.publish() fails NotReady.damaged(1) }
-  lost = if is_overwritten { range(4, 8) } else { range(0, 18) }
-  expect reopened.needed() == if role == :journal { [] } else { [lost] }
-  finish(edit reopened, first)
+test "removing an unreadable journal costs nothing, but removing the staged file costs it all" {
+  role = each(Role.staged, Role.journal)
+  tear_complete_download(role)
+  Storage.remove(name, role)
+
+  var download = open(first, 0)
+  expect download.needed() == if role == :journal { [] } else { [range(0, 18)] }
+  finish(edit download, first)
+  expect published_text() == first
+}
+
+test "removing the journal gets past unreadable settled bytes, and costs only their block" {
+  tear_complete_download(:staged)
+  Storage.remove(name, :journal)
+
+  var download = open(first, 0)
+  expect download.needed() == [range(4, 8)]
+  finish(edit download, first)
+  expect published_text() == first
+}
+
+test "publishing finds wrong bytes that were written by hand over unreadable ones" {
+  tear_complete_download(:staged)
+  Storage.write(Storage.open(name, :staged) else panic("it's there"), 4, "????")
+
+  var download = open(first, 0)
+  expect download.publish() fails NotReady.damaged(1)
+  expect download.needed() == [range(4, 8)]
+  finish(edit download, first)
   expect published_text() == first
 }
