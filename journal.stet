@@ -19,9 +19,30 @@ import ./storage { BootId, DiskError, Handle, Held, Storage }
 
 const magic = "resume/2"
 const magic_without_boot = "resume/1"
-const fields_size = 20
+
+// Where each of a record's fields begins. Only some kinds have the digest.
+const start_at = 0
+const end_at = start_at + 8
+const kind_at = end_at + 8
+const digest_at = kind_at + 4
+
 const digest_size = 32
 const checksum_size = 4
+
+// These numbers are on users' disks, so they mustn't change.
+table Kind              | number: u32 | has_digest: Bool = false {
+  changing              | 1
+  settled               | 2
+  dropped               | 3
+  published             | 4
+  flush_failed          | 5
+  flushing_without_boot | 6
+  flushing_with_boot    | 7
+  unmatched_own         | 8
+  searching_own         | 9
+  unmatched_other       | 10          | true
+  searching_other       | 11          | true
+}
 
 // A journal that's open for adding records. After a failure, it mustn't be used again.
 pub unique type Journal { file: Held, pub readonly end: Position }
@@ -134,11 +155,11 @@ fn decode(edition: Edition, bytes: [u8]) -> Found {
   expected = header(edition, boot)
   var rest = bytes.strip_prefix(expected) else return :foreign
   var records = List<Record>(), checksum = crc.crc32c(0, expected)
-  while rest.le32(16) is some(kind) {
-    checked = rest.slice(0, checked_size(kind)) else break
+  while decode_kind(rest) is some(kind) {
+    checked = rest.slice(0, kind.checked_size()) else break
     checksum = crc.crc32c(checksum, checked)
     if rest.le32(checked.size) != checksum { break }
-    records.push(decode_record(checked, edition.size) else break)
+    records.push(decode_record(kind, checked, edition.size) else break)
     rest = rest[checked.size + checksum_size..]
   }
 
@@ -147,33 +168,33 @@ fn decode(edition: Edition, bytes: [u8]) -> Found {
 }
 
 // How many of a record's bytes come before its checksum.
-fn checked_size(kind: u32) -> Size {
-  if kind is 10 | 11 { fields_size + digest_size } else { fields_size }
+fn Kind.checked_size(self) -> Size {
+  if @has_digest { digest_at + digest_size } else { digest_at }
 }
 
 // Returns a record's bytes, and the checksum that they end with.
 fn encode_record(record: Record, checksum_so_far: u32) -> (List<u8>, u32) {
-  (kind, start, end): (u32, u64, u64) = match record {
-    :changing(range) => (1, u64(range.start), u64(range.end))
-    :settled => (2, 0, 0)
-    :dropped(range) => (3, u64(range.start), u64(range.end))
-    :published => (4, 0, 0)
-    :flush_failed => (5, 0, 0)
-    :flushing(none) => (6, 0, 0)
-    :flushing(some(boot)) => (7, boot.number, 0)
-    :unmatched(:own, range) => (8, u64(range.start), u64(range.end))
-    :searching(:own) => (9, 0, 0)
-    :unmatched(:other(_), range) => (10, u64(range.start), u64(range.end))
-    :searching(:other(_)) => (11, 0, 0)
+  (kind, start, end): (Kind, u64, u64) = match record {
+    :changing(range) => (:changing, u64(range.start), u64(range.end))
+    :settled => (:settled, 0, 0)
+    :dropped(range) => (:dropped, u64(range.start), u64(range.end))
+    :published => (:published, 0, 0)
+    :flush_failed => (:flush_failed, 0, 0)
+    :flushing(none) => (:flushing_without_boot, 0, 0)
+    :flushing(some(boot)) => (:flushing_with_boot, boot.number, 0)
+    :unmatched(:own, range) => (:unmatched_own, u64(range.start), u64(range.end))
+    :searching(:own) => (:searching_own, 0, 0)
+    :unmatched(:other(_), range) => (:unmatched_other, u64(range.start), u64(range.end))
+    :searching(:other(_)) => (:searching_other, 0, 0)
   }
 
-  size = checked_size(kind)
+  size = kind.checked_size()
   var bytes = List.filled(size + checksum_size, u8(0))
-  bytes.store_le64(0, start)
-  bytes.store_le64(8, end)
-  bytes.store_le32(16, kind)
+  bytes.store_le64(start_at, start)
+  bytes.store_le64(end_at, end)
+  bytes.store_le32(kind_at, kind.number)
   if record is :unmatched(:other(digest), _) | :searching(:other(digest)) {
-    bytes[fields_size..size].copy_from(digest)
+    bytes[digest_at..size].copy_from(digest)
   }
 
   checksum = crc.crc32c(checksum_so_far, bytes[..size])
@@ -181,31 +202,35 @@ fn encode_record(record: Record, checksum_so_far: u32) -> (List<u8>, u32) {
   (bytes, checksum)
 }
 
-fn decode_record(bytes: [u8], file_size: Size) -> Record? {
-  require bytes.le32(16) is some(kind) and bytes.size == checked_size(kind)
+fn decode_kind(record: [u8]) -> Kind? {
+  number = try record.le32(kind_at)
+  Kind.all.first_where(kind => kind.number == number)
+}
 
-  start = bytes.load_le64(0)
-  end = bytes.load_le64(8)
+fn decode_record(kind: Kind, bytes: [u8], file_size: Size) -> Record? {
+  require bytes.size == kind.checked_size()
+
+  start = bytes.load_le64(start_at)
+  end = bytes.load_le64(end_at)
   is_range = start <= end <= u64(file_size)
   range = if is_range { some(Range { start: Int(start), end: Int(end) }) } else { none }
-  match bytes.load_le32(16) {
-    1 => :changing(try range)
-    2 => :settled
-    3 => :dropped(try range)
-    4 => :published
-    5 => :flush_failed
-    6 => :flushing(none)
-    7 => :flushing(BootId { number: start })
-    8 => :unmatched(:own, try range)
-    9 => :searching(:own)
-    10 => :unmatched(:other(decode_digest(bytes)), try range)
-    11 => :searching(:other(decode_digest(bytes)))
-    else => none
+  match kind {
+    :changing => :changing(try range)
+    :settled => :settled
+    :dropped => :dropped(try range)
+    :published => :published
+    :flush_failed => :flush_failed
+    :flushing_without_boot => :flushing(none)
+    :flushing_with_boot => :flushing(BootId { number: start })
+    :unmatched_own => :unmatched(:own, try range)
+    :searching_own => :searching(:own)
+    :unmatched_other => :unmatched(:other(decode_digest(bytes)), try range)
+    :searching_other => :searching(:other(decode_digest(bytes)))
   }
 }
 
 fn decode_digest(record: [u8]) -> Digest {
   var digest = [u8(0); digest_size]
-  digest.copy_from(record[fields_size..])
+  digest.copy_from(record[digest_at..])
   digest
 }

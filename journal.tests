@@ -7,6 +7,7 @@ with Storage = SimulatedDisk.new(sector_size: 16)
 
 // These are from the description in journal.stet, and not from its constants.
 const header_size = 40
+const kind_offset = 16
 const short_record_size = 24
 const long_record_size = 56
 
@@ -66,6 +67,38 @@ test "the format of records about another name doesn't change" {
 test "the format of a header with a boot id doesn't change" {
   expect codec.hex(header(letters(), BootId { number: 258 }))
     == "726573756d652f320201000000000000147c3421bdfd04c6ab768a177a93d2144c62efdeb6205533"
+}
+
+test "each kind of record keeps its number and its size, and reads back" {
+  range = Range { start: 2, end: 10 }
+  in_order: List<Record> = [
+    :changing(range),
+    :settled,
+    :dropped(range),
+    :published,
+    :flush_failed,
+    :flushing(none),
+    :flushing(BootId { number: 258 }),
+    :unmatched(:own, range),
+    :searching(:own),
+    :unmatched(other_name(), range),
+    :searching(other_name()),
+  ]
+  for index, record in in_order {
+    (bytes, _) = encode(letters(), none, [record])
+    is_long = record is :unmatched(:other(_), _) | :searching(:other(_))
+    expect bytes.le32(header_size + kind_offset) == u32(index + 1)
+    expect bytes.size - header_size == if is_long { long_record_size } else { short_record_size }
+    expect decode(letters(), bytes) == :records([record], true)
+  }
+}
+
+test "a record with a good checksum but an unknown kind ends the journal" {
+  var bytes = header(letters(), none)
+  bytes.grow_by(kind_offset, 0)
+  bytes.put_le32(each(0, 12))
+  bytes.put_le32(crc.crc32c(0, bytes))
+  expect decode(letters(), bytes) == :records([:flushing(none)], false)
 }
 
 test "the largest offsets read back" {
