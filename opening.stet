@@ -265,20 +265,6 @@ fn Download.give_all_clear(self) fails DiskError {
   Storage.close(Storage.create(@name, :all_clear, 0))
 }
 
-// Opens a file, unless it's missing or doesn't have the edition's size.
-fn Download.open_whole(self, role: Role) -> Held? fails DiskError {
-  file = Held(try Storage.open(@name, role))
-  if Storage.size(file.handle) == @edition.size { file } else { none }
-}
-
-spec fn was_written(offset: Int) -> Bool {
-  any Storage.write(_, at, bytes) returned _ { at <= offset < at + bytes.size }
-}
-
-spec fn was_unreadable(offset: Int) -> Bool {
-  any read_range(_, range) failed _ { range.has(offset) }
-}
-
 // Replaces the staged file with a new one that has the same received bytes, except for unsettled
 // ones that can't be read. It adds those to `unreadable`.
 fn Download.move_to_new_file(self, staged: Held, edit unreadable: RangeSet) -> Held

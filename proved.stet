@@ -1,4 +1,5 @@
 // This file is only here for its proofs, and the package's users can't import it.
+import ./file_access { was_flushed }
 import ./journal { Journal }
 import ./progress { says_settled }
 import ./range_set { covers }
@@ -14,10 +15,6 @@ pub type Call =
   | publish
   | read
 
-spec fn was_flushed(download: Download) -> Bool {
-  download.staged_handle() is some(staged) and Storage.flush(staged) returned _
-}
-
 // Whether nothing was at risk, and the file that's now the staged one has been flushed.
 spec fn was_flushed_by_name(download: Download) -> Bool {
   download.bytes_at_risk() == 0
@@ -27,6 +24,8 @@ spec fn was_flushed_by_name(download: Download) -> Bool {
 
 // Makes any one of the package's calls.
 pub fn make_call(edit download: Download, call: Call) {
+  spec staged = (old download).staged_handle()
+
   // No call removes the published file, and only `publish` replaces it.
   claim before Storage.create(_, role, _) { role != :published }
   claim before Storage.remove(_, role) { role != :published }
@@ -48,14 +47,14 @@ pub fn make_call(edit download: Download, call: Call) {
   // flushed. `Download.recover` claims that of `open`, which has no staged file to begin with.
   claim before Journal.add(_, record) {
     if record == :settled and call is not :open(_, _, _) {
-      was_flushed(old download) or (call is :publish and was_flushed_by_name(old download))
+      was_flushed(staged) or (call is :publish and was_flushed_by_name(old download))
     }
   }
 
   claim before Journal.save(_, _, records) {
     every offset: Int {
       if says_settled(records, offset) and call is not :open(_, _, _) {
-        (old download).is_settled(offset) or was_flushed(old download)
+        (old download).is_settled(offset) or was_flushed(staged)
       }
     }
   }
@@ -63,7 +62,7 @@ pub fn make_call(edit download: Download, call: Call) {
   // Nor does a download count a byte as settled until both files have been flushed.
   claim every offset: Int {
     if download.is_settled(offset) and call is not :open(_, _, _) {
-      (old download).is_settled(offset) or (was_flushed(old download) and Journal.flush returned _)
+      (old download).is_settled(offset) or (was_flushed(staged) and Journal.flush returned _)
     }
   }
 

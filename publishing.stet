@@ -30,13 +30,6 @@ pub fn Reader.read(self, at: Size, count: Size) -> List<u8> fails DiskError uses
   read_range(@file, Range { start: at, end: min(at + count, @size) })
 }
 
-// Whether each read of the file so far has given what `contents` has there.
-spec fn reads_as(file: Handle, contents: [u8]) -> Bool {
-  every Storage.read(handle, at, bytes) returned _ {
-    if handle == file { contents.slice(at, at + bytes.size) == bytes }
-  }
-}
-
 // Reads the whole file, and returns the blocks that don't match their digests.
 fn damaged_blocks(file: Held, edition: Edition) -> List<Range> fails DiskError {
   claim never uses Storage except [Storage.read]

@@ -8,25 +8,8 @@ fn Piece.range(self) -> Range { Range { start: @at, end: @at + @bytes.size } }
 
 fn Piece.part(self, range: Range) -> [u8] { @bytes[range.start - @at..range.end - @at] }
 
-spec fn was_written_to(file: Handle, offset: Int) -> Bool {
-  any Storage.write(handle, at, bytes) returned _ {
-    handle == file and at <= offset < at + bytes.size
-  }
-}
-
-spec fn was_nothing_flushed() -> Bool {
-  Storage.flush never called and Storage.flush_names never called
-}
-
 spec fn was_durably_dropped(offset: Int) -> Bool {
   any Download.drop(_, _, ranges) returned _ { covers(ranges, offset) } and Journal.flush returned _
-}
-
-// Whether all that was settled earlier still is.
-spec fn Download.keeps_settled(self, earlier: Download) -> Bool {
-  every offset: Int {
-    if earlier.is_settled(offset) { @is_settled(offset) }
-  }
 }
 
 // Stores a piece's new bytes, or else none of them. Bytes that are already there are never written
@@ -252,40 +235,4 @@ fn Download.drop(edit self, edit files: Files, ranges: [Range]) fails DiskError 
   for range in ranges { @progress.apply(:dropped(range)) }
   for range in ranges { files.journal.add(:dropped(range)) }
   if was_settled { files.journal.flush() }
-}
-
-fn read_range(file: Held, range: Range) -> List<u8> fails DiskError {
-  claim if succeeds {
-    result.size == range.size()
-      and any Storage.read(handle, at, bytes) returned _ {
-        (handle, at) == (file.handle, range.start) and bytes == result
-      }
-  }
-
-  var bytes = List.filled(range.size(), u8(0))
-  Storage.read(file.handle, range.start, edit bytes)
-  bytes
-}
-
-// Reads some parts of a block into their places in `bytes`.
-fn read_parts(file: Held, parts: [Range], block: Range, edit bytes: [u8]) fails DiskError {
-  claim every contents: List<u8> {
-    if succeeds and reads_as(file.handle, contents) {
-      every i in 0..bytes.size {
-        if covers(parts, block.start + i) {
-          contents.get(block.start + i) == bytes[i]
-        } else {
-          bytes[i] == (old bytes)[i]
-        }
-      }
-    }
-  }
-
-  for part in parts {
-    Storage.read(
-      file.handle,
-      part.start,
-      edit bytes[part.start - block.start..part.end - block.start],
-    )
-  }
 }

@@ -6,6 +6,10 @@ part opening, receiving, reusing, publishing
 
 import sha256
 import ./edition as editions { BlockKey, BlocksByKey }
+import ./file_access {
+  read_parts, read_range, reads_as, was_flushed, was_nothing_flushed, was_unreadable, was_written,
+  was_written_to,
+}
 import ./journal as journals { Journal }
 import ./progress { Origin, Progress, Record, says_settled }
 import ./range_set { RangeSet, covers }
@@ -117,6 +121,12 @@ pub unique type Download {
 
 unique type Files { lock: Held, staged: Held, journal: Journal }
 
+// Whether the file is the staged file or the journal, or has been created under the download's
+// name.
+spec fn Files.include(self, name: Str, file: Handle) -> Bool {
+  file == @staged.handle or file == @journal.handle() or Storage.create(name) returned file
+}
+
 internal spec fn Download.has_received(self, offset: Int) -> Bool { @progress.received.has(offset) }
 
 internal spec fn Download.is_settled(self, offset: Int) -> Bool { @progress.is_settled(offset) }
@@ -124,6 +134,19 @@ internal spec fn Download.is_settled(self, offset: Int) -> Bool { @progress.is_s
 // Whether the byte is settled, in a file that's been published or whose name is still locked.
 spec fn Download.is_kept(self, offset: Int) -> Bool {
   @is_settled(offset) and (@is_published or @files is not none)
+}
+
+spec fn Download.keeps_received(self, earlier: Download) -> Bool {
+  every offset: Int {
+    if earlier.has_received(offset) { @has_received(offset) }
+  }
+}
+
+// Whether all that was settled earlier still is.
+spec fn Download.keeps_settled(self, earlier: Download) -> Bool {
+  every offset: Int {
+    if earlier.is_settled(offset) { @is_settled(offset) }
+  }
 }
 
 spec fn Download.is_complete(self) -> Bool {
@@ -244,8 +267,11 @@ pub fn Download.reuse_from(edit self, name: Str) -> Reuse fails DiskError uses S
   claim Storage.lock never called
 
   // It changes nothing but the download's own files.
-  claim before Storage.write(file, _, _) { (old self).owns(file) }
-  claim before Storage.flush(file) { (old self).owns(file) }
+  claim before Storage.write(file, _, _) {
+    old @files is some(files) and files.include(old @name, file)
+  }
+
+  claim before Storage.flush(file) { old @files is some(files) and files.include(old @name, file) }
   claim before Storage.create(changed, role, _) { changed == old @name and role == :next_journal }
   claim before Storage.rename(changed, from, to) {
     changed == old @name and from == :next_journal and to == :journal
@@ -448,4 +474,10 @@ fn Download.has_stopped(self) -> Bool { @files is none and not @is_published }
 fn Download.take_files(edit self) -> Files fails DiskError {
   if @files is some(files) { files.lock.check_disk() }
   @files.take() else fail DiskError { reason: "an earlier call failed, so open the download again" }
+}
+
+// Opens a file, unless it's missing or doesn't have the edition's size.
+fn Download.open_whole(self, role: Role) -> Held? fails DiskError {
+  file = Held(try Storage.open(@name, role))
+  if Storage.size(file.handle) == @edition.size { file } else { none }
 }

@@ -53,17 +53,6 @@ fn Download.search(edit self, edit files: Files, name: Str) -> Reuse fails DiskE
   outcome
 }
 
-// Whether the file is the download's staged file or journal, or was created under its name.
-spec fn Download.owns(self, file: Handle) -> Bool {
-  (@files is some(files) and (file == files.staged.handle or file == files.journal.handle()))
-    or Storage.create(@name) returned file
-}
-
-// The same, for a call that has taken the download's files.
-spec fn Files.include(self, name: Str, file: Handle) -> Bool {
-  file == @staged.handle or file == @journal.handle() or Storage.create(name) returned file
-}
-
 // Whether nothing has been flushed, except to settle bytes or to drop settled ones.
 spec fn Download.has_flushed_sparingly(self, earlier: Download) -> Bool {
   Download.settle called
@@ -73,16 +62,6 @@ spec fn Download.has_flushed_sparingly(self, earlier: Download) -> Bool {
 // Whether no more bytes are settled than before, unless both files have been flushed.
 spec fn Download.has_settled_durably(self, earlier: Download, staged: Handle?) -> Bool {
   earlier.keeps_settled(self) or (was_flushed(staged) and Journal.flush returned _)
-}
-
-spec fn was_flushed(file: Handle?) -> Bool {
-  file is some(handle) and Storage.flush(handle) returned _
-}
-
-spec fn Download.keeps_received(self, earlier: Download) -> Bool {
-  every offset: Int {
-    if earlier.has_received(offset) { @has_received(offset) }
-  }
 }
 
 // Whether each block that lacks a byte is there, under its key.
