@@ -111,7 +111,11 @@ pub fn Journal.flush(self) fails DiskError {
 }
 
 // What an earlier run left. A journal is `foreign` if it doesn't begin as this edition's would.
-pub type Found = nothing | foreign | records(records: List<Record>, is_intact: Bool)
+pub type Found = nothing | foreign | records(records: List<Record>, ending: Ending)
+
+// A journal is `torn` if its good records are followed by one that's damaged or partly written. The
+// boot is the one in which the journal was written, if the disk knew which.
+pub type Ending = intact | torn(BootId?)
 
 pub fn load(name: Str, edition: Edition) -> Found fails DiskError {
   claim if succeeds and result is :records(records, _) {
@@ -148,8 +152,7 @@ fn encode(edition: Edition, boot: BootId?, records: [Record]) -> (List<u8>, u32)
   (bytes, checksum)
 }
 
-// Returns the records before the first that's torn. The rest may have told of a flush that failed,
-// so one `flushing` record stands in for it.
+// Returns the records before the first that's torn.
 fn decode(edition: Edition, bytes: [u8]) -> Found {
   boot = boot_in_header(bytes)
   expected = header(edition, boot)
@@ -163,8 +166,7 @@ fn decode(edition: Edition, bytes: [u8]) -> Found {
     rest = rest[checked.size + checksum_size..]
   }
 
-  if not rest.is_empty() { records.push(:flushing(boot)) }
-  :records(records, rest.is_empty())
+  :records(records, if rest.is_empty() { :intact } else { :torn(boot) })
 }
 
 // How many of a record's bytes come before its checksum.

@@ -33,7 +33,7 @@ test "records read back, whether they were saved together or added" {
   split = each(0..=4)
   var journal = Journal.save("a", letters(), records[..split])
   for record in records[split..] { journal.add(record) }
-  expect load("a", letters()) == :records(records, true)
+  expect load("a", letters()) == :records(records, :intact)
   expect load("a", Edition.of("abcdefghiJ", 4)) == :foreign
   expect load("b", letters()) == :nothing
 }
@@ -89,7 +89,7 @@ test "each kind of record keeps its number and its size, and reads back" {
     is_long = record is :unmatched(:other(_), _) | :searching(:other(_))
     expect bytes.le32(header_size + kind_offset) == u32(index + 1)
     expect bytes.size - header_size == if is_long { long_record_size } else { short_record_size }
-    expect decode(letters(), bytes) == :records([record], true)
+    expect decode(letters(), bytes) == :records([record], :intact)
   }
 }
 
@@ -98,7 +98,7 @@ test "a record with a good checksum but an unknown kind ends the journal" {
   bytes.grow_by(kind_offset, 0)
   bytes.put_le32(each(0, 12))
   bytes.put_le32(crc.crc32c(0, bytes))
-  expect decode(letters(), bytes) == :records([:flushing(none)], false)
+  expect decode(letters(), bytes) == :records([], :torn(none))
 }
 
 test "the largest offsets read back" {
@@ -114,7 +114,7 @@ test "the largest offsets read back" {
     :published,
   ]
   _journal = Journal.save("a", edition, records)
-  expect load("a", edition) == :records(records, true)
+  expect load("a", edition) == :records(records, :intact)
 }
 
 test "any boot id reads back, and a record that's been written over leaves no trace" (
@@ -123,7 +123,7 @@ test "any boot id reads back, and a record that's been written over leaves no tr
   var journal = Journal.save("a", letters(), sample())
   position = journal.end
   journal.add(:flushing(boot))
-  expect load("a", letters()) == :records(sample() + [:flushing(boot)], true)
+  expect load("a", letters()) == :records(sample() + [:flushing(boot)], :intact)
 
   journal.rewind(position)
   journal.add(:settled)
@@ -131,7 +131,7 @@ test "any boot id reads back, and a record that's been written over leaves no tr
     == encode(letters(), Storage.boot_id(), sample() + [:settled]).0
 }
 
-test "a damaged byte ends the journal at its record, as if a flush had begun in that boot" {
+test "a damaged byte ends the journal at its record, as torn in the boot that wrote it" {
   boot = Storage.boot_id()
   _ = Journal.save("a", letters(), sample())
   at = each(0..header_size + sample().size * short_record_size)
@@ -140,7 +140,7 @@ test "a damaged byte ends the journal at its record, as if a flush had begun in 
   intact = if at < header_size {
     Found.foreign
   } else {
-    :records(sample()[..(at - header_size) / short_record_size] + [:flushing(boot)], false)
+    :records(sample()[..(at - header_size) / short_record_size], :torn(boot))
   }
 
   expect load("a", letters()) == intact
@@ -149,7 +149,7 @@ test "a damaged byte ends the journal at its record, as if a flush had begun in 
 test "a journal of long and short records ends at one that's damaged or cut short" {
   records = long_records() + [:settled] + long_records()
   var bytes = encode(letters(), none, records).0
-  expect decode(letters(), bytes) == :records(records, true)
+  expect decode(letters(), bytes) == :records(records, :intact)
 
   sizes =
     records.map(record => if record == :settled { short_record_size } else { long_record_size })
@@ -157,15 +157,16 @@ test "a journal of long and short records ends at one that's damaged or cut shor
   start = header_size + sizes[..index].sum()
   at = each(start..start + sizes[index])
   intact = copy records[..index]
-  torn = Found.records(intact + [:flushing(none)], false)
-  expect decode(letters(), bytes[..at]) == if at == start { :records(intact, true) } else { torn }
+  torn = Found.records(intact, :torn(none))
+  expect decode(letters(), bytes[..at])
+    == if at == start { :records(intact, :intact) } else { torn }
   bytes[at] = ~bytes[at]
   expect decode(letters(), bytes) == torn
 }
 
 test "a record with a good checksum but a range outside the file ends the journal" {
   _ = Journal.save("a", letters(), [:settled, :changing(Range { start: 0, end: 11 }), :settled])
-  expect load("a", letters()) == :records([:settled, :flushing(Storage.boot_id())], false)
+  expect load("a", letters()) == :records([:settled], :torn(Storage.boot_id()))
 }
 
 test "a power cut leaves the flushed records, and then some of the rest in order" (seed: u16) {
@@ -174,11 +175,10 @@ test "a power cut leaves the flushed records, and then some of the rest in order
   journal.add(records[0])
   journal.flush()
   for record in records[1..] { journal.add(record) }
-  torn = Record.flushing(Storage.boot_id())
+  boot = Storage.boot_id()
   Storage.cut_power(seed)
-  :records(found, is_intact) = load("a", letters()) else panic("it was saved")
-  expect is_intact or found.last() == torn
-  left = if is_intact { found[..] } else { found[..found.size - 1] }
+  :records(left, ending) = load("a", letters()) else panic("it was saved")
+  expect ending == :intact or ending == :torn(boot)
   expect left.size >= 1 and left == records[..left.size]
 }
 
@@ -187,5 +187,6 @@ test "a power cut during a save leaves the old journal or the new one" {
   Storage.plan(:crash, each(0..5))
   expect Journal.save("a", letters(), sample()) fails DiskError { .. }
   Storage.cut_power(each(0..20))
-  expect load("a", letters()) is :records(left, true) and (left == [:settled] or left == sample())
+  expect load("a", letters()) is :records(left, :intact)
+    and (left == [:settled] or left == sample())
 }

@@ -10,14 +10,6 @@ spec fn is_staged(name: Str, file: Handle) -> Bool {
       and Storage.rename(name, :next_staged, :staged) returned _)
 }
 
-// Whether the journal ends in a flush, and the disk, when first asked, showed no power cut since.
-spec fn is_flush_unaccounted_for(records: [Record]) -> Bool {
-  records.last() is some(:flushing(boot))
-    and if Storage.boot_id.calls.first() is some(call) and call.result is some(now) {
-      boot is none or now is none or now == boot
-    }
-}
-
 // Whether the file that has the settled bytes has been flushed, and so have the names.
 spec fn Download.was_made_durable(self) -> Bool {
   every offset: Int {
@@ -56,8 +48,9 @@ fn Download.recover(edit self, take lock: Held, repair: Bool) fails DiskError {
     saved.is_empty()
       or saved.has(:published)
       or Storage.rename(old @name, :next_staged, :staged) returned _
-      or (last journals.load(old @name, _) returned :records(found, _)
-        and (saved == found or not (found.has(:flush_failed) or is_flush_unaccounted_for(found))))
+      or (last journals.load(old @name, _) returned :records(found, ending)
+        and (not casts_doubt(found, ending)
+          or (ending is :torn(boot) and saved == found + [:flushing(boot)])))
   }
 
   // Nothing else costs a copy.
@@ -65,8 +58,8 @@ fn Download.recover(edit self, take lock: Held, repair: Bool) fails DiskError {
     role != :next_staged
       or Storage.open(name, :all_clear) returned none
       or last journals.load(name, _) returned :nothing
-      or (last journals.load(name, _) returned :records(found, _)
-        and (found.has(:flush_failed) or is_flush_unaccounted_for(found)))
+      or (last journals.load(name, _) returned :records(found, ending)
+        and casts_doubt(found, ending))
   }
 
   claim if succeeds and not old @is_published { @was_made_durable() }
@@ -75,10 +68,10 @@ fn Download.recover(edit self, take lock: Held, repair: Bool) fails DiskError {
     is_staged(@name, file)
   }
 
-  (records, is_intact) = match journals.load(@name, @edition) {
+  (records, ending) = match journals.load(@name, @edition) {
     :nothing => return @rebuild(lock)
     :foreign => return @start_over(lock, :other_edition)
-    :records(found, is_whole) => (found, is_whole)
+    :records(found, found_ending) => (found, found_ending)
   }
 
   @progress = Progress.replay(records)
@@ -108,9 +101,8 @@ fn Download.recover(edit self, take lock: Held, repair: Bool) fails DiskError {
   if is_fresh and @progress.unmatched.is_empty() { return @start_over(lock, :fresh) }
   var staged = @open_whole(:staged) else return @start_over(lock, :file_lost)
   var unreadable = RangeSet.new()
-  if is_flush_in_doubt(records) or not @has_all_clear() {
-    // If the damage passed, the records after it would tell of bytes that the copy doesn't have.
-    if not is_intact { _replacement = Journal.save(@name, @edition, records) }
+  if not @can_trust_staged(records, ending) {
+    if ending is :torn(boot) { @replace_torn_journal(records, boot) }
     staged = @move_to_new_file(staged, edit unreadable)
     @give_all_clear()
   }
@@ -244,25 +236,6 @@ fn copy_matching_blocks(from: Held, to: Held, edition: Edition) -> List<Range> f
   }
 
   copied
-}
-
-// Returns whether the staged file's last flush failed, or may have with the power on ever since. A
-// power cut ends that doubt, since what reads back after it is what the disk really has.
-fn is_flush_in_doubt(records: [Record]) -> Bool {
-  if records.has(:flush_failed) { return true }
-
-  some(:flushing(boot)) = records.last() else return false
-  was_power_cut = boot is some(then) and Storage.boot_id() is some(now) and then != now
-  not was_power_cut
-}
-
-fn Download.has_all_clear(self) -> Bool fails DiskError {
-  Storage.close(Storage.open(@name, :all_clear) else return false)
-  true
-}
-
-fn Download.give_all_clear(self) fails DiskError {
-  Storage.close(Storage.create(@name, :all_clear, 0))
 }
 
 // Replaces the staged file with a new one that has the same received bytes, except for unsettled

@@ -10,7 +10,9 @@ import ./storage { BootId }
 pub type Origin = own | other(Digest)
 
 // - `changing`: these bytes are about to be written.
-// - `flushing`: the staged file is about to be flushed, in this boot if the disk knows which.
+// - `flushing`: the staged file is about to be flushed, in this boot if the disk knows which. One
+//   also ends the journal that replaces a torn one, since the lost records may have told of a
+//   flush.
 // - `settled`: all that was changing has been written and flushed.
 // - `dropped`: these bytes turned out to be wrong, and are needed again.
 // - `published`: the staged file has been verified and switched in.

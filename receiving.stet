@@ -170,23 +170,6 @@ fn Download.settle(edit self, edit files: Files) fails DiskError {
   @shorten_journal_if_long(edit files)
 }
 
-// Flushes the staged file, and durably records that it succeeded.
-fn Download.flush_staged(self, edit journal: Journal, staged: Held) fails DiskError {
-  // This tells the next run that the flush may have failed, even if this one gets no chance to. It
-  // only matters while the power stays on, so it needn't be flushed.
-  before_flush = journal.end
-  journal.add(:flushing(Storage.boot_id()))
-  Storage.flush(staged.handle) catch e {
-    @warn_next_run(edit journal)
-    fail e
-  }
-
-  // Keeping both records would have the journal shortened sooner, which costs flushes.
-  journal.rewind(before_flush)
-  journal.add(:settled)
-  journal.flush()
-}
-
 // Waiting until a summary would halve the journal keeps this to a constant cost for each record.
 fn Download.shorten_journal_if_long(self, edit files: Files) fails DiskError {
   claim before Journal.save(_, _, _) { (old files).journal.end.record_count > @spare_records }
@@ -198,19 +181,6 @@ fn Download.shorten_journal_if_long(self, edit files: Files) fails DiskError {
   if files.journal.end.record_count > 2 * summary_size + @spare_records {
     files.journal = Journal.save(@name, @edition, @progress.summary())
   }
-}
-
-// After a failed flush, the lost bytes still read back, and some file systems never save them even
-// if they're written again. A disk that's failing may lose the unflushed `flushing` record too, so
-// the next run is told again. That record may be lost or not fit, so it's also told by removing a
-// file, which takes no room. The caller already has a failure to report.
-fn Download.warn_next_run(self, edit journal: Journal) {
-  {
-    journal.add(:flush_failed)
-    journal.flush()
-  } catch _ {}
-
-  Storage.remove(@name, :all_clear) catch _ {}
 }
 
 // Settled bytes are believed after a crash, so they mustn't be overwritten until the journal has

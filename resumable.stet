@@ -2,7 +2,7 @@
 
 pub module
 
-part opening, receiving, reusing, publishing
+part opening, trusting, receiving, reusing, publishing
 
 import sha256
 import ./edition as editions { BlockKey, BlocksByKey }
@@ -10,10 +10,12 @@ import ./file_access {
   read_parts, read_range, reads_as, was_flushed, was_nothing_flushed, was_unreadable, was_written,
   was_written_to,
 }
-import ./journal as journals { Journal }
+import ./journal as journals { Ending, Journal }
 import ./progress { Origin, Progress, Record, says_settled }
 import ./range_set { RangeSet, covers }
-import ./storage { DiskError, Handle, Held, Role, Storage, is_away_from, was_disk_left_alone }
+import ./storage {
+  BootId, DiskError, Handle, Held, Role, Storage, is_away_from, was_disk_left_alone,
+}
 
 // About how much of a file is read at a time. It's enough to keep several cores hashing.
 const chunk_bytes = 16 << 20

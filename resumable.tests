@@ -140,6 +140,23 @@ test "a fault while the journal is shortened loses nothing" {
   expect open_with_short_journal().needed() is [rest] and rest.start >= accepted
 }
 
+test "the journal that replaces a torn one keeps the staged file in doubt until it's been copied" {
+  var download = open_with_short_journal()
+  (edition, block) = (download.edition, Range { start: 0, end: 4 })
+  download.accept(edition.id, 0, "abcd")
+
+  // The crash leaves half of the next piece's record.
+  Storage.plan(:crash, 0)
+  expect download.accept(edition.id, 4, "efgh") fails DiskError { .. }
+  Storage.restart_program()
+
+  // The copy can't read this.
+  Storage.tear("a", :staged, block)
+  expect open_with_short_journal() fails DiskError { .. }
+  expect journals.load("a", edition)
+    == :records([:changing(block), :settled, :flushing(Storage.boot_id())], :intact)
+}
+
 test "the journal says that a byte is changing before it's written" {
   var download = Download.open("a", Edition.of(contents, 4), 100)
   download.accept(download.edition.id, 6, contents[6..9])
