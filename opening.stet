@@ -24,7 +24,7 @@ spec fn Download.was_made_durable(self) -> Bool {
   }
 }
 
-fn Download.recover(edit self, take lock: Held, repair: Bool) fails DiskError {
+fn Download.start_or_resume(edit self, take lock: Held, repair: Bool) fails DiskError {
   claim before Journal.add(_, record) {
     if record == :settled {
       any Storage.flush(file) returned _ { is_staged(old @name, file) }
@@ -69,7 +69,7 @@ fn Download.recover(edit self, take lock: Held, repair: Bool) fails DiskError {
   }
 
   (records, ending) = match journals.load(@name, @edition) {
-    :nothing => return @rebuild(lock)
+    :nothing => return @resume_without_journal(lock)
     :foreign => return @start_over(lock, :other_edition)
     :records(found, found_ending) => (found, found_ending)
   }
@@ -103,13 +103,13 @@ fn Download.recover(edit self, take lock: Held, repair: Bool) fails DiskError {
   var unreadable = RangeSet.new()
   if not @can_trust_staged(records, ending) {
     if ending is :torn(boot) { @replace_torn_journal(records, boot) }
-    staged = @move_to_new_file(staged, edit unreadable)
+    staged = @move_received_to_new_file(staged, edit unreadable)
     @give_all_clear()
   }
 
   var files = Files { lock, staged, journal: Journal.save(@name, @edition, @progress.summary()) }
   prove is_staged(@name, files.staged.handle)
-  @recovery = if is_fresh { :fresh } else { @recheck(edit files, unreadable) }
+  @recovery = if is_fresh { :fresh } else { @settle_or_drop_unsettled(edit files, unreadable) }
   @files = files
 }
 
@@ -152,7 +152,7 @@ spec fn was_moved(name: Str, offset: Int) -> Bool {
 
 // With no journal, only a digest can vouch for a block. The staged file's last flush may have
 // failed too, so the blocks that match are moved to a new one.
-fn Download.rebuild(edit self, take lock: Held) fails DiskError {
+fn Download.resume_without_journal(edit self, take lock: Held) fails DiskError {
   claim before Journal.save(_, _, saved) {
     every offset: Int {
       if says_settled(saved, offset) { was_moved(old @name, offset) }
@@ -240,7 +240,7 @@ fn copy_matching_blocks(from: Held, to: Held, edition: Edition) -> List<Range> f
 
 // Replaces the staged file with a new one that has the same received bytes, except for unsettled
 // ones that can't be read. It adds those to `unreadable`.
-fn Download.move_to_new_file(self, staged: Held, edit unreadable: RangeSet) -> Held
+fn Download.move_received_to_new_file(self, staged: Held, edit unreadable: RangeSet) -> Held
     fails DiskError {
   claim before Storage.write(file, at, bytes) {
     Storage.create(@name, :next_staged) returned file
@@ -313,13 +313,13 @@ fn Download.replace_staged(self, next: Held) fails DiskError {
   Storage.flush_names(@name)
 }
 
-spec fn was_salvaged(offset: Int) -> Bool {
-  any Download.salvage(_, _, block) returned true { block.has(offset) }
+spec fn was_found_right(offset: Int) -> Bool {
+  any Download.rewrite_block_if_right(_, _, block) returned true { block.has(offset) }
 }
 
 // Settles the unsettled bytes that a digest vouches for, and drops the rest. `unreadable` has those
 // that a move has left behind.
-fn Download.recheck(edit self, edit files: Files, unreadable: RangeSet) -> Recovery
+fn Download.settle_or_drop_unsettled(edit self, edit files: Files, unreadable: RangeSet) -> Recovery
     fails DiskError {
   claim before Journal.add(_, record) {
     if record == :settled { Storage.flush((old files).staged.handle) returned _ }
@@ -335,10 +335,10 @@ fn Download.recheck(edit self, edit files: Files, unreadable: RangeSet) -> Recov
     }
   }
 
-  // No settled byte is lost, and an unsettled one is kept only if its block was salvaged.
+  // No settled byte is lost, and an unsettled one is kept only if its block was found to be right.
   claim @keeps_settled(old self)
   claim every offset: Int {
-    if @is_settled(offset) and not (old self).is_settled(offset) { was_salvaged(offset) }
+    if @is_settled(offset) and not (old self).is_settled(offset) { was_found_right(offset) }
   }
 
   doubtful = @progress.unsettled_blocks(@edition)
@@ -350,14 +350,14 @@ fn Download.recheck(edit self, edit files: Files, unreadable: RangeSet) -> Recov
 
     invariant every offset: Int {
       if @progress.unsettled.has(offset) and covers(doubtful[..done], offset) {
-        covers(lost, offset) or was_salvaged(offset)
+        covers(lost, offset) or was_found_right(offset)
       }
     }
 
     // A block that was never complete can't match its digest, so it isn't read.
     is_complete = @progress.received.has_all(block)
     if is_complete { checked += 1 }
-    if is_complete and not unreadable.has_any(block) and @salvage(files, block) {
+    if is_complete and not unreadable.has_any(block) and @rewrite_block_if_right(files, block) {
       kept += 1
     } else {
       lost.append(@progress.unsettled.parts_in(block))
@@ -376,7 +376,7 @@ fn Download.recheck(edit self, edit files: Files, unreadable: RangeSet) -> Recov
 // Returns whether a block can be read and matches its digest, and if so writes its unsettled bytes
 // again. Reading them doesn't show that they're on the disk, and if an earlier flush failed,
 // another one would skip them.
-fn Download.salvage(self, files: Files, block: Range) -> Bool fails DiskError {
+fn Download.rewrite_block_if_right(self, files: Files, block: Range) -> Bool fails DiskError {
   spec first = block.start / @edition.block_size
   spec end = block.end.ceil_div(@edition.block_size)
 

@@ -44,7 +44,7 @@ pub fn make_call(edit download: Download, call: Call) {
   }
 
   // Whichever way a record reaches the disk, it settles no byte until the staged file has been
-  // flushed. `Download.recover` claims that of `open`, which has no staged file to begin with.
+  // flushed. `start_or_resume` claims that of `open`, which has no staged file to begin with.
   claim before Journal.add(_, record) {
     if record == :settled and call is not :open(_, _, _) {
       was_flushed(staged) or (call is :publish and was_flushed_by_name(old download))

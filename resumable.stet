@@ -188,7 +188,7 @@ pub fn Download.open(
 
   lock = Held(Storage.lock(name) else fail InUse {})
   var download = Download { name, edition, refetch_limit, progress: Progress.new() }
-  download.recover(lock, repair)
+  download.start_or_resume(lock, repair)
   download
 }
 
