@@ -171,9 +171,8 @@ fn Download.resume_without_journal(edit self, take lock: Held) fails DiskError {
   // Otherwise a power cut could bring the journal back, to describe the new file wrongly.
   Storage.flush_names(@name)
 
-  staged = Held(Storage.create(@name, :next_staged, @edition.size))
-  kept = copy_matching_blocks(found, staged, @edition)
-  @replace_staged(staged)
+  var kept = List<Range>()
+  staged = @replace_staged(next => { kept = copy_matching_blocks(found, next, @edition) })
   @give_all_clear()
 
   @progress = Progress.new()
@@ -186,131 +185,6 @@ fn Download.resume_without_journal(edit self, take lock: Held) fails DiskError {
   @progress.apply(:settled)
   @recovery = :resumed(@edition.digests.size, kept.size)
   @files = Files { lock, staged, journal: Journal.save(@name, @edition, @progress.summary()) }
-}
-
-// Whether `blocks` has each of the file's first `count` that matches and could be read.
-spec fn has_every_match(blocks: [Range], file: Handle, edition: Edition, count: Int) -> Bool {
-  every contents: List<u8> {
-    if contents.size == edition.size and reads_as(file, contents) {
-      every index in 0..count {
-        start = index * edition.block_size
-        if edition.matches_block(contents, index) and not was_unreadable(start) {
-          any block in blocks {
-            block.start == start and block.end == min(start + edition.block_size, edition.size)
-          }
-        }
-      }
-    }
-  }
-}
-
-// Copies each block that can be read and matches its digest, and returns those.
-fn copy_matching_blocks(from: Held, to: Held, edition: Edition) -> List<Range> fails DiskError {
-  claim if succeeds {
-    every block in result { block.end <= edition.size }
-  }
-
-  // Only this edition's blocks are written, and each that's returned has been.
-  claim before Storage.write(file, at, bytes) { file == to.handle and edition.is_block(at, bytes) }
-  claim every offset: Int {
-    if succeeds and covers(result, offset) { was_written(offset) }
-  }
-
-  // None that's right and readable is left out.
-  claim if succeeds {
-    has_every_match(result, from.handle, edition, edition.digests.size)
-  }
-
-  var copied = List<Range>()
-  for index in 0..edition.digests.size {
-    // None has been left out so far.
-    invariant has_every_match(copied, from.handle, edition, index)
-
-    // Each block has a read of its own, so that a torn one doesn't cost its neighbors.
-    block = edition.block_at(index * edition.block_size)
-    bytes = read_range(from, block) catch DiskError(_) { continue }
-    if sha256.sha256(bytes) != edition.digests[index] { continue }
-
-    Storage.write(to.handle, block.start, bytes)
-    copied.push(block)
-  }
-
-  copied
-}
-
-// Replaces the staged file with a new one that has the same received bytes, except for unsettled
-// ones that can't be read. It adds those to `unreadable`.
-fn Download.move_received_to_new_file(self, staged: Held, edit unreadable: RangeSet) -> Held
-    fails DiskError {
-  claim before Storage.write(file, at, bytes) {
-    Storage.create(@name, :next_staged) returned file
-      and last read_range(source, range) returned copied
-      and source.handle == staged.handle
-      and range.start == at
-      and copied == bytes
-  }
-
-  claim before Storage.rename(_, _, _) {
-    every offset: Int {
-      if @has_received(offset) and not was_written(offset) {
-        not @is_settled(offset) and was_unreadable(offset)
-      }
-    }
-  }
-
-  claim before Storage.rename(_, _, _) {
-    after Storage.write(file, _, _) returned _ { Storage.flush(file) returned _ }
-  }
-
-  claim if succeeds {
-    after Storage.rename(_, _, _) returned _ { Storage.flush_names(@name) returned _ }
-  }
-
-  claim if succeeds { is_staged(@name, result.handle) }
-
-  next = Held(Storage.create(@name, :next_staged, @edition.size))
-  runs = @progress.settled_runs()
-  for done, run in runs {
-    invariant every offset: Int {
-      if covers(runs[..done], offset) { was_written(offset) }
-    }
-
-    var start = run.start
-    while start < run.end {
-      invariant every offset: Int {
-        if covers(runs[..done], offset) or run.start <= offset < start { was_written(offset) }
-      }
-
-      chunk = Range { start, end: min(start + chunk_bytes, run.end) }
-      Storage.write(next.handle, start, read_range(staged, chunk))
-      start = chunk.end
-    }
-  }
-
-  // These are read a block at a time, so that a torn one doesn't cost its neighbors.
-  parts =
-    @progress.unsettled_blocks(@edition).flat_map(block => @progress.unsettled.parts_in(block))
-  for done, part in parts {
-    invariant every offset: Int {
-      if covers(parts[..done], offset) { was_written(offset) or was_unreadable(offset) }
-    }
-
-    bytes = read_range(staged, part) catch DiskError(_) {
-      unreadable.add(part)
-      continue
-    }
-
-    Storage.write(next.handle, part.start, bytes)
-  }
-
-  @replace_staged(next)
-  next
-}
-
-fn Download.replace_staged(self, next: Held) fails DiskError {
-  Storage.flush(next.handle)
-  Storage.rename(@name, :next_staged, :staged)
-  Storage.flush_names(@name)
 }
 
 spec fn was_found_right(offset: Int) -> Bool {

@@ -2,7 +2,7 @@
 
 pub module
 
-part opening, trusting, receiving, reusing, publishing
+part opening, trusting, copying, receiving, reusing, publishing
 
 import sha256
 import ./edition as editions { BlockKey, BlocksByKey }
