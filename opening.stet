@@ -2,6 +2,16 @@
 
 part of resumable
 
+// What an earlier run left of this edition.
+// - `nothing`: none of it is of use, for this reason.
+// - `published`: it's been switched in, though that run may have ended before it recorded that.
+// - `staged_with_journal` and `staged_without_journal`: there's a staged file of its size.
+unique type Leftovers =
+  | nothing(why: Recovery)
+  | published(file: Held, is_recorded: Bool)
+  | staged_with_journal(file: Held, records: List<Record>, ending: Ending)
+  | staged_without_journal(file: Held)
+
 // Whether the file was opened or created as the name's staged file, or was renamed to be that.
 spec fn is_staged(name: Str, file: Handle) -> Bool {
   Storage.open(name, :staged) returned some(file)
@@ -68,49 +78,41 @@ fn Download.start_or_resume(edit self, take lock: Held, repair: Bool) fails Disk
     is_staged(@name, file)
   }
 
+  match @find_leftovers() {
+    :nothing(why) => @start_over(lock, why)
+    :published(file, is_recorded) => {
+      // Even a repair finishes a switch, or a power cut could take the file back from its readers.
+      if not repair or not is_recorded { @adopt_published(file, is_recorded) }
+      if repair { @start_over(lock, :fresh) }
+    }
+    :staged_with_journal(file, records, ending) => @resume_with_journal(lock, file, records, ending)
+    :staged_without_journal(file) => @resume_without_journal(lock, file)
+  }
+}
+
+// Replays the journal into `progress`, and works out what's left. It changes nothing on the disk.
+fn Download.find_leftovers(edit self) -> Leftovers fails DiskError {
   (records, ending) = match journals.load(@name, @edition) {
-    :nothing => return @resume_without_journal(lock)
-    :foreign => return @start_over(lock, :other_edition)
+    :nothing => return :staged_without_journal(@open_whole(:staged) else return :nothing(:fresh))
+    :foreign => return :nothing(:other_edition)
     :records(found, found_ending) => (found, found_ending)
   }
 
   @progress = Progress.replay(records)
   if records.has(:published) {
-    published = @open_whole(:published) else return @start_over(lock, :file_lost)
-    if repair { return @start_over(lock, :fresh) }
-
-    // It may have been restored by hand since.
-    Storage.flush(published.handle)
-    Storage.flush_names(@name)
-    @is_published = true
-    @recovery = :published
-    return
+    file = @open_whole(:published) else return :nothing(:file_lost)
+    return :published(file, is_recorded: true)
   }
 
-  if @interrupted_switch() is some(published) {
-    // Even a repair finishes it first, or a power cut could take the file back from its readers.
-    Storage.flush(published.handle)
-    @finish_switch()
-    if repair { return @start_over(lock, :fresh) }
-    @recovery = :published
-    return
-  }
+  if @interrupted_switch() is some(file) { return :published(file, is_recorded: false) }
 
   // Starting over would forget a reuse that filled nothing.
-  is_fresh = @progress.received.byte_count == 0
-  if is_fresh and @progress.unmatched.is_empty() { return @start_over(lock, :fresh) }
-  var staged = @open_whole(:staged) else return @start_over(lock, :file_lost)
-  var unreadable = RangeSet.new()
-  if not @can_trust_staged(records, ending) {
-    if ending is :torn(boot) { @replace_torn_journal(records, boot) }
-    staged = @move_received_to_new_file(staged, edit unreadable)
-    @give_all_clear()
+  if @progress.received.byte_count == 0 and @progress.unmatched.is_empty() {
+    return :nothing(:fresh)
   }
 
-  var files = Files { lock, staged, journal: Journal.save(@name, @edition, @progress.summary()) }
-  prove is_staged(@name, files.staged.handle)
-  @recovery = if is_fresh { :fresh } else { @settle_or_drop_unsettled(edit files, unreadable) }
-  @files = files
+  staged = @open_whole(:staged) else return :nothing(:file_lost)
+  :staged_with_journal(staged, records, ending)
 }
 
 // The new journal claims nothing, so it's true of whichever staged file a crash leaves.
@@ -140,6 +142,37 @@ fn Download.start_over(edit self, take lock: Held, why: Recovery) fails DiskErro
   @files = Files { lock, staged, journal }
 }
 
+fn Download.adopt_published(edit self, file: Held, is_recorded: Bool) fails DiskError {
+  proved require is_recorded or every offset in 0..@edition.size { @progress.is_settled(offset) }
+
+  // It may have been restored by hand since it was switched in.
+  Storage.flush(file.handle)
+  if is_recorded { Storage.flush_names(@name) } else { @finish_switch() }
+  @is_published = true
+  @recovery = :published
+}
+
+// Believes the journal about the settled bytes, and checks the others.
+fn Download.resume_with_journal(
+  edit self,
+  take lock: Held,
+  take staged: Held,
+  records: [Record],
+  ending: Ending,
+) fails DiskError {
+  var unreadable = RangeSet.new()
+  if not @can_trust_staged(records, ending) {
+    if ending is :torn(boot) { @replace_torn_journal(records, boot) }
+    staged = @move_received_to_new_file(staged, edit unreadable)
+    @give_all_clear()
+  }
+
+  var files = Files { lock, staged, journal: Journal.save(@name, @edition, @progress.summary()) }
+  is_fresh = @progress.received.byte_count == 0
+  @recovery = if is_fresh { :fresh } else { @settle_or_drop_unsettled(edit files, unreadable) }
+  @files = files
+}
+
 // Whether the byte's block has been verified, and is durable in a new staged file.
 spec fn was_moved(name: Str, offset: Int) -> Bool {
   Storage.rename(name, :next_staged, :staged) returned _
@@ -152,7 +185,7 @@ spec fn was_moved(name: Str, offset: Int) -> Bool {
 
 // With no journal, only a digest can vouch for a block. The staged file's last flush may have
 // failed too, so the blocks that match are moved to a new one.
-fn Download.resume_without_journal(edit self, take lock: Held) fails DiskError {
+fn Download.resume_without_journal(edit self, take lock: Held, take found: Held) fails DiskError {
   claim before Journal.save(_, _, saved) {
     every offset: Int {
       if says_settled(saved, offset) { was_moved(old @name, offset) }
@@ -165,8 +198,6 @@ fn Download.resume_without_journal(edit self, take lock: Held) fails DiskError {
         and after Storage.write(file, _, _) returned _ { Storage.flush(file) returned _ }
     }
   }
-
-  found = @open_whole(:staged) else return @start_over(lock, :fresh)
 
   // Otherwise a power cut could bring the journal back, to describe the new file wrongly.
   Storage.flush_names(@name)
