@@ -75,6 +75,9 @@ fn Download.finish_switch(edit self) fails DiskError {
   Storage.flush_names(@name)
   Storage.remove(@name, :all_clear)
   last = Journal.save(@name, @edition, [:changing(@edition.whole_file()), :settled, :published])
+
+  // No record will follow, so this closes the journal. Dropping it by name tells the compiler that
+  // closing it at once is meant.
   _ = take last
   @is_published = true
 }

@@ -261,8 +261,8 @@ pub fn Download.reuse(edit self) -> Reuse fails DiskError uses Storage {
 // can't be read is skipped. Another name isn't locked or changed.
 //
 // Once it has finished with no unreadable block, it reads nothing more from that name, in this run
-// or a later one, unless a block that was whole by then is needed again. A crash before the next
-// flush may forget that.
+// or a later one, unless a block that was whole by then is needed again. Removing the journal or
+// starting from nothing forgets the reuse, and so may a crash before the next flush.
 pub fn Download.reuse_from(edit self, name: Str) -> Reuse fails DiskError uses Storage {
   // It opens only the name's published file, and takes no lock.
   claim before Storage.open(opened, role) { opened == name and role == :published }

@@ -149,7 +149,9 @@ pub fn SimulatedDisk.damage(edit self, name: Str, role: Role, at: Size) {
 }
 
 // Has any read that touches these bytes fail until they're written again, as a power cut may where
-// it interrupts a write. If another cut loses that new write, they're torn again.
+// it interrupts a write. If another cut loses that new write, they're torn again, unless a cut or a
+// flush has saved a write to them that was made before the tear. So call this after the cut that
+// it stands for, and not before.
 pub fn SimulatedDisk.tear(edit self, name: Str, role: Role, range: Range) {
   require @contents(name, role) is some(current) and range.end <= current.size
 

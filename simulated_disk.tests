@@ -133,6 +133,18 @@ test "bytes are torn again if a power cut loses the write that mended them" {
   expect is_readable(0, 3) == (was_flushed or seed == 1)
 }
 
+test "they aren't torn again if a write from before the tear has been saved since" {
+  file = durable_file(:staged, "old")
+  Storage.write(file, 0, "abc")
+  Storage.tear("a", :staged, Range { start: 0, end: 3 })
+  if each(true, false) { Storage.cut_power(1) } else { Storage.flush(file) }
+  expect not is_readable(0, 3)
+
+  Storage.write(Storage.open("a", :staged) else panic("it's there"), 0, "new")
+  Storage.cut_power(0)
+  expect is_readable(0, 3) and text_of(:staged) == "abc"
+}
+
 type Change = create(Role, u8) | write(Role, u8) | flush(Role) | rename(Role, Role) | flush_names
 
 fn make_change(name: Str, change: Change) {
