@@ -157,7 +157,7 @@ fn Download.resume_with_journal(
   edit self,
   take lock: Held,
   take staged: Held,
-  records: [Record],
+  take records: List<Record>,
   ending: Ending,
 ) fails DiskError {
   var unreadable = RangeSet.new()

@@ -71,8 +71,9 @@ fn was_power_cut_since(boot: BootId?) -> Bool {
 // This has to come before a copy. If the damage passed, the records after it would tell of bytes
 // that the copy doesn't have. A `flushing` record keeps up the doubt, in case the copy is cut
 // short.
-fn Download.replace_torn_journal(self, records: [Record], boot: BootId?) fails DiskError {
-  _replacement = Journal.save(@name, @edition, records + [:flushing(boot)])
+fn Download.replace_torn_journal(self, take records: List<Record>, boot: BootId?) fails DiskError {
+  records.push(:flushing(boot))
+  _replacement = Journal.save(@name, @edition, records)
 }
 
 fn Download.has_all_clear(self) -> Bool fails DiskError {
