@@ -33,7 +33,8 @@
 - With no journal, any block that has the edition's digest is kept, even if it was received for another edition. If that `open` is interrupted, the next keeps as much.
 - Only `open` gives up on unsettled bytes that it can't read, and it does so at the first failure. Their block's settled bytes are kept. If `accept` can't read stored bytes, it fails with a `DiskError`.
 - No failed call to the disk costs a range that was present, except for a block that `open` can't read when there's no journal. Damage to the journal costs whatever was recorded after it.
-- The copy that `open` makes reads and writes each received byte once. It takes two more flushes, or four if the journal is torn. If it's interrupted, the next `open` may copy again.
+- A missing `all_clear` file counts as a failed flush. `open` makes a copy for no cause that README.md doesn't give.
+- That copy reads and writes each received byte once. It takes two more flushes, or four if the journal is torn. If it's interrupted, the next `open` may copy again.
 - A crash between the switch and its record may cost one check of the whole file, despite rule 5.
 - Opening an edition that's been published flushes the file and its name.
 - `repair` only matters where `open` would have found the edition published, even by an earlier repair. It first finishes a switch that was interrupted, and then reports `fresh`. The edition doesn't count as published until it's published again, and the repair resumes with or without the option.
