@@ -104,6 +104,7 @@ pub fn Progress.replay(records: [Record]) -> Progress {
 
   var progress = Progress.new()
   for done, record in records {
+    // The state is always the one that the records so far describe.
     invariant progress.is_described_by(records[..done])
 
     progress.apply(record)

@@ -191,8 +191,6 @@ pub fn RangeSet.has_all(self, range: Range) -> Bool {
   if range.is_empty() { return true }
 
   prove range.has(range.start)
-  prove @has(range.start)
-    == (@first_run_past(range.start) is some(run) and run.start <= range.start)
   prove if @first_run_past(range.start) is some(run) and run.end < range.end {
     range.has(run.end) and not @has(run.end)
   }
